@@ -1,0 +1,93 @@
+// The catalog, which lists each document, its file and what it's attached to.
+import csv
+import time { Date }
+import unicode
+import ./sheet
+import ./wording { shown }
+
+// The program's own folder at the top of the store. No document can be in it.
+pub const own_folder = ".dispose"
+
+pub data Document {
+  id: Text,
+  path: Text,  // relative to the store
+  class: Text,
+  date: Date?,  // when its retention period began, or none if it hasn't yet
+  custodians: List<Text>,
+}
+
+// Two positions in the catalog, of an attachment and of a document that it's attached to.
+pub data Link { attachment: Size, parent: Size }
+
+pub type Catalog {
+  pub readonly documents: List<Document>,
+  pub readonly links: List<Link>,
+  positions: Map<Text, Size>,
+}
+
+data Row { id: Text, path: Text, class: Text, date: Date?, custodian: Text, parent: Text }
+Row is csv.Csv
+
+pub fn Catalog.parse(text: Str) -> Catalog {
+  rows = sheet.rows<Row>(text)
+  var documents = List<Document>(), positions = Map<Text, Size>(), paths = Set<Text>()
+  for (line, row) in rows {
+    key = unicode.name_key(row.id)
+    if key.is_empty() or key.contains(";") {
+      fail sheet.mistake(line, "an id can't be blank or have a semicolon")
+    }
+
+    if positions.has(key) {
+      fail sheet.mistake(line, "id {shown(row.id)} is listed twice")
+    }
+
+    if not is_document_path(row.path) {
+      fail sheet.mistake(line, "{shown(row.path)} isn't a plain path below the store")
+    }
+
+    if not paths.add(row.path) {
+      fail sheet.mistake(line, "{shown(row.path)} is listed twice")
+    }
+
+    positions[key] = documents.size
+    documents.push(Document {
+      id: unicode.trim(row.id),
+      path: row.path,
+      class: unicode.trim(row.class),
+      date: row.date,
+      custodians: names_in(row.custodian),
+    })
+  }
+
+  var links = List<Link>()
+  for attachment, (line, row) in rows {
+    for name in names_in(row.parent) {
+      // The parent that we can't find may be the one that's on hold.
+      parent = positions.get(unicode.name_key(name))
+        else fail sheet.mistake(line, "parent {shown(name)} isn't in the catalog")
+      links.push(Link { attachment, parent })
+    }
+  }
+
+  Catalog { documents, links, positions }
+}
+
+pub fn Catalog.position_of(self, id: Str) -> Size? { @positions.get(unicode.name_key(id)) }
+
+// Reads a cell that lists names with semicolons between them.
+pub fn names_in(cell: Str) -> List<Text> {
+  var names = List<Text>()
+  for part in cell.split(';') {
+    name = unicode.trim(part)
+    if not name.is_empty() { names.push(name) }
+  }
+
+  names
+}
+
+// A path has one spelling, stays in the store, and keeps out of the program's own folder.
+fn is_document_path(path: Str) -> Bool {
+  not path.has(0)
+    and path.split('/').all(name => name is not "" | "." | "..")
+    and unicode.name_key(path.cut('/').0) != own_folder
+}
