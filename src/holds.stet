@@ -1,0 +1,64 @@
+// The legal holds that are in force. A hold is released by removing its row.
+import csv
+import unicode
+import ./catalog { Catalog, Document, names_in }
+import ./sheet
+
+// The part of a catalog row that a hold is matched against.
+pub type Scope = document | custodian | class
+
+// What a hold covers. The name is a `unicode.name_key`, so its case doesn't matter.
+pub data Target { scope: Scope, name: Text }
+
+pub type Holds { pub readonly by_target: Map<Target, Text> }
+
+data Row { hold: Text, scope: Text, value: Text }
+Row is csv.Csv
+
+pub fn Holds.parse(text: Str) -> Holds {
+  var by_target = Map<Target, Text>()
+  for (line, row) in sheet.rows<Row>(text) {
+    scope = Scope.from_name(unicode.name_key(row.scope))
+      else fail sheet.mistake(line, "the scope should be document, custodian or class")
+    names = if scope is :class { [copy unicode.trim(row.value)] } else { names_in(row.value) }
+    if names.all(name => name.is_empty()) { fail sheet.mistake(line, "the value is blank") }
+    for name in names {
+      _ = by_target.get_or_insert(target(scope, name), unicode.trim(row.hold))
+    }
+  }
+
+  Holds { by_target }
+}
+
+fn target(scope: Scope, name: Str) -> Target { Target { scope, name: unicode.name_key(name) } }
+
+// Returns the name of a hold that covers this document itself, if there is one.
+pub fn Holds.on(self, document: Document) -> Text? {
+  claim (result is not none)
+    == (@by_target.has(target(:document, document.id))
+      or @by_target.has(target(:class, document.class))
+      or any name in document.custodians { @by_target.has(target(:custodian, name)) })
+
+  if @by_target.get(target(:document, document.id)) is some(hold) { return hold }
+  for name in document.custodians {
+    if @by_target.get(target(:custodian, name)) is some(hold) { return hold }
+  }
+
+  @by_target.get(target(:class, document.class))
+}
+
+// Returns the targets that no document matches, each with its hold's name.
+pub fn Holds.unmatched(self, catalog: Catalog) -> Map<Target, Text> {
+  var matched = Set<Target>()
+  for document in catalog.documents {
+    targets = [target(:document, document.id), target(:class, document.class)]
+      + document.custodians.map(name => target(:custodian, name))
+    for found in targets {
+      if @by_target.has(found) { matched.add(found) }
+    }
+  }
+
+  var left = copy @by_target
+  left.retain((wanted, _) => not matched.has(wanted))
+  left
+}
