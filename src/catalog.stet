@@ -24,6 +24,10 @@ pub type Catalog {
   pub readonly links: List<Link>,
   positions: Map<Text, Size>,
 }
+  claim every link in @links {
+    link.attachment < @documents.size and link.parent < @documents.size
+  }
+  claim every _, at in @positions { at < @documents.size }
 
 data Row { id: Text, path: Text, class: Text, date: Date?, custodian: Text, parent: Text }
 Row is csv.Csv
@@ -31,7 +35,10 @@ Row is csv.Csv
 pub fn Catalog.parse(text: Str) -> Catalog {
   rows = sheet.rows<Row>(text)
   var documents = List<Document>(), positions = Map<Text, Size>(), paths = Set<Text>()
-  for (line, row) in rows {
+  for position, (line, row) in rows {
+    invariant documents.size == position
+    invariant every _, at in positions { at < position }
+
     key = unicode.name_key(row.id)
     if key.is_empty() or key.contains(";") {
       fail sheet.mistake(line, "an id can't be blank or have a semicolon")
@@ -49,7 +56,7 @@ pub fn Catalog.parse(text: Str) -> Catalog {
       fail sheet.mistake(line, "{shown(row.path)} is listed twice")
     }
 
-    positions[key] = documents.size
+    positions[key] = position
     documents.push(Document {
       id: unicode.trim(row.id),
       path: row.path,
@@ -61,7 +68,11 @@ pub fn Catalog.parse(text: Str) -> Catalog {
 
   var links = List<Link>()
   for attachment, (line, row) in rows {
+    invariant every link in links { link.attachment < rows.size and link.parent < rows.size }
+
     for name in names_in(row.parent) {
+      invariant every link in links { link.attachment < rows.size and link.parent < rows.size }
+
       // The parent that we can't find may be the one that's on hold.
       parent = positions.get(unicode.name_key(name))
         else fail sheet.mistake(line, "parent {shown(name)} isn't in the catalog")
