@@ -1,5 +1,8 @@
 // How names from the records appear in reports and on the certificate.
 
+// Why a command can't go on, in words for the operator.
+pub data Refusal { message: Text }
+
 // Quotes a name unless it's one plain word, so that it can't pass for another field or line.
 pub fn shown(name: Str) -> Text {
   if not name.is_empty() and name.chars.all(is_plain) { return name }
