@@ -3,15 +3,18 @@ import cli
 import io
 import system
 import time { Date }
+import ./agenda
 import ./records { Source }
 import ./report
+import ./store
 import ./wording { Refusal, shown }
 
 // Destroys expired documents, keeps those under a legal hold, and accounts for every deletion.
 data Options { command: Command }
 
 type Command =
-  | plan(records: cli.File, PlanOptions)  // show what a run would do, and change nothing
+  // show what a run would do, and change nothing
+  | plan(store: cli.File, records: cli.File, PlanOptions)
 
 data PlanOptions {
   on: Date?,                    // plan for this day instead of today
@@ -21,28 +24,25 @@ data PlanOptions {
 Options is cli.Cli { command as "COMMAND" }
 PlanOptions is cli.Cli { on as "--on DATE" }
 
-fn show_plan(source: Source) -> u8 {
+fn show_plan(source: Source, root: Path) -> u8 {
   plan = source.read_plan()
-  for members in plan.families() {
-    family = shown(plan.records.catalog.documents[members[0]].id)
-    if plan.objection(members[0]) is some(objection) {
-      Console.print("keep {family}: {report.explain(plan, objection)}")
-    } else {
-      Console.print("destroy {family}")
-    }
-  }
-
-  0
+  families = agenda.draw_up(plan, store.survey(root, plan.records.catalog.documents))
+  for family in families { Console.print(report.describe(plan, family)) }
+  if families.any(report.needs_attention) { 1 } else { 0 }
 }
 
 fn perform(command: Command) -> u8 {
   today = time.date(Clock.now())
   match command {
-    :plan(records, options) => show_plan(Source {
-      folder: records.path(),
-      today: options.on else today,
-      allows_unmatched_holds: options.allow_unmatched_holds,
-    })
+    :plan(root, records, options) => {
+      source = Source {
+        folder: records.path(),
+        today: options.on else today,
+        allows_unmatched_holds: options.allow_unmatched_holds,
+      }
+
+      show_plan(source, root.path())
+    }
   }
 }
 

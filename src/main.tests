@@ -1,4 +1,5 @@
-import server/scenarios { CommandResult, remove_file, run_command, write_file }
+import file_details
+import server/scenarios { CommandResult, main_host, remove_file, run_command, write_file }
 import ./office { add_row, lines, with_office }
 
 with scenarios
@@ -6,39 +7,88 @@ with scenarios
 test "a plan says what goes, and why the rest stays" {
   with_office(() => {
     add_row("holds.csv", "H1,custodian,bo")
-    expect run_command("plan records") == CommandResult {
+    expect run_command("plan store records") == CommandResult {
       stdout: lines([
         "keep M1: hold H1 covers A1",
-        "destroy M2",
+        "destroy M2: mail/2.eml, files/b.pdf (already missing)",
         "keep M3: M3 is retained through 2029-01-01",
       ]),
     }
 
-    expect run_command("plan records --on 2029-01-02").stdout.contains("destroy M3")
+    expect run_command("plan store records --on 2029-01-02").stdout.contains("destroy M3")
   })
 }
 
 test "a hold that matches nothing is refused unless it's allowed" {
   with_office(() => {
     add_row("holds.csv", "H1,document,M11")
-    refused = run_command("plan records")
+    refused = run_command("plan store records")
     expect refused.exit_code == 2 and refused.stderr.contains("hold H1 names document m11")
-    expect run_command("plan records --allow-unmatched-holds").exit_code == 0
+    expect run_command("plan store records --allow-unmatched-holds").exit_code == 0
   })
 }
 
 test "a holds file that's empty or missing doesn't mean that there are no holds" {
   with_office(() => {
     write_file("records/holds.csv", "")
-    expect run_command("plan records") == CommandResult {
+    expect run_command("plan store records") == CommandResult {
       exit_code: 2,
       stderr: "dispose: holds.csv: line 1: there's no column named hold\n",
     }
 
     remove_file("records/holds.csv")
-    expect run_command("plan records") == CommandResult {
+    expect run_command("plan store records") == CommandResult {
       exit_code: 2,
       stderr: "dispose: \"records/holds.csv\": no such file or folder\n",
     }
+  })
+}
+
+fn make_link(target: Path, at: Path) {
+  main_host().run_function(() => file_details.make_symlink(target, at) catch e { panic("{e}") })
+}
+
+fn expect_planned(line: Str) {
+  planned = run_command("plan store records")
+  expect planned.stdout.lines().has(line)
+  expect planned.exit_code == 1
+}
+
+test "a class with no retention period is kept and reported" {
+  with_office(() => {
+    add_row("catalog.csv", "A3,files/c.pdf,memo,1990-01-01,,M1")
+    expect_planned("keep M1: A3 is of class memo, which has no retention period")
+  })
+}
+
+test "a family is blocked by a link or a folder in place of a file" {
+  with_office(() => {
+    write_file("elsewhere/secret", "secret")
+    write_file("store/files/b.pdf/inner", "inner")
+    make_link("../elsewhere", "store/out")
+    make_link("../elsewhere/secret", "store/secret")
+    add_row("catalog.csv", "L1,out/secret,mail,1990-01-01,,\nL2,secret,mail,1990-01-01,,")
+    expect_planned("blocked M2: files/b.pdf isn't a regular file")
+    expect_planned("blocked L1: out/secret is behind a symbolic link")
+    expect_planned("blocked L2: secret isn't a regular file")
+  })
+}
+
+test "a file that a held document reaches by a link isn't destroyed" {
+  with_office(() => {
+    make_link(each("files", "../store/files"), "store/exhibits")
+    add_row("catalog.csv", "X1,exhibits/a.pdf,mail,1990-01-01,,")
+    add_row("holds.csv", "H1,document,X1")
+    expect_planned("blocked M1: files/a.pdf is also the file of X1")
+  })
+}
+
+test "a file that would live on under another name isn't destroyed" {
+  with_office(() => {
+    main_host().run_function(() => {
+      file_details.make_hard_link("store/mail/1.eml", "store/copy") catch e { panic("{e}") }
+    })
+
+    expect_planned("blocked M1: mail/1.eml has another hard link, which would keep its contents")
   })
 }

@@ -1,0 +1,60 @@
+// The folder of documents. Paths are opened below it, and no symbolic link is followed.
+import file_details
+import io
+import unix { Metadata }
+import ./catalog { Document }
+import ./wording { shown }
+
+// What's at a document's path. An obstacle is a reason why we can't destroy it and say so truly.
+pub type Found = file(io.Stat) | nothing | obstacle(Text)
+
+// Looks at every document's file, whether or not it's due.
+pub fn survey(root: Path, documents: [Document]) -> List<Found> {
+  folder = io.Folder.open_to_read(root)
+  var found = documents.map(document => look(folder, document.path))
+
+  // One file can have two paths through a symbolic link, or on a disk that ignores case. The other
+  // document may be on hold, so neither is destroyed.
+  var first_with = Map<(Int, Int), Size>()
+  for at, document in documents {
+    stat = match found[at] {
+      :file(stat) => stat
+      :nothing => continue
+      :obstacle(_) => follow(root, document.path) else continue
+    }
+
+    other = first_with.get_or_insert((stat.device, stat.inode), at)
+    if other == at { continue }
+    if found[at] is :file(_) { found[at] = same_file_as(documents[other]) }
+    if found[other] is :file(_) { found[other] = same_file_as(document) }
+  }
+
+  found
+}
+
+fn same_file_as(other: Document) -> Found { :obstacle("is also the file of {shown(other.id)}") }
+
+// This is the one place where links are followed, and only to see where they lead, since one may
+// leave the store and come back in. If we can't follow it, it gives us no way to any file.
+fn follow(root: Path, path: Str) -> io.Stat? {
+  io.stat((try root.inside(path)).any_links()) catch _ { none }
+}
+
+fn look(folder: io.Folder, path: Str) -> Found {
+  metadata = file_details.metadata_in(folder, path) catch e {
+    if e.reason is :link { return :obstacle("is behind a symbolic link") }
+    return :obstacle("can't be examined: {e.reason}")
+  }
+
+  classify(metadata else return :nothing)
+}
+
+fn classify(metadata: Metadata) -> Found {
+  Metadata { kind, size, modified, device, inode, links, .. } = metadata
+  if kind is not :file { return :obstacle("isn't a regular file") }
+  if links > 1 {
+    return :obstacle("has another hard link, which would keep its contents")
+  }
+
+  :file(io.Stat { kind, size, modified, device, inode })
+}
