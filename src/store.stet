@@ -40,7 +40,7 @@ fn follow(root: Path, path: Str) -> io.Stat? {
   io.stat((try root.inside(path)).any_links()) catch _ { none }
 }
 
-fn look(folder: io.Folder, path: Str) -> Found {
+pub fn look(folder: io.Folder, path: Str) -> Found {
   metadata = file_details.metadata_in(folder, path) catch e {
     if e.reason is :link { return :obstacle("is behind a symbolic link") }
     return :obstacle("can't be examined: {e.reason}")

@@ -1,0 +1,95 @@
+// The private folder where files wait to be deleted. It's inside the store, so moving a file there
+// is one rename. A file's name there is its slot. Nothing is durable until it's synced.
+import codec
+import io
+import sha256
+import ./account { Content }
+import ./catalog { own_folder }
+import ./store
+
+pub const aside_folder = "{own_folder}/aside"
+
+pub type Aside { pub readonly root: io.Folder, folder: io.Folder }
+
+// Why a file that was moved aside mustn't be deleted.
+pub data Unfit { why: Text }
+
+pub fn prepare(root: io.Folder) { root.make_folders(aside_folder, mode: 0o700) }
+
+pub fn Aside.open(take root: io.Folder) -> Aside {
+  folder = root.subfolder(aside_folder)
+  Aside { root, folder }
+}
+
+pub fn Aside.move_in(self, path: Str, slot: Str) {
+  @root.rename_new(path, slot, durable: false, into: @folder)
+}
+
+// This comes after the move, when nobody can reach the file by its path any more, so that what's
+// checked and hashed is what will be deleted.
+pub fn Aside.examine(self, slot: Str, surveyed: io.Stat) -> Content {
+  if @folder.is_open_for_writing(slot) == true { fail Unfit { why: "is open for writing" } }
+  content = content_of(@folder.open(slot))
+  match store.look(@folder, slot) {
+    :file(stat) if stat == surveyed => content
+    :obstacle(why) => fail Unfit { why }
+    :file(_) | :nothing => fail Unfit { why: "changed during the run" }
+  }
+}
+
+fn content_of(file: io.File) -> Content {
+  var hash = sha256.Sha256.new(), size: Size = 0
+  file.read_with(chunk => {
+    hash.add(chunk)
+    size += chunk.size
+  })
+
+  Content { size, sha256: codec.hex(hash.digest()) }
+}
+
+pub fn Aside.delete(self, slot: Str) { @folder.remove(slot, durable: false) }
+
+pub fn Aside.slots(self) -> Set<Text> { Set.of(@folder.list_names()) }
+
+// Returns true if these contents are at the path, as when someone has moved a file back by hand.
+pub fn Aside.is_back(self, path: Str, content: Content) -> Bool {
+  stat = @stat_at(path) else return false
+  stat.kind is :file and stat.size == content.size and content_of(@root.open(path)) == content
+}
+
+// Never replaces a file that has taken the path meanwhile.
+pub fn Aside.put_back(self, slot: Str, path: Str) {
+  // On NFS a move is a link and then a removal, so a kill can leave the file with both names.
+  if @stat_at(path) is some(there)
+      and @folder.stat(slot) is some(here)
+      and there.is_same_file(here) {
+    @sync_folders_of([copy path])
+    return @folder.remove(slot, durable: false)
+  }
+
+  // A folder that has to be made again is private, since we don't know who could read it.
+  parent = parent_of(path)
+  if @root.stat(parent) is none { @root.make_folders(parent, mode: 0o700) }
+  @folder.rename_new(slot, path, durable: false, into: @root)
+}
+
+pub fn Aside.sync(self) { @folder.sync() }
+
+pub fn Aside.sync_folders_of(self, paths: [Text]) {
+  parents = Set.of(paths.map(path => copy parent_of(path))).keys()
+  var folders = List<Text>()
+  for parent in parents {
+    if @stat_at(parent)?.kind is some(:folder) { folders.push(parent) }
+  }
+
+  @root.sync_all(folders)
+}
+
+fn Aside.stat_at(self, path: Str) -> io.Stat? {
+  @root.stat(path) catch io.Error { reason: :link, .. } { none }
+}
+
+fn parent_of(path: Str) -> Str {
+  (parent, name) = path.cut_last('/')
+  if name is none { "" } else { parent }
+}

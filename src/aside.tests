@@ -1,0 +1,59 @@
+import file_details
+import system { FakeDisk }
+
+with Fs, Disk, FileInfo, FileControl = FakeDisk.new()
+
+const abc_sha256 = "ba7816bf8f01cfea414140de5dae2223b00361a396177a9cb410ff61f20015ad"
+
+// Returns the folder with a file in slot "1", and how that file looked at its path.
+fn set_aside(path: Str) -> (Aside, io.Stat) {
+  Fs.files["store/{path}"] = copy "abc".bytes
+  root = io.Folder.open_to_edit("store")
+  prepare(root)
+  stat = root.stat(path) else panic("it was just written")
+  aside = Aside.open(root)
+  aside.move_in(path, "1")
+  (aside, stat)
+}
+
+test "a file is moved, hashed and deleted" {
+  (aside, stat) = set_aside("mail/a")
+  expect not io.exists("store/mail/a") and aside.slots().keys() == ["1"]
+  expect aside.examine("1", stat) == Content { size: 3, sha256: abc_sha256 }
+  aside.delete("1")
+  expect aside.slots().is_empty()
+}
+
+test "a file that's being written, or has changed since the survey, is unfit" {
+  (aside, stat) = set_aside("mail/a")
+  writer = io.open_to_write("store/.dispose/aside/1")
+  expect aside.examine("1", stat) fails Unfit { why: "is open for writing" }
+  writer.add("d")
+  writer.close()
+  expect aside.examine("1", stat) fails Unfit { why: "changed during the run" }
+}
+
+test "a file goes back, even if its folder was tidied away" {
+  path = each("a", "mail/a")
+  (aside, _) = set_aside(path)
+  io.remove("store/mail")
+  aside.put_back("1", path)
+  aside.sync_folders_of([copy path])
+  expect aside.is_back(path, Content { size: 3, sha256: abc_sha256 })
+  expect not aside.is_back(path, Content { size: 3, sha256: "another" })
+  expect aside.slots().is_empty()
+}
+
+test "going back replaces nothing" {
+  (aside, _) = set_aside("mail/a")
+  io.save("store/mail/a", "new")
+  expect aside.put_back("1", "mail/a") fails io.Error { reason: :exists, .. }
+  expect io.read_text("store/mail/a") == "new" and aside.slots().has("1")
+}
+
+test "a move that was killed with both names is undone" {
+  (aside, _) = set_aside("mail/a")
+  file_details.make_hard_link("store/.dispose/aside/1", "store/mail/a")
+  aside.put_back("1", "mail/a")
+  expect io.read_text("store/mail/a") == "abc" and aside.slots().is_empty()
+}
