@@ -1,5 +1,6 @@
-// Sets the plan beside what's on the disk, to say what a run does with each family.
+// Sets the plan beside the disk and the ledger, to say what a run does with each family.
 import io
+import ./account { Ledger }
 import ./catalog { Document }
 import ./plan { Objection, Plan }
 import ./store { Found }
@@ -13,26 +14,38 @@ pub type Course =
   | keep(Objection)
   | blocked(why: Text)  // It's due, but someone has to look at it first.
 
-pub data Family { name: Text, course: Course }
+pub data Family { name: Text, course: Course, size: Size, destroyed_before: Size }
 
-pub fn draw_up(plan: Plan, found: [Found]) -> List<Family> {
-  plan.families().map(members => Family {
-    name: plan.records.catalog.documents[members[0]].id,
-    course: course_of(plan, found, members),
+// Leaves out the families that earlier runs have finished with.
+pub fn draw_up(plan: Plan, found: [Found], ledger: Ledger) -> List<Family> {
+  documents = plan.records.catalog.documents
+  plan.families().filter_map(members => Family {
+    name: documents[members[0]].id,
+    course: try course_of(plan, found, ledger, members),
+    size: members.size,
+    destroyed_before: members.count(at => ledger.was_destroyed(documents[at].id)),
   })
 }
 
-fn course_of(plan: Plan, found: [Found], members: [Size]) -> Course {
+fn course_of(plan: Plan, found: [Found], ledger: Ledger, members: [Size]) -> Course? {
   if plan.objection(members[0]) is some(objection) { return :keep(objection) }
   var due = List<Member>()
   for at in members {
     document = plan.records.catalog.documents[at]
     match found[at] {
+      :file(_) if ledger.was_destroyed(document.id) => {
+        return :blocked("{shown(document.id)} was destroyed, but there's a file at its path again")
+      }
       :file(stat) => due.push(Member { document, file: stat })
+      :nothing if is_accounted_for(ledger, document) => {}
       :nothing => due.push(Member { document, file: none })
       :obstacle(why) => return :blocked("{shown(document.path)} {why}")
     }
   }
 
-  :destroy(due)
+  if due.is_empty() { none } else { :destroy(due) }
+}
+
+fn is_accounted_for(ledger: Ledger, document: Document) -> Bool {
+  ledger.was_destroyed(document.id) or ledger.entry(document.id)?.path == document.path
 }

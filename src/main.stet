@@ -4,6 +4,8 @@ import io
 import system
 import time { Date }
 import ./agenda
+import ./disposal { Session }
+import ./journal { History }
 import ./records { Source }
 import ./report
 import ./store
@@ -13,35 +15,62 @@ import ./wording { Refusal, shown }
 data Options { command: Command }
 
 type Command =
-  // show what a run would do, and change nothing
-  | plan(store: cli.File, records: cli.File, PlanOptions)
+  | plan(store: cli.File, records: cli.File, PlanOptions)  // show what a run would do
+  | run(store: cli.File, records: cli.File, RunOptions)    // destroy the families that are due
 
 data PlanOptions {
   on: Date?,                    // plan for this day instead of today
   allow_unmatched_holds: Bool,  // go on even if a hold matches nothing in the catalog
 }
 
+data RunOptions {
+  allow_unmatched_holds: Bool,  // go on even if a hold matches nothing in the catalog
+}
+
 Options is cli.Cli { command as "COMMAND" }
 PlanOptions is cli.Cli { on as "--on DATE" }
+RunOptions is cli.Cli
 
-fn show_plan(source: Source, root: Path) -> u8 {
+// Reads the history, for a command that changes nothing and holds the store's lock.
+fn finished_history(root: io.Folder) -> History {
+  history = journal.load(root)
+  if history.unfinished is not none {
+    fail Refusal { message: "a run was interrupted, so use `dispose recover` first" }
+  }
+
+  history
+}
+
+fn show_plan(path: Path, source: Source) -> u8 {
+  root = io.Folder.open_to_read(path)
+  _lock = store.lock(root, is_shared: true)
+  history = finished_history(root)
   plan = source.read_plan()
-  families = agenda.draw_up(plan, store.survey(root, plan.records.catalog.documents))
+  found = store.survey(path, plan.records.catalog.documents)
+  families = agenda.draw_up(plan, found, history.ledger)
   for family in families { Console.print(report.describe(plan, family)) }
   if families.any(report.needs_attention) { 1 } else { 0 }
+}
+
+fn run(path: Path, source: Source) -> u8 {
+  var session = Session.open(path)
+  session.run(path, source)
+  Console.print(session.tally.summary())
+  if session.tally.needing_attention > 0 { 1 } else { 0 }
 }
 
 fn perform(command: Command) -> u8 {
   today = time.date(Clock.now())
   match command {
-    :plan(root, records, options) => {
-      source = Source {
+    :plan(root, records, PlanOptions { on, allow_unmatched_holds }) => {
+      show_plan(root.path(), Source {
         folder: records.path(),
-        today: options.on else today,
-        allows_unmatched_holds: options.allow_unmatched_holds,
-      }
-
-      show_plan(source, root.path())
+        today: on else today,
+        allow_unmatched_holds,
+      })
+    }
+    :run(root, records, RunOptions { allow_unmatched_holds }) => {
+      run(root.path(), Source { folder: records.path(), today, allow_unmatched_holds })
     }
   }
 }

@@ -1,6 +1,6 @@
 // A small department for the tests that run the real main on a simulated machine, whose date is
 // 2027-03-01.
-import server/scenarios { read_file, write_file }
+import server/scenarios { main_host, read_file, write_file }
 import ./main
 
 pub const catalog_header = "id,path,class,date,custodian,parent\n"
@@ -39,3 +39,18 @@ pub fn add_row(file: Str, row: Str) {
 }
 
 pub fn lines(items: [Str]) -> Text { items.map(item => "{item}\n").join("") }
+
+pub const all_files: List<Text> = ["files/a.pdf", "mail/1.eml", "mail/2.eml", "mail/3.eml"]
+
+// Returns the files below this folder of the store, apart from the journal.
+pub fn files_in(folder: Str) -> List<Text> {
+  prefix = "store/{folder}"
+  paths = main_host().edit_disk(disk => disk.files.keys())
+  paths
+    .filter_map(path => if path.starts_with("store/.dispose/journal/") {
+      none
+    } else {
+      copy try path.strip_prefix(prefix)
+    })
+    .sorted()
+}

@@ -8,7 +8,7 @@ import ./retention { Schedule }
 import ./sheet
 import ./wording { Refusal, shown }
 
-pub data Source { folder: Path, today: Date, allows_unmatched_holds: Bool }
+pub data Source { folder: Path, today: Date, allow_unmatched_holds: Bool }
 
 pub fn Source.read_plan(self) -> Plan {
   records = Records {
@@ -17,7 +17,7 @@ pub fn Source.read_plan(self) -> Plan {
     holds: @parse("holds.csv", text => Holds.parse(text)),
   }
 
-  if not @allows_unmatched_holds { check_holds_match(records) }
+  if not @allow_unmatched_holds { check_holds_match(records) }
   Plan.new(records, @today)
 }
 

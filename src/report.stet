@@ -1,13 +1,69 @@
 // The lines that tell the operator what happens to each family.
+import ./account { Item }
 import ./agenda { Family }
 import ./plan { Objection, Plan }
 import ./wording { shown }
 
+// Prints what a run does as it goes, and counts it.
+pub type Tally {
+  destroyed: Int = 0,
+  missing: Int = 0,
+  restored: Int = 0,
+  held: Int = 0,
+  pub readonly needing_attention: Int = 0,
+}
+
+pub fn Tally.new() -> Tally { Tally {} }
+
+pub fn Tally.note_outcome(edit self, item: Item) {
+  if item.state is :destroyed(_) {
+    @destroyed += 1
+    Console.print("destroyed {shown(item.path)}")
+  } else if item.state is :missing(_) {
+    @missing += 1
+    Console.print("already missing {shown(item.path)}")
+  }
+}
+
+pub fn Tally.note_restored(edit self, item: Item) {
+  @restored += 1
+  Console.print("restored {shown(item.path)}")
+}
+
+pub fn Tally.note_blocked(edit self, family: Str, why: Str) {
+  @needing_attention += 1
+  Console.print("blocked {shown(family)}: {why}")
+}
+
+// Says nothing of a family that just isn't due yet.
+pub fn Tally.note_left(edit self, plan: Plan, family: Family) {
+  if family.course is :keep(Objection { reason: :held(_), .. }) {
+    @held += 1
+  } else if needs_attention(family) {
+    @needing_attention += 1
+  } else {
+    return
+  }
+
+  Console.print(describe(plan, family))
+}
+
+pub fn Tally.summary(self) -> Text {
+  "Files: {@destroyed} destroyed, {@missing} already missing, {@restored} restored. "
+    + "Families: {@held} on hold, {@needing_attention} needing attention."
+}
+
 pub fn describe(plan: Plan, family: Family) -> Text {
   name = shown(family.name)
+  loss = if family.destroyed_before == 0 {
+    ""
+  } else {
+    " ({family.destroyed_before} of {family.size.with_noun("file", "files")} already destroyed)"
+  }
+
   match family.course {
-    :keep(objection) => "keep {name}: {explain(plan, objection)}"
-    :blocked(why) => "blocked {name}: {why}"
+    :keep(objection) => "keep {name}: {explain(plan, objection)}{loss}"
+    :blocked(why) => "blocked {name}: {why}{loss}"
     :destroy(members) => {
       files = members.map(member => {
         "{shown(member.document.path)}{if member.file is none { " (already missing)" } else { "" }}"

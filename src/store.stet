@@ -3,10 +3,17 @@ import file_details
 import io
 import unix { Metadata }
 import ./catalog { Document }
-import ./wording { shown }
+import ./wording { Refusal, shown }
 
 // What's at a document's path. An obstacle is a reason why we can't destroy it and say so truly.
 pub type Found = file(io.Stat) | nothing | obstacle(Text)
+
+// Commands that only read share the lock. It's on the folder itself, so they create nothing.
+pub fn lock(root: io.Folder, is_shared: Bool) -> io.Lock {
+  root.lock(wait: 0s, shared: is_shared) catch io.Error { reason: :busy, .. } {
+    fail Refusal { message: "another command is using the store" }
+  }
+}
 
 // Looks at every document's file, whether or not it's due.
 pub fn survey(root: Path, documents: [Document]) -> List<Found> {

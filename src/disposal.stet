@@ -1,0 +1,162 @@
+// Takes each batch through its steps: record the intent, set the files aside, record that, delete
+// them, and record the outcome.
+import io
+import ./account { Batch, Content, Destruction, Item }
+import ./agenda { Family, Member }
+import ./aside { Aside, Unfit, aside_folder }
+import ./journal { History }
+import ./records { Source }
+import ./report { Tally }
+import ./store
+import ./wording { Refusal, shown }
+
+// A batch is full at this many files, though a family is never split.
+const batch_size = 1000
+
+// The right to change one store, which other runs don't get until this is dropped.
+pub type Session { aside: Aside, history: History, lock: io.Lock, pub readonly tally: Tally }
+
+// The positions in a batch of one family's items.
+data Span { start: Size, end: Size }
+
+// A batch, and what the survey saw of each of its items.
+data Work { batch: Batch, families: List<Span>, surveyed: List<io.Stat?> }
+
+pub fn Session.open(path: Path) -> Session {
+  root = io.Folder.open_to_edit(path)
+  lock = store.lock(root, is_shared: false)
+  history = journal.load(root)
+  if history.unfinished is not none { fail Refusal { message: "a run was interrupted" } }
+  journal.prepare(root)
+  aside.prepare(root)
+  Session { aside: Aside.open(root), history, lock, tally: Tally.new() }
+}
+
+pub fn Session.run(edit self, path: Path, source: Source) {
+  plan = source.read_plan()
+  found = store.survey(path, plan.records.catalog.documents)
+  families = agenda.draw_up(plan, found, @history.ledger)
+  var next: Size = 0
+  while gather(families, edit next, @history.closed_count + 1) is some(work) { @dispose_of(work) }
+  for family in families { @tally.note_left(plan, family) }
+}
+
+// Makes a batch of the due families from `next` on, or returns none if there are no more.
+fn gather(families: [Family], edit next: Size, number: Size) -> Work? {
+  batch = Batch { number, began: Clock.now(), is_open: true, items: [] }
+  var work = Work { batch, families: [], surveyed: [] }
+  while next < families.size and work.batch.items.size < batch_size {
+    family = families[next]
+    next += 1
+    if family.course is :destroy(members) { work.add(family.name, members) }
+  }
+
+  if work.families.is_empty() { none } else { work }
+}
+
+fn Work.add(edit self, family: Str, members: [Member]) {
+  @families.push(Span { start: @batch.items.size, end: @batch.items.size + members.size })
+  for Member { document, file } in members {
+    @surveyed.push(file)
+    @batch.items.push(Item {
+      id: document.id,
+      family,
+      path: document.path,
+      class: document.class,
+      date: document.date,
+      state: :intended,
+    })
+  }
+}
+
+fn slot_of(batch: Batch, at: Size) -> Text { "{batch.number}-{at}" }
+
+fn Session.dispose_of(edit self, take work: Work) {
+  journal.save(@aside.root, work.batch)
+  var ready = List<Span>()
+  for family in copy work.families {
+    set_aside(@aside, edit work, family) catch e {
+      @tally.note_blocked(work.batch.items[family.start].family, e.why)
+      continue
+    }
+
+    ready.push(family)
+  }
+
+  @aside.sync()
+  @aside.sync_folders_of(work.batch.items.map(item => item.path))
+  journal.save(@aside.root, work.batch)
+  for family in ready { destroy(@aside, edit work.batch, family) }
+  @close(take work.batch)
+}
+
+// Marks the family's files as aside only if all of them are. Otherwise those that were moved go
+// back when the batch is closed.
+fn set_aside(aside: Aside, edit work: Work, family: Span) {
+  contents = List.filled_by(family.end - family.start, offset => {
+    at = family.start + offset
+    move_and_examine(aside, work.batch.items[at].path, slot_of(work.batch, at), work.surveyed[at])
+  })
+
+  for offset, content in contents {
+    if content is some(seen) { work.batch.items[family.start + offset].state = :aside(seen) }
+  }
+}
+
+// Returns none if the file is missing, as the survey found.
+fn move_and_examine(aside: Aside, path: Str, slot: Str, surveyed: io.Stat?) -> Content? {
+  {
+    stat = surveyed else {
+      if aside.root.exists(path) { fail Unfit { why: "turned up during the run" } }
+      return none
+    }
+
+    aside.move_in(path, slot)
+    aside.examine(slot, stat)
+  } catch e {
+    why = match e {
+      Unfit(unfit) => unfit.why
+      io.Error(error) => "can't be set aside: {error.reason}"
+    }
+
+    fail Unfit { why: "{shown(path)} {why}" }
+  }
+}
+
+fn destroy(aside: Aside, edit batch: Batch, family: Span) {
+  for at in family.start..family.end {
+    batch.items[at].state = if batch.items[at].state is :aside(content) {
+      aside.delete(slot_of(batch, at))
+      :destroyed(Destruction { content, at: Clock.now(), is_inferred: false })
+    } else {
+      :missing(Clock.now())
+    }
+  }
+}
+
+// Records what's gone, and puts back what isn't.
+fn Session.close(edit self, take batch: Batch) {
+  @aside.sync()  // A deletion isn't recorded while a power cut could still undo it.
+  slots = @aside.slots()
+  survivors = List.filled_by(batch.items.size, at => at).filter(at => slots.has(slot_of(batch, at)))
+  for at in 0..batch.items.size {
+    batch.items[at].state =
+      batch.items[at].state.settled(slots.has(slot_of(batch, at)), Clock.now())
+  }
+
+  if not survivors.is_empty() {
+    // Without this record, a file that has gone back would look as if it had been deleted.
+    journal.save(@aside.root, batch)
+    for at in survivors {
+      @aside.put_back(slot_of(batch, at), batch.items[at].path)
+      @tally.note_restored(batch.items[at])
+    }
+  }
+
+  @aside.sync_folders_of(batch.items.filter(item => item.state is :kept).map(item => item.path))
+  @aside.sync()
+  batch.is_open = false
+  journal.save(@aside.root, batch)
+  for item in batch.items { @tally.note_outcome(item) }
+  @history.add_closed(batch)
+}

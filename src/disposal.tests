@@ -1,0 +1,82 @@
+import server/scenarios { CommandResult, check_concurrent, main_host, run_command, write_file }
+import ./office { add_row, all_files, files_in, lines, with_office }
+
+with scenarios
+
+const run = "run store records"
+
+test "a run destroys what's due, and the next has nothing to do" {
+  with_office(() => {
+    expect run_command(run) == CommandResult {
+      stdout: lines([
+        "destroyed mail/1.eml",
+        "destroyed files/a.pdf",
+        "destroyed mail/2.eml",
+        "already missing files/b.pdf",
+        "Files: 3 destroyed, 1 already missing, 0 restored. Families: 0 on hold, 0 needing attention.",
+      ]),
+    }
+
+    expect files_in("") == ["mail/3.eml"]
+    expect run_command(run).stdout.starts_with("Files: 0 destroyed, 0 already missing")
+  })
+}
+
+test "a hold on an attachment keeps its family until it's released" {
+  with_office(() => {
+    add_row("holds.csv", "H1,document,A1")
+    expect run_command(run).stdout.contains("keep M1: hold H1 covers A1\n")
+    expect files_in("") == ["files/a.pdf", "mail/1.eml", "mail/3.eml"]
+    write_file("records/holds.csv", "hold,scope,value\n")
+    expect run_command(run).exit_code == 0 and files_in("") == ["mail/3.eml"]
+  })
+}
+
+test "a family that can't be set aside whole is put back, and the others go on" {
+  with_office(() => {
+    write_file("store/disk2/c.pdf", "far")
+    main_host().edit_disk(disk => {
+      disk.folders["store/disk2"] = true
+      disk.mount("store/disk2")
+    })
+
+    add_row("catalog.csv", "A3,disk2/c.pdf,mail,2019-03-01,,M1")
+    outcome = run_command(run)
+    expect outcome.exit_code == 1
+    expect outcome.stdout.starts_with("blocked M1: disk2/c.pdf can't be set aside")
+    expect files_in("") == ["disk2/c.pdf", "files/a.pdf", "mail/1.eml", "mail/3.eml"]
+  })
+}
+
+test "a missing file that turns up is destroyed, but one in a destroyed file's place isn't" {
+  with_office(() => {
+    _ = run_command(run)
+    write_file("store/files/b.pdf", "found")
+    write_file("store/mail/1.eml", "another")
+    expect run_command(run) == CommandResult {
+      exit_code: 1,
+      stdout: lines([
+        "destroyed files/b.pdf",
+        "blocked M1: M1 was destroyed, but there's a file at its path again (2 of 2 files already destroyed)",
+        "Files: 1 destroyed, 0 already missing, 0 restored. Families: 0 on hold, 1 needing attention.",
+      ]),
+    }
+  })
+}
+
+test "a plan changes nothing" {
+  with_office(
+    () => expect run_command("plan store records").exit_code == 0 and files_in("") == all_files
+  )
+}
+
+test "two commands at once act as if one ran after the other" {
+  with_office(
+    () => check_concurrent(
+      run,
+      each(run, "plan store records"),
+      reads: ["plan store records"],
+      busy: ["another command is using the store"],
+    )
+  )
+}
