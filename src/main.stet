@@ -4,6 +4,7 @@ import io
 import system
 import time { Date }
 import ./agenda
+import ./certificate { Certificate }
 import ./disposal { Session }
 import ./journal { History }
 import ./records { Source }
@@ -16,7 +17,8 @@ data Options { command: Command }
 
 type Command =
   | plan(store: cli.File, records: cli.File, PlanOptions)  // show what a run would do
-  | run(store: cli.File, records: cli.File, RunOptions)    // destroy the families that are due
+  | run(store: cli.File, records: cli.File, RunOptions)  // destroy the families that are due
+  | certificate(store: cli.File)  // list what was destroyed, and what was already missing
 
 data PlanOptions {
   on: Date?,                    // plan for this day instead of today
@@ -59,6 +61,13 @@ fn run(path: Path, source: Source) -> u8 {
   if session.tally.needing_attention > 0 { 1 } else { 0 }
 }
 
+fn show_certificate(path: Path) -> u8 {
+  root = io.Folder.open_to_read(path)
+  _lock = store.lock(root, is_shared: true)
+  Certificate.of(finished_history(root).ledger).print(io.real_path(path), Clock.now())
+  0
+}
+
 fn perform(command: Command) -> u8 {
   today = time.date(Clock.now())
   match command {
@@ -72,6 +81,7 @@ fn perform(command: Command) -> u8 {
     :run(root, records, RunOptions { allow_unmatched_holds }) => {
       run(root.path(), Source { folder: records.path(), today, allow_unmatched_holds })
     }
+    :certificate(root) => show_certificate(root.path())
   }
 }
 

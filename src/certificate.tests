@@ -1,0 +1,56 @@
+import codec
+import sha256
+import server/scenarios { run_command, write_file }
+import ./office { add_row, lines, with_office }
+
+with scenarios
+
+fn hash(text: Str) -> Text { codec.hex(sha256.sha256(text)) }
+
+// The simulated clock starts just after 09:00, so this leaves out the seconds.
+fn certificate_text() -> Text {
+  outcome = run_command("certificate store")
+  expect outcome.exit_code == 0
+  outcome.stdout.lines().map(line => "{line.cut_text("T09:00:").0}\n").join("")
+}
+
+test "a certificate tells destroyed files from those that were missing, however many runs it took" {
+  with_office(() => {
+    add_row("holds.csv", each("", "H1,document,M2"))
+    _ = run_command("run store records")
+    write_file("records/holds.csv", "hold,scope,value\n")
+    _ = run_command("run store records")
+    expect certificate_text() == lines([
+      "CERTIFICATE OF DESTRUCTION",
+      "Store: /here/store",
+      "Issued: 2027-03-01",
+      "",
+      "Destroyed: 3 files",
+      "  mail/1.eml id=M1 family=M1 class=mail dated=2019-03-01 bytes=3 sha256={hash("one")} destroyed-at=2027-03-01",
+      "  files/a.pdf id=A1 family=M1 class=mail dated=2019-03-01 bytes=8 sha256={hash("attached")} destroyed-at=2027-03-01",
+      "  mail/2.eml id=M2 family=M2 class=mail dated=2020-05-01 bytes=3 sha256={hash("two")} destroyed-at=2027-03-01",
+      "",
+      "Already missing, and not destroyed by this program: 1 file",
+      "  files/b.pdf id=A2 family=M2 class=mail dated=2020-05-01 found-missing-at=2027-03-01",
+    ])
+  })
+}
+
+test "a missing file that turns up and is destroyed is listed only as destroyed" {
+  with_office(() => {
+    _ = run_command("run store records")
+    write_file("store/files/b.pdf", "found")
+    _ = run_command("run store records")
+    text = certificate_text()
+    expect text.contains("Destroyed: 4 files") and text.count("files/b.pdf") == 1
+  })
+}
+
+test "a file's name can't forge a line" {
+  with_office(() => {
+    write_file("store/x\n  forged", "x")
+    add_row("catalog.csv", "X1,\"x\n  forged\",mail,2001-01-01,,")
+    _ = run_command("run store records")
+    expect certificate_text().contains(`  "x\u{a}  forged" id=X1 `)
+  })
+}
