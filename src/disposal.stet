@@ -22,14 +22,27 @@ data Span { start: Size, end: Size }
 // A batch, and what the survey saw of each of its items.
 data Work { batch: Batch, families: List<Span>, surveyed: List<io.Stat?> }
 
+// Recovers first. Recovery destroys nothing: it puts back whatever survived, so that the run that
+// follows decides afresh, with the holds as they are now.
 pub fn Session.open(path: Path) -> Session {
   root = io.Folder.open_to_edit(path)
   lock = store.lock(root, is_shared: false)
-  history = journal.load(root)
-  if history.unfinished is not none { fail Refusal { message: "a run was interrupted" } }
-  journal.prepare(root)
-  aside.prepare(root)
-  Session { aside: Aside.open(root), history, lock, tally: Tally.new() }
+  var history = journal.load(root)
+  unfinished = history.unfinished.take()
+
+  // If the folder of an open batch has been moved away, an empty one would say that all is deleted.
+  if unfinished is none {
+    journal.prepare(root)
+    aside.prepare(root)
+  }
+
+  var session = Session { aside: Aside.open(root), history, lock, tally: Tally.new() }
+  if unfinished is some(batch) { session.close(batch) }
+  if not session.aside.slots().is_empty() {
+    fail Refusal { message: "{aside_folder} has files that the journal doesn't account for" }
+  }
+
+  session
 }
 
 pub fn Session.run(edit self, path: Path, source: Source) {
@@ -73,6 +86,16 @@ fn slot_of(batch: Batch, at: Size) -> Text { "{batch.number}-{at}" }
 
 fn Session.dispose_of(edit self, take work: Work) {
   journal.save(@aside.root, work.batch)
+  @set_aside_and_destroy(edit work) catch e {
+    // If this fails too, the batch stays open for recovery, and the first failure says why.
+    @close(take work.batch) catch _ {}
+    fail e
+  }
+
+  @close(take work.batch)
+}
+
+fn Session.set_aside_and_destroy(edit self, edit work: Work) {
   var ready = List<Span>()
   for family in copy work.families {
     set_aside(@aside, edit work, family) catch e {
@@ -87,7 +110,6 @@ fn Session.dispose_of(edit self, take work: Work) {
   @aside.sync_folders_of(work.batch.items.map(item => item.path))
   journal.save(@aside.root, work.batch)
   for family in ready { destroy(@aside, edit work.batch, family) }
-  @close(take work.batch)
 }
 
 // Marks the family's files as aside only if all of them are. Otherwise those that were moved go
@@ -134,23 +156,14 @@ fn destroy(aside: Aside, edit batch: Batch, family: Span) {
   }
 }
 
-// Records what's gone, and puts back what isn't.
+// Records what's gone, and puts back what isn't. It can be stopped and repeated at any point.
 fn Session.close(edit self, take batch: Batch) {
   @aside.sync()  // A deletion isn't recorded while a power cut could still undo it.
-  slots = @aside.slots()
-  survivors = List.filled_by(batch.items.size, at => at).filter(at => slots.has(slot_of(batch, at)))
-  for at in 0..batch.items.size {
-    batch.items[at].state =
-      batch.items[at].state.settled(slots.has(slot_of(batch, at)), Clock.now())
-  }
-
+  survivors = settle(@aside, edit batch)
   if not survivors.is_empty() {
     // Without this record, a file that has gone back would look as if it had been deleted.
     journal.save(@aside.root, batch)
-    for at in survivors {
-      @aside.put_back(slot_of(batch, at), batch.items[at].path)
-      @tally.note_restored(batch.items[at])
-    }
+    @put_back(batch, survivors)
   }
 
   @aside.sync_folders_of(batch.items.filter(item => item.state is :kept).map(item => item.path))
@@ -159,4 +172,41 @@ fn Session.close(edit self, take batch: Batch) {
   journal.save(@aside.root, batch)
   for item in batch.items { @tally.note_outcome(item) }
   @history.add_closed(batch)
+}
+
+// Gives each item its final state, and returns the positions of those that are still aside.
+fn settle(aside: Aside, edit batch: Batch) -> List<Size> {
+  slots = aside.slots()
+  var survivors = List<Size>()
+  for at in 0..batch.items.size {
+    is_aside = slots.has(slot_of(batch, at))
+    if is_aside { survivors.push(at) }
+    edit item = batch.items[at]
+    survives = is_aside or (item.state is :aside(content) and aside.is_back(item.path, content))
+    item.state = item.state.settled(survives, Clock.now())
+  }
+
+  survivors
+}
+
+// One file that can't go back doesn't hold up the others, but it keeps the batch open.
+fn Session.put_back(edit self, batch: Batch, survivors: [Size]) {
+  var stranded = 0
+  for at in survivors {
+    slot = slot_of(batch, at)
+    @aside.put_back(slot, batch.items[at].path) catch e {
+      report.print_stranded(batch.items[at], "{aside_folder}/{slot}", e.reason)
+      stranded += 1
+      continue
+    }
+
+    @tally.note_restored(batch.items[at])
+  }
+
+  if stranded > 0 {
+    fail Refusal {
+      message: "{stranded.with_noun("file", "files")} couldn't be put back. "
+        + "Clear the way, and use `dispose recover`",
+    }
+  }
 }

@@ -1,9 +1,7 @@
 import server/scenarios { CommandResult, check_concurrent, main_host, run_command, write_file }
-import ./office { add_row, all_files, files_in, lines, with_office }
+import ./office { add_row, all_files, files_in, lines, run, with_office }
 
 with scenarios
-
-const run = "run store records"
 
 test "a run destroys what's due, and the next has nothing to do" {
   with_office(() => {

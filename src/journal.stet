@@ -13,7 +13,10 @@ pub data History { ledger: Ledger, closed_count: Size, unfinished: Batch? }
 
 fn file_of(number: Int) -> Text { "{journal_folder}/{number.zero_pad(6)}.json" }
 
-pub fn prepare(root: io.Folder) { root.make_folders(journal_folder, mode: 0o700) }
+pub fn prepare(root: io.Folder) {
+  root.make_folders(journal_folder, mode: 0o700)
+  root.sync(journal_folder)  // The last run may have been stopped before its last save was durable.
+}
 
 pub fn save(root: io.Folder, batch: Batch) {
   root.save(file_of(batch.number), json.encode(batch) + "\n")

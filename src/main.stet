@@ -18,6 +18,7 @@ data Options { command: Command }
 type Command =
   | plan(store: cli.File, records: cli.File, PlanOptions)  // show what a run would do
   | run(store: cli.File, records: cli.File, RunOptions)  // destroy the families that are due
+  | recover(store: cli.File)  // settle an interrupted run, and destroy nothing more
   | certificate(store: cli.File)  // list what was destroyed, and what was already missing
 
 data PlanOptions {
@@ -61,6 +62,11 @@ fn run(path: Path, source: Source) -> u8 {
   if session.tally.needing_attention > 0 { 1 } else { 0 }
 }
 
+fn recover(path: Path) -> u8 {
+  Console.print(Session.open(path).tally.files_summary())
+  0
+}
+
 fn show_certificate(path: Path) -> u8 {
   root = io.Folder.open_to_read(path)
   _lock = store.lock(root, is_shared: true)
@@ -81,6 +87,7 @@ fn perform(command: Command) -> u8 {
     :run(root, records, RunOptions { allow_unmatched_holds }) => {
       run(root.path(), Source { folder: records.path(), today, allow_unmatched_holds })
     }
+    :recover(root) => recover(root.path())
     :certificate(root) => show_certificate(root.path())
   }
 }

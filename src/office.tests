@@ -1,6 +1,8 @@
 // A small department for the tests that run the real main on a simulated machine, whose date is
 // 2027-03-01.
-import server/scenarios { main_host, read_file, write_file }
+import io
+import sim
+import server/scenarios { main_host, read_file, run_command, write_file }
 import ./main
 
 pub const catalog_header = "id,path,class,date,custodian,parent\n"
@@ -15,22 +17,27 @@ pub const catalog_rows = """
 
   """
 
+pub const run = "run store records"
+
+const documents: List<(Text, Text)> = [
+  ("files/a.pdf", "attached"),
+  ("mail/1.eml", "one"),
+  ("mail/2.eml", "two"),
+  ("mail/3.eml", "three"),
+]
+
 pub fn with_office(scene: fn()) {
-  catalog = catalog_header + catalog_rows
-  scenarios.run(
-    main.main,
-    autostart: false,
-    files: [
-      ("records/catalog.csv", catalog),
-      ("records/retention.csv", "class,keep\nmail,3 years\ndeed,forever\n"),
-      ("records/holds.csv", "hold,scope,value\n"),
-      ("store/mail/1.eml", "one"),
-      ("store/files/a.pdf", "attached"),
-      ("store/mail/2.eml", "two"),
-      ("store/mail/3.eml", "three"),
-    ],
-    scene,
-  )
+  scenarios.run(main.main, autostart: false, () => {
+    write_file("records/catalog.csv", catalog_header + catalog_rows)
+    write_file("records/retention.csv", "class,keep\nmail,3 years\ndeed,forever\n")
+    write_file("records/holds.csv", "hold,scope,value\n")
+    fill_store()
+    scene()
+  })
+}
+
+fn fill_store() {
+  for (path, text) in documents { write_file("store/{path}", text) }
 }
 
 pub fn add_row(file: Str, row: Str) {
@@ -54,3 +61,51 @@ pub fn files_in(folder: Str) -> List<Text> {
     })
     .sorted()
 }
+
+// The paths in each part of the certificate, sorted.
+pub data Listed { destroyed: List<Text>, missing: List<Text> }
+
+pub fn certified() -> Listed {
+  outcome = run_command("certificate store")
+  expect outcome.exit_code == 0
+  (destroyed, missing) = outcome.stdout.cut_text("\nAlready missing")
+  Listed {
+    destroyed: paths_in(destroyed),
+    missing: paths_in(missing else panic("it has both parts")),
+  }
+}
+
+fn paths_in(section: Str) -> List<Text> {
+  section.lines().filter_map(line => copy (try line.strip_prefix("  ")).cut(' ').0).sorted()
+}
+
+// Each of the office's files is either where it was, as it was, or gone and listed once.
+pub fn expect_exact_account() {
+  present = files_in("")
+  listed = certified()
+  expect (present + listed.destroyed).sorted() == all_files
+  expect listed.missing.all(path => path == "files/b.pdf") and listed.missing.size <= 1
+  for (path, text) in documents {
+    if present.has(path) { expect read_file("store/{path}") == text }
+  }
+}
+
+// Runs the command, and pauses it just before one of its file operations to call `meanwhile` with
+// its process. Returns false if the command ended before that operation.
+pub fn interrupt(command: Str, operation: Int, meanwhile: concurrent fn(Int)) -> Bool {
+  (_, paused) = sim.pause_at_file_operation(operation, 1m, () => run_command(command), meanwhile)
+  paused is not none
+}
+
+// Leaves the store as a run leaves it that's killed at the first point where this is true.
+pub fn kill_run_when(is_time: fn() -> Bool) {
+  for operation in 1..=max_operations {
+    expect interrupt(run, operation, process => sim.kill(process))
+    if is_time() { return }
+    main_host().run_function(() => io.remove_tree("store") catch e { panic("{e}") })
+    fill_store()
+  }
+}
+
+// No command in these tests makes this many file operations.
+pub const max_operations = 250

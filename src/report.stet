@@ -1,4 +1,5 @@
 // The lines that tell the operator what happens to each family.
+import system { FsError }
 import ./account { Item }
 import ./agenda { Family }
 import ./plan { Objection, Plan }
@@ -48,9 +49,16 @@ pub fn Tally.note_left(edit self, plan: Plan, family: Family) {
   Console.print(describe(plan, family))
 }
 
+pub fn Tally.files_summary(self) -> Text {
+  "Files: {@destroyed} destroyed, {@missing} already missing, {@restored} restored."
+}
+
 pub fn Tally.summary(self) -> Text {
-  "Files: {@destroyed} destroyed, {@missing} already missing, {@restored} restored. "
-    + "Families: {@held} on hold, {@needing_attention} needing attention."
+  "{@files_summary()} Families: {@held} on hold, {@needing_attention} needing attention."
+}
+
+pub fn print_stranded(item: Item, place: Str, reason: FsError) {
+  Console.print("can't restore {shown(item.path)} from {place}: {reason}")
 }
 
 pub fn describe(plan: Plan, family: Family) -> Text {

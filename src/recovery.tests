@@ -1,0 +1,144 @@
+import io
+import sim
+import server/scenarios { main_host, power_loss, read_file, remove_file, run_command, write_file }
+import ./office {
+  Listed, add_row, all_files, certified, expect_exact_account, files_in, interrupt, kill_run_when,
+  lines, max_operations, run, with_office,
+}
+
+with scenarios
+
+fn expect_finished() {
+  expect run_command(run).exit_code == 0
+  expect files_in("") == ["mail/3.eml"]
+  expect certified()
+    == Listed { destroyed: ["files/a.pdf", "mail/1.eml", "mail/2.eml"], missing: ["files/b.pdf"] }
+}
+
+test "whatever fails, the next run finishes with an exact certificate" {
+  with_office(() => {
+    _ = simulate(() => run_command(run))
+    expect_finished()
+  })
+}
+
+test "whatever fails, recovery leaves an exact account that outlasts a power cut" {
+  with_office(() => {
+    _ = simulate(() => run_command(run))
+    expect run_command("recover store").exit_code == 0
+    power_loss()
+    main_host().start()
+    expect_exact_account()
+  })
+}
+
+// Says whether these contents are anywhere in the store, even aside.
+fn survives(text: Str) -> Bool { files_in("").any(path => read_file("store/{path}") == text) }
+
+test "wherever a run is killed, a hold that arrives saves all that's left of its family" {
+  with_office(() => {
+    operation = each(1..=max_operations)
+    was_killed = interrupt(run, operation, process => sim.kill(process))
+    if operation == max_operations { expect not was_killed }
+
+    (has_mail, has_attachment) = (survives("one"), survives("attached"))
+    add_row("holds.csv", "H1,document,A1")
+    expect run_command(run).exit_code == 0
+    expect files_in("").has("mail/1.eml") == has_mail
+    expect files_in("").has("files/a.pdf") == has_attachment
+    expect not files_in("").has("mail/2.eml")
+    expect_exact_account()
+  })
+}
+
+fn is_all_aside() -> Bool {
+  (read_file("store/.dispose/journal/000001.json") else "").contains("sha256")
+}
+
+fn has_deleted_one() -> Bool { not survives("one") }
+
+test "a family that's aside and intact is restored for a new hold" {
+  with_office(() => {
+    kill_run_when(is_all_aside)
+    expect files_in(".dispose/aside/").size == 3
+    add_row("holds.csv", "H1,custodian,Ann")
+    expect run_command(run).stdout == lines([
+      "restored mail/1.eml",
+      "restored files/a.pdf",
+      "restored mail/2.eml",
+      "keep M1: hold H1 covers M1",
+      "keep M2: hold H1 covers M2",
+      "Files: 0 destroyed, 0 already missing, 3 restored. Families: 2 on hold, 0 needing attention.",
+    ])
+
+    expect files_in("") == all_files
+  })
+}
+
+test "a deletion that wasn't recorded is certified, and its family is reported as broken" {
+  with_office(() => {
+    kill_run_when(has_deleted_one)
+    expect run_command("certificate store").stderr
+      == "dispose: a run was interrupted, so use `dispose recover` first\n"
+    add_row("holds.csv", "H1,document,A1")
+    expect run_command(run).stdout
+      .contains("keep M1: hold H1 covers A1 (1 of 2 files already destroyed)")
+    expect run_command("certificate store").stdout.count("destroyed-by=") == 1
+    expect certified().destroyed == ["mail/1.eml", "mail/2.eml"]
+  })
+}
+
+test "whatever fails during recovery, a restored file isn't taken for a destroyed one" {
+  with_office(() => {
+    kill_run_when(has_deleted_one)
+    _ = simulate(() => run_command("recover store"))
+    expect run_command("recover store").exit_code == 0
+
+    // The killed run's one deletion wasn't synced, so a power cut may have undone it.
+    expect certified().destroyed.size == if survives("one") { 0 } else { 1 }
+    expect_exact_account()
+  })
+}
+
+test "files are restored even if the records can't be read" {
+  with_office(() => {
+    kill_run_when(is_all_aside)
+    add_row("holds.csv", "H1,persn,Ann")
+    expect run_command(run).exit_code == 2 and files_in("") == all_files
+  })
+}
+
+test "a file whose path has been taken waits aside, and nothing more is destroyed" {
+  with_office(() => {
+    kill_run_when(is_all_aside)
+    write_file("store/mail/1.eml", "newcomer")
+    outcome = run_command(run)
+    expect outcome.exit_code == 2
+    expect outcome.stdout.starts_with("can't restore mail/1.eml from .dispose/aside/1-0")
+    expect files_in("") == [".dispose/aside/1-0"] + all_files and survives("newcomer")
+    remove_file("store/mail/1.eml")
+    expect run_command("recover store").exit_code == 0 and files_in("") == all_files
+    expect_exact_account()
+  })
+}
+
+fn move(from: Path, to: Path) {
+  main_host().run_function(() => io.rename(from, to) catch e { panic("{e}") })
+}
+
+test "a file that someone moved back by hand isn't certified as destroyed" {
+  with_office(() => {
+    kill_run_when(is_all_aside)
+    move("store/.dispose/aside/1-0", "store/mail/1.eml")
+    expect run_command("recover store").exit_code == 0 and certified().destroyed.is_empty()
+  })
+}
+
+test "nothing is certified or destroyed once the journal or the aside folder has been taken away" {
+  with_office(() => {
+    kill_run_when(is_all_aside)
+    move("store/.dispose/{each("aside", "journal")}", "taken")
+    expect run_command(run).exit_code == 2
+    expect not run_command("certificate store").stdout.contains("sha256")
+  })
+}
