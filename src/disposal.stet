@@ -5,13 +5,18 @@ import ./account { Batch, Content, Destruction, Item }
 import ./agenda { Family, Member }
 import ./aside { Aside, Unfit, aside_folder }
 import ./journal { History }
-import ./records { Source }
+import ./records { Reading, Source }
 import ./report { Tally }
 import ./store
 import ./wording { Refusal, shown }
 
 // A batch is full at this many files, though a family is never split.
 const batch_size = 1000
+
+// A run gives up once this many plans in a row have gone out of date before anything was done.
+const max_stale_plans = 5
+
+data RecordsChanged {}
 
 // The right to change one store, which other runs don't get until this is dropped.
 pub type Session { aside: Aside, history: History, lock: io.Lock, pub readonly tally: Tally }
@@ -45,13 +50,34 @@ pub fn Session.open(path: Path) -> Session {
   session
 }
 
+// When the records change, whatever is aside goes back and the run begins again.
 pub fn Session.run(edit self, path: Path, source: Source) {
-  plan = source.read_plan()
-  found = store.survey(path, plan.records.catalog.documents)
-  families = agenda.draw_up(plan, found, @history.ledger)
+  var stale_plans = 0
+  while stale_plans < max_stale_plans {
+    disposed_before = @tally.disposed()
+    @plan_and_dispose(path, source) catch RecordsChanged(_) {
+      stale_plans = if @tally.disposed() > disposed_before { 0 } else { stale_plans + 1 }
+      @tally.note_new_plan()
+      continue
+    }
+
+    return
+  }
+
+  fail Refusal { message: "the records keep changing, so try again when they're quiet" }
+}
+
+fn Session.plan_and_dispose(edit self, path: Path, source: Source) {
+  var reading = source.read()
+  found = store.survey(path, reading.plan.records.catalog.documents)
+  families = agenda.draw_up(reading.plan, found, @history.ledger)
   var next: Size = 0
-  while gather(families, edit next, @history.closed_count + 1) is some(work) { @dispose_of(work) }
-  for family in families { @tally.note_left(plan, family) }
+  while gather(families, edit next, @history.closed_count + 1) is some(work) {
+    if not reading.is_current() { fail RecordsChanged {} }
+    @dispose_of(work, source, edit reading)
+  }
+
+  for family in families { @tally.note_left(reading.plan, family) }
 }
 
 // Makes a batch of the due families from `next` on, or returns none if there are no more.
@@ -84,18 +110,22 @@ fn Work.add(edit self, family: Str, members: [Member]) {
 
 fn slot_of(batch: Batch, at: Size) -> Text { "{batch.number}-{at}" }
 
-fn Session.dispose_of(edit self, take work: Work) {
+fn Session.dispose_of(edit self, take work: Work, source: Source, edit reading: Reading) {
   journal.save(@aside.root, work.batch)
-  @set_aside_and_destroy(edit work) catch e {
-    // If this fails too, the batch stays open for recovery, and the first failure says why.
-    @close(take work.batch) catch _ {}
+  @set_aside_and_destroy(edit work, source, edit reading) catch e {
+    @close(take work.batch)
     fail e
   }
 
   @close(take work.batch)
 }
 
-fn Session.set_aside_and_destroy(edit self, edit work: Work) {
+fn Session.set_aside_and_destroy(
+  edit self,
+  edit work: Work,
+  source: Source,
+  edit reading: Reading,
+) {
   var ready = List<Span>()
   for family in copy work.families {
     set_aside(@aside, edit work, family) catch e {
@@ -109,7 +139,10 @@ fn Session.set_aside_and_destroy(edit self, edit work: Work) {
   @aside.sync()
   @aside.sync_folders_of(work.batch.items.map(item => item.path))
   journal.save(@aside.root, work.batch)
-  for family in ready { destroy(@aside, edit work.batch, family) }
+  for family in ready {
+    _lock = source.lock()
+    destroy(@aside, edit work.batch, family, edit reading)
+  }
 }
 
 // Marks the family's files as aside only if all of them are. Otherwise those that were moved go
@@ -145,8 +178,13 @@ fn move_and_examine(aside: Aside, path: Str, slot: Str, surveyed: io.Stat?) -> C
   }
 }
 
-fn destroy(aside: Aside, edit batch: Batch, family: Span) {
+fn destroy(aside: Aside, edit batch: Batch, family: Span, edit reading: Reading) {
   for at in family.start..family.end {
+    if not reading.plan.clears(batch.items[at].id, batch.items[at].path) {
+      panic("a batch only has what its plan has cleared")
+    }
+
+    if not reading.is_current() { fail RecordsChanged {} }
     batch.items[at].state = if batch.items[at].state is :aside(content) {
       aside.delete(slot_of(batch, at))
       :destroyed(Destruction { content, at: Clock.now(), is_inferred: false })

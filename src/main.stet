@@ -44,11 +44,19 @@ fn finished_history(root: io.Folder) -> History {
   history
 }
 
+// Each of the two folders has a lock of its own, so with one folder we'd wait for ourselves.
+fn check_apart(path: Path, source: Source) {
+  if io.is_same_file(path, source.folder) {
+    fail Refusal { message: "the records need a folder of their own, apart from the store's top" }
+  }
+}
+
 fn show_plan(path: Path, source: Source) -> u8 {
+  check_apart(path, source)
   root = io.Folder.open_to_read(path)
   _lock = store.lock(root, is_shared: true)
   history = finished_history(root)
-  plan = source.read_plan()
+  plan = source.read().plan
   found = store.survey(path, plan.records.catalog.documents)
   families = agenda.draw_up(plan, found, history.ledger)
   for family in families { Console.print(report.describe(plan, family)) }
@@ -56,6 +64,7 @@ fn show_plan(path: Path, source: Source) -> u8 {
 }
 
 fn run(path: Path, source: Source) -> u8 {
+  check_apart(path, source)
   var session = Session.open(path)
   session.run(path, source)
   Console.print(session.tally.summary())

@@ -62,6 +62,9 @@ pub fn files_in(folder: Str) -> List<Text> {
     .sorted()
 }
 
+// Says whether these contents are anywhere in the store, even aside.
+pub fn survives(text: Str) -> Bool { files_in("").any(path => read_file("store/{path}") == text) }
+
 // The paths in each part of the certificate, sorted.
 pub data Listed { destroyed: List<Text>, missing: List<Text> }
 
@@ -90,22 +93,34 @@ pub fn expect_exact_account() {
   }
 }
 
-// Runs the command, and pauses it just before one of its file operations to call `meanwhile` with
-// its process. Returns false if the command ended before that operation.
-pub fn interrupt(command: Str, operation: Int, meanwhile: concurrent fn(Int)) -> Bool {
-  (_, paused) = sim.pause_at_file_operation(operation, 1m, () => run_command(command), meanwhile)
-  paused is not none
+// Starts a run, and pauses it just before one of its file operations to call `meanwhile` with its
+// process. Returns that call's result, or none if the run ended before that operation. The pause
+// is short, because `meanwhile` may wait for the run's lock, and a read that's paused for long
+// fails.
+pub fn interrupt_run<T>(operation: Int, meanwhile: concurrent fn(Int) -> T) -> T? {
+  (_, paused) = sim.pause_at_file_operation(operation, 1s, () => run_command(run), meanwhile)
+  if operation == max_operations { expect paused is none }  // So no operation is left out.
+  paused
 }
 
-// Leaves the store as a run leaves it that's killed at the first point where this is true.
+// Leaves the store as a run leaves it that's killed at the first point where this is true. It's a
+// binary search, so the condition has to stay true from then on.
 pub fn kill_run_when(is_time: fn() -> Bool) {
-  for operation in 1..=max_operations {
-    expect interrupt(run, operation, process => sim.kill(process))
-    if is_time() { return }
-    main_host().run_function(() => io.remove_tree("store") catch e { panic("{e}") })
-    fill_store()
+  var low = 1, high = max_operations
+  while low < high {
+    middle = (low + high) / 2
+    _ = kill_fresh_run(middle)
+    if is_time() { high = middle } else { low = middle + 1 }
   }
+
+  expect kill_fresh_run(low) and is_time()
 }
 
-// No command in these tests makes this many file operations.
+fn kill_fresh_run(operation: Int) -> Bool {
+  main_host().run_function(() => io.remove_tree("store") catch e { panic("{e}") })
+  fill_store()
+  interrupt_run(operation, process => sim.kill(process)) is not none
+}
+
+// No run in these tests makes this many file operations.
 pub const max_operations = 250

@@ -2,8 +2,8 @@ import io
 import sim
 import server/scenarios { main_host, power_loss, read_file, remove_file, run_command, write_file }
 import ./office {
-  Listed, add_row, all_files, certified, expect_exact_account, files_in, interrupt, kill_run_when,
-  lines, max_operations, run, with_office,
+  Listed, add_row, all_files, certified, expect_exact_account, files_in, interrupt_run,
+  kill_run_when, lines, max_operations, run, survives, with_office,
 }
 
 with scenarios
@@ -32,15 +32,9 @@ test "whatever fails, recovery leaves an exact account that outlasts a power cut
   })
 }
 
-// Says whether these contents are anywhere in the store, even aside.
-fn survives(text: Str) -> Bool { files_in("").any(path => read_file("store/{path}") == text) }
-
 test "wherever a run is killed, a hold that arrives saves all that's left of its family" {
   with_office(() => {
-    operation = each(1..=max_operations)
-    was_killed = interrupt(run, operation, process => sim.kill(process))
-    if operation == max_operations { expect not was_killed }
-
+    _ = interrupt_run(each(1..=max_operations), process => sim.kill(process))
     (has_mail, has_attachment) = (survives("one"), survives("attached"))
     add_row("holds.csv", "H1,document,A1")
     expect run_command(run).exit_code == 0

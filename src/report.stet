@@ -36,6 +36,13 @@ pub fn Tally.note_blocked(edit self, family: Str, why: Str) {
   Console.print("blocked {shown(family)}: {why}")
 }
 
+pub fn Tally.note_new_plan(edit self) {
+  @needing_attention = 0  // The new plan tries those families again.
+  Console.print("the records have changed, so they're being read again")
+}
+
+pub fn Tally.disposed(self) -> Int { @destroyed + @missing }
+
 // Says nothing of a family that just isn't due yet.
 pub fn Tally.note_left(edit self, plan: Plan, family: Family) {
   if family.course is :keep(Objection { reason: :held(_), .. }) {

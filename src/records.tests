@@ -1,0 +1,68 @@
+// Changes to the records while a run is under way.
+import io
+import tasks
+import server/scenarios { main_host, read_file, run_command, start_command, wait, write_file }
+import ./office {
+  add_row, all_files, expect_exact_account, files_in, interrupt_run, max_operations, run, survives,
+  with_office,
+}
+
+with scenarios
+
+type Protection = hold | permanent_attachment | longer_period
+
+fn protect_m1(how: Protection) {
+  match how {
+    :hold => add_row("holds.csv", "H1,document,A1")
+    :permanent_attachment => add_row("catalog.csv", "D1,deed.pdf,deed,2001-01-01,,A1")
+    :longer_period => write_file("records/retention.csv", "class,keep\nmail,30 years\n")
+  }
+}
+
+fn count_of_m1() -> Int { ["one", "attached"].count(text => survives(text)) }
+
+// Only a deletion whose check has just passed can still go ahead.
+test "whenever a family becomes protected, at most one more of its files goes" {
+  with_office(() => {
+    how = each(Protection.all)
+    left = interrupt_run(each(1..=max_operations), _ => {
+      protect_m1(how)
+      count_of_m1()
+    })
+
+    expect count_of_m1() >= (left else return) - 1
+    expect_exact_account()
+  })
+}
+
+test "whenever a hold is placed under the folder's lock, its family is whole or gone, and stays so" {
+  with_office(() => {
+    paused = interrupt_run(each(1..=max_operations), _ => {
+      _lock = main_host().run_function(() => io.lock("records/") catch e { panic("{e}") })
+      protect_m1(:hold)
+      count_of_m1()
+    })
+
+    left = paused else return
+    expect left is 0 | 2 and count_of_m1() == left
+    expect not survives("two")
+    expect_exact_account()
+  })
+}
+
+test "a run gives up, and puts everything back, if the records never stop changing" {
+  with_office(() => {
+    process = start_command(run)
+    for _ in 0..2000 {
+      add_row("holds.csv", "")
+      wait(1ms)
+    }
+
+    expect process.wait_for_exit(1m) == 2 and process.stderr().contains("keep changing")
+    expect files_in("") == all_files
+  })
+}
+
+test "the records can't be the store's own folder" {
+  with_office(() => expect run_command("run records records").exit_code == 2)
+}

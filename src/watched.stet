@@ -1,0 +1,52 @@
+// A file that people edit during a run, with a quick way to ask whether it's still as we read it.
+import file_details
+import io
+import system { FileTime }
+import tasks
+import ./wording { Refusal }
+
+// Two edits within one tick of the disk's clock can leave the same stamp. No disk's is longer.
+const clock_tick = 2s
+
+const writer_wait = 10s
+
+data Stamp { device: Int, inode: Int, size: Int, changed: FileTime }
+
+pub type Watched {
+  path: Path,
+  pub readonly text: Text,
+  stamp: Stamp?,
+  stamped_at: MonotonicTime,
+  is_stamp_enough: Bool,
+}
+
+pub fn Watched.read(path: Path) -> Watched {
+  // A file that's half written may lack the rows that matter. A writer that comes after the wait
+  // changes the file, which `is_current` notices.
+  deadline = Clock.monotonic() + writer_wait
+  loop {
+    stamp = stamp_of(path)
+    stamped_at = Clock.monotonic()
+    if io.is_open_for_writing(path) != true {
+      return Watched { path, text: io.read_text(path), stamp, stamped_at, is_stamp_enough: false }
+    }
+
+    if stamped_at >= deadline or tasks.sleep(20ms) is not :woke {
+      fail Refusal { message: "another program is writing {path.display()}" }
+    }
+  }
+}
+
+pub fn Watched.is_current(edit self) -> Bool {
+  if stamp_of(@path) != @stamp { return false }
+  if @is_stamp_enough { return true }
+  has_tick_passed = Clock.monotonic() - @stamped_at > clock_tick
+  if io.read(@path) != @text.bytes { return false }
+  @is_stamp_enough = has_tick_passed
+  true
+}
+
+fn stamp_of(path: Path) -> Stamp? {
+  found = try file_details.metadata(path, follow: true)
+  Stamp { device: found.device, inode: found.inode, size: found.size, changed: found.changed }
+}
