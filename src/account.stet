@@ -41,6 +41,7 @@ pub fn State.settled(self, survives: Bool, now: Moment) -> State {
 
 // The documents that were destroyed or found missing, by `key_of` their ids.
 pub type Ledger { pub readonly entries: Map<Text, Item> }
+  claim every key, item in @entries { key == key_of(item.id) }
 
 pub data DestroyedTwice { id: Text }
 

@@ -5,6 +5,16 @@ import ./wording { shown }
 pub data Certificate { destroyed: List<Item>, missing: List<Item> }
 
 pub fn Certificate.of(ledger: Ledger) -> Certificate {
+  claim every _, item in ledger.entries {
+    result.destroyed.has(item) == (item.state is :destroyed(_))
+      and result.missing.has(item) == (item.state is :missing(_))
+  }
+
+  claim every item in result.destroyed { ledger.entry(item.id) == item }
+
+  // No document is listed as destroyed twice.
+  claim every item in result.destroyed { result.destroyed.count(other => other.id == item.id) == 1 }
+
   entries = ledger.entries.values()
   Certificate {
     destroyed: entries.filter(item => item.state is :destroyed(_)),

@@ -30,6 +30,8 @@ data Work { batch: Batch, families: List<Span>, surveyed: List<io.Stat?> }
 // Recovers first. Recovery destroys nothing: it puts back whatever survived, so that the run that
 // follows decides afresh, with the holds as they are now.
 pub fn Session.open(path: Path) -> Session {
+  claim Aside.delete never called
+
   root = io.Folder.open_to_edit(path)
   lock = store.lock(root, is_shared: false)
   var history = journal.load(root)
@@ -111,6 +113,9 @@ fn Work.add(edit self, family: Str, members: [Member]) {
 fn slot_of(batch: Batch, at: Size) -> Text { "{batch.number}-{at}" }
 
 fn Session.dispose_of(edit self, take work: Work, source: Source, edit reading: Reading) {
+  // Nothing is moved until the intent is on the disk.
+  claim before Aside.move_in(_, _, _) { journal.save returned _ }
+
   journal.save(@aside.root, work.batch)
   @set_aside_and_destroy(edit work, source, edit reading) catch e {
     @close(take work.batch)
@@ -126,6 +131,11 @@ fn Session.set_aside_and_destroy(
   source: Source,
   edit reading: Reading,
 ) {
+  // The moves are made durable, then they're recorded, and only then is anything deleted.
+  claim before Aside.move_in(_, _, _) { Aside.sync never called }
+  claim before journal.save(_, _) { Aside.sync returned _ and Aside.sync_folders_of returned _ }
+  claim before Aside.delete(_, _) { journal.save returned _ }
+
   var ready = List<Span>()
   for family in copy work.families {
     set_aside(@aside, edit work, family) catch e {
@@ -179,6 +189,12 @@ fn move_and_examine(aside: Aside, path: Str, slot: Str, surveyed: io.Stat?) -> C
 }
 
 fn destroy(aside: Aside, edit batch: Batch, family: Span, edit reading: Reading) {
+  // Each deletion has a check of its own that the records are still those of the plan.
+  claim before Aside.delete(_, _) {
+    last Reading.is_current returned true
+      and Aside.delete.calls.size < Reading.is_current.calls.size
+  }
+
   for at in family.start..family.end {
     if not reading.plan.clears(batch.items[at].id, batch.items[at].path) {
       panic("a batch only has what its plan has cleared")
@@ -196,10 +212,19 @@ fn destroy(aside: Aside, edit batch: Batch, family: Span, edit reading: Reading)
 
 // Records what's gone, and puts back what isn't. It can be stopped and repeated at any point.
 fn Session.close(edit self, take batch: Batch) {
-  @aside.sync()  // A deletion isn't recorded while a power cut could still undo it.
+  // A deletion isn't recorded while a power cut could still undo it.
+  claim before journal.save(_, _) { Aside.sync returned _ }
+
+  // A file that has gone back would look as if it had been deleted, if it were still recorded as
+  // aside.
+  claim before Aside.put_back(_, _, _) {
+    last journal.save(_, saved) returned _
+      and every item in saved.items { item.state is not :aside(_) }
+  }
+
+  @aside.sync()
   survivors = settle(@aside, edit batch)
   if not survivors.is_empty() {
-    // Without this record, a file that has gone back would look as if it had been deleted.
     journal.save(@aside.root, batch)
     @put_back(batch, survivors)
   }
@@ -214,9 +239,15 @@ fn Session.close(edit self, take batch: Batch) {
 
 // Gives each item its final state, and returns the positions of those that are still aside.
 fn settle(aside: Aside, edit batch: Batch) -> List<Size> {
+  claim if succeeds {
+    every item in batch.items { item.state is not :aside(_) }
+  }
+
   slots = aside.slots()
   var survivors = List<Size>()
   for at in 0..batch.items.size {
+    invariant every item in batch.items[..at] { item.state is not :aside(_) }
+
     is_aside = slots.has(slot_of(batch, at))
     if is_aside { survivors.push(at) }
     edit item = batch.items[at]

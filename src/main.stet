@@ -4,6 +4,7 @@ import io
 import system
 import time { Date }
 import ./agenda
+import ./aside
 import ./certificate { Certificate }
 import ./disposal { Session }
 import ./journal { History }
@@ -11,6 +12,11 @@ import ./records { Source }
 import ./report
 import ./store
 import ./wording { Refusal, shown }
+
+// The claims in disposal cover every way in which a document is moved or removed.
+claim never uses aside.Aside.delete except [disposal.destroy]
+claim never uses aside.Aside.move_in except [disposal.Session.set_aside_and_destroy]
+claim never uses aside.Aside.put_back except [disposal.Session.close]
 
 // Destroys expired documents, keeps those under a legal hold, and accounts for every deletion.
 data Options { command: Command }

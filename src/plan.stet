@@ -106,6 +106,12 @@ pub fn Plan.objection(self, member: Size) -> Objection? { @objections.get(@famil
 
 // Returns true if the catalog has this document, with this file, and its family is due.
 pub fn Plan.clears(self, id: Str, path: Str) -> Bool {
+  claim if result {
+    any member, document in @records.catalog.documents {
+      document.path == path and @objection(member) is none
+    }
+  }
+
   @records.catalog.position_of(id) is some(member)
     and @records.catalog.documents[member].path == path
     and @objection(member) is none
