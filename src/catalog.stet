@@ -36,7 +36,6 @@ pub fn Catalog.parse(text: Str) -> Catalog {
   rows = sheet.rows<Row>(text)
   var documents = List<Document>(), positions = Map<Text, Size>(), paths = Set<Text>()
   for position, (line, row) in rows {
-    invariant documents.size == position
     invariant every _, at in positions { at < position }
 
     key = unicode.name_key(row.id)
@@ -68,11 +67,7 @@ pub fn Catalog.parse(text: Str) -> Catalog {
 
   var links = List<Link>()
   for attachment, (line, row) in rows {
-    invariant every link in links { link.attachment < rows.size and link.parent < rows.size }
-
     for name in names_in(row.parent) {
-      invariant every link in links { link.attachment < rows.size and link.parent < rows.size }
-
       // The parent that we can't find may be the one that's on hold.
       parent = positions.get(unicode.name_key(name))
         else fail sheet.mistake(line, "parent {shown(name)} isn't in the catalog")

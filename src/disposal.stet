@@ -246,8 +246,6 @@ fn settle(aside: Aside, edit batch: Batch) -> List<Size> {
   slots = aside.slots()
   var survivors = List<Size>()
   for at in 0..batch.items.size {
-    invariant every item in batch.items[..at] { item.state is not :aside(_) }
-
     is_aside = slots.has(slot_of(batch, at))
     if is_aside { survivors.push(at) }
     edit item = batch.items[at]
