@@ -60,10 +60,12 @@ fn check_apart(path: Path, source: Source) {
 fn show_plan(path: Path, source: Source) -> u8 {
   check_apart(path, source)
   root = io.Folder.open_to_read(path)
-  _lock = store.lock(root, is_shared: true)
+  lock = store.lock(root, is_shared: true)
   history = finished_history(root)
   plan = source.read().plan
   found = store.survey(path, plan.records.catalog.documents)
+  _ = take lock  // Someone who leaves the output open in a pager mustn't hold up a run.
+
   families = agenda.draw_up(plan, found, history.ledger)
   for family in families { Console.print(report.describe(plan, family)) }
   if families.any(report.needs_attention) { 1 } else { 0 }
@@ -84,8 +86,11 @@ fn recover(path: Path) -> u8 {
 
 fn show_certificate(path: Path) -> u8 {
   root = io.Folder.open_to_read(path)
-  _lock = store.lock(root, is_shared: true)
-  Certificate.of(finished_history(root).ledger).print(io.real_path(path), Clock.now())
+  lock = store.lock(root, is_shared: true)
+  history = finished_history(root)
+  _ = take lock
+
+  Certificate.of(history.ledger).print(io.real_path(path), Clock.now())
   0
 }
 
