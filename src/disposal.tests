@@ -1,5 +1,12 @@
-import server/scenarios { CommandResult, check_concurrent, main_host, run_command, write_file }
-import ./office { add_row, all_files, files_in, lines, run, with_office }
+import file_details
+import io
+import server/scenarios {
+  CommandResult, check_concurrent, main_host, read_file, run_command, write_file,
+}
+import ./office {
+  add_row, all_files, certified, files_in, interrupt_run, lines, max_operations, run, survives,
+  with_office,
+}
 
 with scenarios
 
@@ -77,4 +84,34 @@ test "two commands at once act as if one ran after the other" {
       busy: ["another command is using the store"],
     )
   )
+}
+
+test "whenever a folder is swapped for a link, nothing outside the store is touched" {
+  with_office(() => {
+    write_file("elsewhere/a.pdf", "outside")
+    _ = interrupt_run(each(1..=max_operations), _ => main_host().run_function(() => {
+      {
+        io.rename("store/files", "store/old-files")
+        file_details.make_symlink("../elsewhere", "store/files")
+      } catch e {
+        panic("{e}")
+      }
+    }))
+
+    expect read_file("elsewhere/a.pdf") == "outside"
+
+    // A file isn't put back through the link either, so the operator has to clear the way.
+    main_host().run_function(() => io.remove_tree("store/files") catch e { panic("{e}") })
+    expect run_command("recover store").exit_code == 0
+    expect certified().destroyed.has("files/a.pdf") == not survives("attached")
+  })
+}
+
+test "whenever a missing file turns up, it's either left or certified as destroyed" {
+  with_office(() => {
+    _ = interrupt_run(each(1..=max_operations), _ => write_file("store/files/b.pdf", "late"))
+      else return
+    expect certified().destroyed.has("files/b.pdf") == not survives("late")
+    expect certified().destroyed.has("mail/2.eml") == not survives("two")
+  })
 }

@@ -1,6 +1,6 @@
 import file_details
 import server/scenarios { CommandResult, main_host, remove_file, run_command, write_file }
-import ./office { add_row, lines, with_office }
+import ./office { add_row, all_files, files_in, lines, with_office }
 
 with scenarios
 
@@ -90,5 +90,30 @@ test "a file that would live on under another name isn't destroyed" {
     })
 
     expect_planned("blocked M1: mail/1.eml has another hard link, which would keep its contents")
+  })
+}
+
+test "an undated or permanent member keeps its family" {
+  with_office(() => {
+    add_row("catalog.csv", "U1,u,mail,,,M1\nP1,p,deed,1900-01-01,,M2")
+    expect run_command("plan store records").stdout
+      .starts_with(lines(["keep M1: U1 has no date", "keep M2: P1 is retained forever"]))
+  })
+}
+
+test "a mistake in any of the records stops a run, and names the file" {
+  with_office(() => {
+    file = each("catalog.csv", "retention.csv", "holds.csv")
+    add_row(file, "short")
+    outcome = run_command("run store records")
+    expect outcome.exit_code == 2 and outcome.stderr.starts_with("dispose: {file}: ")
+    expect files_in("") == all_files
+  })
+}
+
+test "a run can't be told that it's a later day" {
+  with_office(() => {
+    expect run_command("run store records --on 2099-01-01").exit_code == 2
+    expect files_in("") == all_files
   })
 }
