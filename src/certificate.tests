@@ -54,3 +54,10 @@ test "a file's name can't forge a line" {
     expect certificate_text().contains(`  "x\u{a}  forged" id=X1 `)
   })
 }
+
+test "a folder with no journal gets no certificate" {
+  with_office(() => {
+    outcome = run_command("certificate store")
+    expect outcome.exit_code == 2 and outcome.stdout.is_empty()
+  })
+}

@@ -18,6 +18,8 @@ pub fn prepare(root: io.Folder) {
   root.sync(journal_folder)  // The last run may have been stopped before its last save was durable.
 }
 
+pub fn exists(root: io.Folder) -> Bool { root.exists(journal_folder) }
+
 pub fn save(root: io.Folder, batch: Batch) {
   root.save(file_of(batch.number), json.encode(batch) + "\n")
 }

@@ -87,6 +87,12 @@ fn recover(path: Path) -> u8 {
 fn show_certificate(path: Path) -> u8 {
   root = io.Folder.open_to_read(path)
   lock = store.lock(root, is_shared: true)
+
+  // It may be the wrong folder, and an empty certificate would say that nothing was destroyed.
+  if not journal.exists(root) {
+    fail Refusal { message: "no run has been recorded in that store" }
+  }
+
   history = finished_history(root)
   _ = take lock
 
