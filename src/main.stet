@@ -15,7 +15,9 @@ import ./wording { Refusal, shown }
 
 // The claims in disposal cover every way in which a document is moved or removed.
 claim never uses aside.Aside.delete except [disposal.destroy]
+claim never uses disposal.destroy except [disposal.Session.set_aside_and_destroy]
 claim never uses aside.Aside.move_in except [disposal.Session.set_aside_and_destroy]
+claim never uses disposal.Session.set_aside_and_destroy except [disposal.Session.dispose_of]
 claim never uses aside.Aside.put_back except [disposal.Session.close]
 
 // Destroys expired documents, keeps those under a legal hold, and accounts for every deletion.
