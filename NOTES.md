@@ -21,3 +21,27 @@ SPEC.md is silent on these. Each has the answer that destroys less.
 5. The certificate lists every file that we destroyed, once, wherever a run was killed. It never calls
    a file destroyed that survives or was already missing.
 6. Only the files that the catalog names, inside the store, are ever touched.
+
+## Other rules
+- A document is kept through the day on which its period ends, and is due the next day, in UTC. If that
+  month is too short for the day, the period ends on its last day.
+- A class with no retention period keeps its family, and needs attention.
+- The catalog is refused if it repeats an id or a path, names a parent that it doesn't have, or has a
+  path that's absolute, has `.` or `..` in it, or is in .dispose. An attachment that's stored once for
+  several messages is one row with several parents, which makes them one family.
+- The records are never written, so destroyed documents can stay in the catalog. Emptied folders stay too.
+- A family is named after its first row in the catalog.
+- A due family is blocked, and left whole, if one of its files isn't a regular file, is behind a symbolic
+  link, has another hard link, is reached by another catalog path, is on another mount, is open for
+  writing, or changes during the run. The last three only show in a run, and not in a plan.
+- Linux only says whether a file is open for writing to its owner or to root, on a local disk.
+- A records file that's open for writing is waited for, for 10 seconds, and then the command stops.
+- A run stops after five plans in a row have gone out of date before anything was destroyed.
+- A missing file is certified only when its family is disposed of. If it turns up later, it's destroyed
+  and listed only as that.
+- A file that can't go back, as when its path is taken, stays aside. Nothing more is planned, destroyed
+  or certified until the way is clear. If its folder is gone, that's made again with mode 0700.
+- `plan` and `certificate` refuse a store whose last run was interrupted, until it's recovered.
+- `certificate` refuses a folder that has no journal.
+- While a run or a recovery has the store, other commands on it stop at once and don't wait.
+- The records folder can't be the store's top folder.
