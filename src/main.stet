@@ -20,6 +20,11 @@ claim never uses aside.Aside.move_in except [disposal.Session.set_aside_and_dest
 claim never uses disposal.Session.set_aside_and_destroy except [disposal.Session.dispose_of]
 claim never uses aside.Aside.put_back except [disposal.Session.close]
 
+// A family is only destroyed by a plan for a day that the clock has already shown, in UTC.
+claim before disposal.destroy(_, _, _, reading) {
+  any Clock.now() returned now { reading.plan.today == time.date(now) }
+}
+
 // Destroys expired documents, keeps those under a legal hold, and accounts for every deletion.
 data Options { command: Command }
 

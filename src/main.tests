@@ -1,5 +1,7 @@
 import file_details
-import server/scenarios { CommandResult, main_host, remove_file, run_command, write_file }
+import server/scenarios {
+  CommandResult, main_host, move_clock, remove_file, run_command, write_file,
+}
 import ./office { add_row, all_files, files_in, lines, with_office }
 
 with scenarios
@@ -115,5 +117,24 @@ test "a run can't be told that it's a later day" {
   with_office(() => {
     expect run_command("run store records --on 2099-01-01").exit_code == 2
     expect files_in("") == all_files
+  })
+}
+
+// The clock starts just after 09:00 UTC on 2027-03-01, which is the last day of A3's three years.
+test "a family is kept from the first minute of its last day to the last, and goes at midnight" {
+  with_office(() => {
+    write_file("store/files/c.pdf", "recent")
+    add_row("catalog.csv", "A3,files/c.pdf,mail,2024-03-01,,M1")
+    shift = each(-9h, 0s, 14h + 59m)
+    move_clock(shift)
+    expect run_command("plan store records").stdout
+      .starts_with("keep M1: A3 is retained through 2027-03-01\n")
+    expect run_command("run store records").exit_code == 0
+    expect files_in("") == ["files/a.pdf", "files/c.pdf", "mail/1.eml", "mail/3.eml"]
+
+    move_clock(15h - shift)
+    expect run_command("plan store records").stdout.starts_with("destroy M1: ")
+    expect run_command("run store records").exit_code == 0
+    expect files_in("") == ["mail/3.eml"]
   })
 }
