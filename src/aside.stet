@@ -3,6 +3,7 @@
 import codec
 import io
 import sha256
+import system
 import ./account { Content }
 import ./catalog { own_folder }
 import ./store
@@ -38,13 +39,46 @@ pub fn Aside.examine(self, slot: Str, surveyed: io.Stat) -> Content {
 }
 
 fn content_of(file: io.File) -> Content {
-  var hash = sha256.Sha256.new(), size: Size = 0
-  file.read_with(chunk => {
+  // The size and the hash are those of the whole file, if nothing changes it meanwhile.
+  claim never uses files except [files.read]
+  claim every bytes: List<u8> {
+    if succeeds and io.holds(file.name, bytes) { describes(result, bytes) }
+  }
+
+  var input = file.reader(), hash = sha256.Sha256.new(), size: Size = 0
+  while input.fill(1) > 0 {
+    invariant input.name == file.name and input.end == system.no_limit and size == input.position()
+    invariant every bytes: List<u8> {
+      if io.holds(file.name, bytes) { size <= bytes.size and hash.has_input(bytes[..size]) }
+    }
+
+    spec was = hash
+    chunk = input.buffered()
     hash.add(chunk)
+    prove every bytes: List<u8> {
+      if io.holds(file.name, bytes) { hash.has_input(bytes[..size + chunk.size]) }
+    } by {
+      if io.holds(file.name, bytes) {
+        hash.add_appends_input(was, bytes[..size], chunk)
+        prove bytes[..size] + chunk == bytes[..size + chunk.size]
+      }
+    }
+
     size += chunk.size
-  })
+    input.skip(chunk.size)
+  }
+
+  prove every bytes: List<u8> {
+    if io.holds(file.name, bytes) { hash.digest_spec() == sha256.sha256_of(bytes) }
+  } by {
+    if io.holds(file.name, bytes) { hash.digest_matches_spec(bytes) }
+  }
 
   Content { size, sha256: codec.hex(hash.digest()) }
+}
+
+spec fn describes(content: Content, bytes: [u8]) -> Bool {
+  content.size == bytes.size and content.sha256 == codec.hex_of(sha256.sha256_of(bytes))
 }
 
 pub fn Aside.delete(self, slot: Str) { @folder.remove(slot, durable: false) }

@@ -5,7 +5,7 @@ import ./office { add_row, lines, with_office }
 
 with scenarios
 
-fn hash(text: Str) -> Text { codec.hex(sha256.sha256(text)) }
+fn hash(contents: [u8]) -> Text { codec.hex(sha256.sha256(contents)) }
 
 // The simulated clock starts just after 09:00, so this leaves out the seconds.
 fn certificate_text() -> Text {
@@ -43,6 +43,19 @@ test "a missing file that turns up and is destroyed is listed only as destroyed"
     _ = run_command("run store records")
     text = certificate_text()
     expect text.contains("Destroyed: 4 files") and text.count("files/b.pdf") == 1
+  })
+}
+
+// Files are read in chunks, which grow from 4 KiB to 64 KiB.
+test "the size and the hash are of the whole file, however many reads that takes" {
+  with_office(() => {
+    size = each(0, 4096, 4097, 65_536, 65_537, 200_001)
+    contents = List.filled_by(size, at => u8(at % 251))
+    write_file("store/mail/1.eml", contents)
+    _ = run_command("run store records")
+    expect certificate_text().contains(
+      "mail/1.eml id=M1 family=M1 class=mail dated=2019-03-01 bytes={size} sha256={hash(contents)} "
+    )
   })
 }
 
