@@ -28,6 +28,21 @@ pub fn draw_up(plan: Plan, found: [Found], ledger: Ledger) -> List<Family> {
 }
 
 fn course_of(plan: Plan, found: [Found], ledger: Ledger, members: [Size]) -> Course? {
+  // A family is only destroyed or finished with if it's due, and then no member is left out.
+  claim if result is none | some(:destroy(_)) { plan.objection(members[0]) is none }
+  claim if result is none | some(:destroy(_)) {
+    every at in members {
+      is_covered(due_in(result), ledger, plan.records.catalog.documents[at], found[at])
+    }
+  }
+
+  claim every member in due_in(result) {
+    any at in members { member.document == plan.records.catalog.documents[at] }
+  }
+
+  // Nothing is disposed of twice.
+  claim every member in due_in(result) { not ledger.was_destroyed(member.document.id) }
+
   if plan.objection(members[0]) is some(objection) { return :keep(objection) }
   var due = List<Member>()
   for at in members {
@@ -48,4 +63,20 @@ fn course_of(plan: Plan, found: [Found], ledger: Ledger, members: [Size]) -> Cou
 
 fn is_accounted_for(ledger: Ledger, document: Document) -> Bool {
   ledger.was_destroyed(document.id) or ledger.entry(document.id)?.path == document.path
+}
+
+spec fn due_in(course: Course?) -> [Member] {
+  if course is some(:destroy(due)) { due } else { [] }
+}
+
+// The document is about to be disposed of, or else it has no file and the certificate already says
+// why. That it was missing from some other path says nothing of this one.
+spec fn is_covered(due: [Member], ledger: Ledger, document: Document, found: Found) -> Bool {
+  match found {
+    :file(stat) => any member in due { member.document == document and member.file == stat }
+    :nothing => (any member in due { member.document == document and member.file is none })
+      or (ledger.entry(document.id) is some(entry)
+        and (entry.state is :destroyed(_) or entry.path == document.path))
+    :obstacle(_) => false
+  }
 }

@@ -1,7 +1,7 @@
 import codec
 import sha256
 import server/scenarios { run_command, write_file }
-import ./office { add_row, lines, with_office }
+import ./office { Listed, add_row, certified, correct_catalog, lines, survives, with_office }
 
 with scenarios
 
@@ -43,6 +43,38 @@ test "a missing file that turns up and is destroyed is listed only as destroyed"
     _ = run_command("run store records")
     text = certificate_text()
     expect text.contains("Destroyed: 4 files") and text.count("files/b.pdf") == 1
+  })
+}
+
+test "a missing document whose path is corrected is listed once, under the new path" {
+  with_office(() => {
+    _ = run_command("run store records")
+    correct_catalog("files/b.pdf", "scans/b.pdf")
+    is_there = each(false, true)
+    if is_there { write_file("store/scans/b.pdf", "found") }
+    expect run_command("run store records").stdout
+      .starts_with("{if is_there { "destroyed" } else { "already missing" }} scans/b.pdf\n")
+    earlier: List<Text> = ["files/a.pdf", "mail/1.eml", "mail/2.eml"]
+    expect certified()
+      == if is_there {
+        Listed { destroyed: earlier + ["scans/b.pdf"], missing: [] }
+      } else {
+        Listed { destroyed: earlier, missing: ["scans/b.pdf"] }
+      }
+
+    expect run_command("run store records").stdout.starts_with("Files: 0 destroyed, 0 already")
+  })
+}
+
+test "a destroyed document stays listed where it was destroyed, whatever its path becomes" {
+  with_office(() => {
+    _ = run_command("run store records")
+    listed = certified()
+    correct_catalog("files/a.pdf", "scans/a.pdf")
+    is_there = each(false, true)
+    if is_there { write_file("store/scans/a.pdf", "another") }
+    expect run_command("run store records").exit_code == if is_there { 1 } else { 0 }
+    expect certified() == listed and survives("another") == is_there
   })
 }
 

@@ -45,6 +45,12 @@ pub fn add_row(file: Str, row: Str) {
   write_file(path, ((read_file(path) else panic("the office has that file")).bytes) + row + "\n")
 }
 
+pub fn correct_catalog(wrong: Str, right: Str) {
+  catalog = read_file("records/catalog.csv") else panic("the office has that file")
+  expect catalog.count(wrong) == 1
+  write_file("records/catalog.csv", catalog.replace(wrong, right))
+}
+
 pub fn lines(items: [Str]) -> Text { items.map(item => "{item}\n").join("") }
 
 pub const all_files: List<Text> = ["files/a.pdf", "mail/1.eml", "mail/2.eml", "mail/3.eml"]
