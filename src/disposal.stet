@@ -116,6 +116,12 @@ fn Session.dispose_of(edit self, take work: Work, source: Source, edit reading: 
   // Nothing is moved until the intent is on the disk.
   claim before Aside.move_in(_, _, _) { journal.save returned _ }
 
+  // That intent names the file and its slot, so recovery knows where it goes back to.
+  claim before Aside.move_in(_, path, slot) {
+    last journal.save(_, saved) returned _
+      and any at, item in saved.items { item.path == path and slot == slot_of(saved, at) }
+  }
+
   journal.save(@aside.root, work.batch)
   @set_aside_and_destroy(edit work, source, edit reading) catch e {
     @close(take work.batch)
@@ -136,8 +142,22 @@ fn Session.set_aside_and_destroy(
   claim before journal.save(_, _) { Aside.sync returned _ and Aside.sync_folders_of returned _ }
   claim before Aside.delete(_, _) { journal.save returned _ }
 
+  // Wherever the run stops, the journal has the file that was deleted as aside, with its hash.
+  claim before Aside.delete(_, slot) {
+    last journal.save(_, saved) returned _
+      and any at, item in saved.items { slot == slot_of(saved, at) and item.state is :aside(_) }
+  }
+
+  // No family is begun on unless the journal has all of it as aside.
+  claim before destroy(_, _, family, _) {
+    last journal.save(_, saved) returned _ and is_all_aside(saved, old work.surveyed, family)
+  }
+
   var ready = List<Span>()
   for family in copy work.families {
+    invariant work.surveyed == old work.surveyed
+    invariant every whole in ready { is_all_aside(work.batch, work.surveyed, whole) }
+
     set_aside(@aside, edit work, family) catch e {
       @tally.note_blocked(work.batch.items[family.start].family, e.why)
       continue
@@ -149,15 +169,41 @@ fn Session.set_aside_and_destroy(
   @aside.sync()
   @aside.sync_folders_of(work.batch.items.map(item => item.path))
   journal.save(@aside.root, work.batch)
+  spec recorded = work.batch
   for family in ready {
+    invariant has_nothing_new_aside(work.batch, recorded)
+
     _lock = source.lock()
     destroy(@aside, edit work.batch, family, edit reading)
   }
 }
 
+// Each of the family's files is aside, apart from those that the survey found missing.
+spec fn is_all_aside(batch: Batch, surveyed: [io.Stat?], family: Span) -> Bool {
+  every at in family.start..family.end {
+    at < batch.items.size
+      and at < surveyed.size
+      and (surveyed[at] is none or batch.items[at].state is :aside(_))
+  }
+}
+
+spec fn has_nothing_new_aside(batch: Batch, earlier: Batch) -> Bool {
+  batch.number == earlier.number
+    and batch.items.size == earlier.items.size
+    and every at, item in batch.items {
+      if item.state is :aside(_) { item == earlier.items[at] }
+    }
+}
+
 // Marks the family's files as aside only if all of them are. Otherwise those that were moved go
 // back when the batch is closed.
 fn set_aside(aside: Aside, edit work: Work, family: Span) {
+  claim if succeeds { is_all_aside(work.batch, work.surveyed, family) }
+  claim work.batch.items.size == old work.batch.items.size
+  claim every at, was in old work.batch.items {
+    if was.state is :aside(_) { work.batch.items[at].state is :aside(_) }
+  }
+
   contents = List.filled_by(family.end - family.start, offset => {
     at = family.start + offset
     move_and_examine(aside, work.batch.items[at].path, slot_of(work.batch, at), work.surveyed[at])
@@ -170,6 +216,8 @@ fn set_aside(aside: Aside, edit work: Work, family: Span) {
 
 // Returns none if the file is missing, as the survey found.
 fn move_and_examine(aside: Aside, path: Str, slot: Str, surveyed: io.Stat?) -> Content? {
+  claim if succeeds { (result is none) == (surveyed is none) }
+
   {
     stat = surveyed else {
       if aside.root.exists(path) { fail Unfit { why: "turned up during the run" } }
@@ -195,7 +243,21 @@ fn destroy(aside: Aside, edit batch: Batch, family: Span, edit reading: Reading)
       and Aside.delete.calls.size < Reading.is_current.calls.size
   }
 
+  // What's deleted is the slot of a member that's aside, and that the plan has cleared.
+  claim before Aside.delete(_, slot) {
+    any at, item in old batch.items {
+      slot == slot_of(old batch, at)
+        and family.start <= at < family.end
+        and item.state is :aside(_)
+        and (old reading).plan.clears(item.id, item.path)
+    }
+  }
+
+  claim has_nothing_new_aside(batch, old batch)
+
   for at in family.start..family.end {
+    invariant has_nothing_new_aside(batch, old batch) and identical(reading.plan, old reading.plan)
+
     if not reading.plan.clears(batch.items[at].id, batch.items[at].path) {
       panic("a batch only has what its plan has cleared")
     }
