@@ -93,6 +93,16 @@ pub fn Aside.is_back(self, path: Str, content: Content) -> Bool {
 
 // Never replaces a file that has taken the path meanwhile.
 pub fn Aside.put_back(self, slot: Str, path: Str) {
+  // This only removes a name if the file has another, and the other's folder has been synced.
+  claim before io.Folder.remove(_, _, _) {
+    Aside.sync_folders_of returned _
+      and any Aside.stat_at(_, home) returned some(there) {
+        any io.Folder.stat(_, name) returned some(here) {
+          home == path and name == slot and there.is_same_file(here)
+        }
+      }
+  }
+
   // On NFS a move is a link and then a removal, so a kill can leave the file with both names.
   if @stat_at(path) is some(there)
       and @folder.stat(slot) is some(here)
@@ -107,7 +117,13 @@ pub fn Aside.put_back(self, slot: Str, path: Str) {
   @folder.rename_new(slot, path, durable: false, into: @root)
 }
 
-pub fn Aside.sync(self) { @folder.sync() }
+pub fn Aside.sync(self) {
+  claim if succeeds {
+    any io.Folder.sync(folder, path) returned _ { identical(folder, @folder) and path == "" }
+  }
+
+  @folder.sync()
+}
 
 pub fn Aside.sync_folders_of(self, paths: [Text]) {
   parents = Set.of(paths.map(path => copy parent_of(path))).keys()

@@ -20,6 +20,23 @@ claim never uses aside.Aside.move_in except [disposal.Session.set_aside_and_dest
 claim never uses disposal.Session.set_aside_and_destroy except [disposal.Session.dispose_of]
 claim never uses aside.Aside.put_back except [disposal.Session.close]
 
+// Nothing else writes, so a document can't be lost to a save or a rename that those claims miss.
+claim never uses files except [
+  files.read,
+  store.lock,
+  records.Source.lock,
+  io.Folder.open_to_edit,
+  journal.prepare,
+  journal.save,
+  aside.prepare,
+  aside.Aside.open,
+  aside.Aside.move_in,
+  aside.Aside.delete,
+  aside.Aside.put_back,
+  aside.Aside.sync,
+  aside.Aside.sync_folders_of,
+]
+
 // A family is only destroyed by a plan for a day that the clock has already shown, in UTC.
 claim before disposal.destroy(_, _, _, reading) {
   any Clock.now() returned now { reading.plan.today == time.date(now) }
@@ -65,6 +82,8 @@ fn check_apart(path: Path, source: Source) {
 }
 
 fn show_plan(path: Path, source: Source) -> u8 {
+  claim never uses files except [files.read, store.lock, Source.lock]
+
   check_apart(path, source)
   root = io.Folder.open_to_read(path)
   lock = store.lock(root, is_shared: true)
@@ -92,6 +111,8 @@ fn recover(path: Path) -> u8 {
 }
 
 fn show_certificate(path: Path) -> u8 {
+  claim never uses files except [files.read, store.lock]
+
   root = io.Folder.open_to_read(path)
   lock = store.lock(root, is_shared: true)
 
