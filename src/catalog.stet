@@ -28,15 +28,37 @@ pub type Catalog {
     link.attachment < @documents.size and link.parent < @documents.size
   }
   claim every _, at in @positions { at < @documents.size }
+  claim every document in @documents { is_document_path(document.path) }
 
 data Row { id: Text, path: Text, class: Text, date: Date?, custodian: Text, parent: Text }
 Row is csv.Csv
 
 pub fn Catalog.parse(text: Str) -> Catalog {
+  // No row is dropped, and nothing in one that could protect a document is lost.
+  claim if succeeds {
+    any sheet.rows<Row>(_) returned rows {
+      result.documents.size == rows.size and every at, (_, row) in rows {
+        is_read_from(result.documents[at], row) and every name in names_in(row.parent) {
+          is_linked(result.links, result.positions, at, name)
+        }
+      }
+    }
+  }
+
+  claim if succeeds {
+    any sheet.rows<Row>(_) returned rows {
+      every key, at in result.positions {
+        at < rows.size and key == unicode.name_key(rows[at].1.id)
+      }
+    }
+  }
+
   rows = sheet.rows<Row>(text)
   var documents = List<Document>(), positions = Map<Text, Size>(), paths = Set<Text>()
   for position, (line, row) in rows {
     invariant every _, at in positions { at < position }
+    invariant documents.size == position
+    invariant every at in 0..position { is_read_from(documents[at], rows[at].1) }
 
     key = unicode.name_key(row.id)
     if key.is_empty() or key.contains(";") {
@@ -67,7 +89,16 @@ pub fn Catalog.parse(text: Str) -> Catalog {
 
   var links = List<Link>()
   for attachment, (line, row) in rows {
-    for name in names_in(row.parent) {
+    invariant every at in 0..attachment {
+      every name in names_in(rows[at].1.parent) { is_linked(links, positions, at, name) }
+    }
+
+    spec earlier = links
+    parents = names_in(row.parent)
+    for done, name in parents {
+      invariant every link in earlier { links.has(link) }
+      invariant every other in parents[..done] { is_linked(links, positions, attachment, other) }
+
       // The parent that we can't find may be the one that's on hold.
       parent = positions.get(unicode.name_key(name))
         else fail sheet.mistake(line, "parent {shown(name)} isn't in the catalog")
@@ -76,6 +107,20 @@ pub fn Catalog.parse(text: Str) -> Catalog {
   }
 
   Catalog { documents, links, positions }
+}
+
+spec fn is_read_from(document: Document, row: Row) -> Bool {
+  document.id == unicode.trim(row.id)
+    and document.path == row.path
+    and document.class == unicode.trim(row.class)
+    and document.date == row.date
+    and document.custodians == names_in(row.custodian)
+}
+
+spec fn is_linked(links: [Link], positions: Map<Text, Size>, attachment: Int, parent: Str) -> Bool {
+  any link in links {
+    link.attachment == attachment and positions.get(unicode.name_key(parent)) == link.parent
+  }
 }
 
 pub fn Catalog.position_of(self, id: Str) -> Size? { @positions.get(unicode.name_key(id)) }

@@ -16,18 +16,40 @@ data Row { hold: Text, scope: Text, value: Text }
 Row is csv.Csv
 
 pub fn Holds.parse(text: Str) -> Holds {
+  // Every name in every row is held.
+  claim if succeeds {
+    any sheet.rows<Row>(_) returned rows {
+      every (_, row) in rows { is_in_force(result.by_target, row) }
+    }
+  }
+
   var by_target = Map<Target, Text>()
-  for (line, row) in sheet.rows<Row>(text) {
+  rows = sheet.rows<Row>(text)
+  for at, (line, row) in rows {
+    invariant every (_, done) in rows[..at] { is_in_force(by_target, done) }
+
     scope = Scope.from_name(unicode.name_key(row.scope))
       else fail sheet.mistake(line, "the scope should be document, custodian or class")
     names = if scope is :class { [copy unicode.trim(row.value)] } else { names_in(row.value) }
     if names.all(name => name.is_empty()) { fail sheet.mistake(line, "the value is blank") }
-    for name in names {
+    spec earlier = by_target
+    for count, name in names {
+      invariant every held, _ in earlier { by_target.has(held) }
+      invariant every done in names[..count] { by_target.has(target(scope, done)) }
+
       _ = by_target.get_or_insert(target(scope, name), unicode.trim(row.hold))
     }
   }
 
   Holds { by_target }
+}
+
+spec fn is_in_force(by_target: Map<Target, Text>, row: Row) -> Bool {
+  match Scope.from_name(unicode.name_key(row.scope)) {
+    none => false
+    some(:class) => by_target.has(target(:class, unicode.trim(row.value)))
+    some(scope) => every name in names_in(row.value) { by_target.has(target(scope, name)) }
+  }
 }
 
 fn target(scope: Scope, name: Str) -> Target { Target { scope, name: unicode.name_key(name) } }

@@ -9,12 +9,14 @@ fn sample() -> Catalog {
 fn hold_on_sample(rows: Str) -> Text? { Holds.parse(header + rows).on(sample().documents[0]) }
 
 test hold_on_sample {
-  ""                          => none
-  "H1,document,m1"            => "H1"
-  "H1,document,M0; M1"        => "H1"
-  "H1,Custodian, ZOE\u{308} " => "H1"
-  "H1,class,Mail"             => "H1"
-  ",class,mail"               => ""
+  ""                               => none
+  "H1,document,m1"                 => "H1"
+  "H1,document,M0; M1"             => "H1"
+  "H1,Custodian, ZOE\u{308} "      => "H1"
+  "H1,class,Mail"                  => "H1"
+  "H1,class,mail;deed"             => none
+  "H1,document,M0\nH1,document,M1" => "H1"
+  ",class,mail"                    => ""
   "H1,document,Ann\nH2,custodian,mail\nH3,class,M1" => none
 }
 

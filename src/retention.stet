@@ -52,8 +52,28 @@ data Row { class: Text, keep: Text }
 Row is csv.Csv
 
 pub fn Schedule.parse(text: Str) -> Schedule {
+  // Each class has the period of its own row, and a class with no row has none.
+  claim if succeeds {
+    any sheet.rows<Row>(_) returned rows {
+      (every (_, row) in rows { result.period_of(row.class) == parse_period(row.keep) })
+        and every class, _ in result.periods {
+          any (_, row) in rows { class == unicode.name_key(row.class) }
+        }
+    }
+  }
+
   var periods = Map<Text, Period>()
-  for (line, row) in sheet.rows<Row>(text) {
+  rows = sheet.rows<Row>(text)
+  for at, (line, row) in rows {
+    invariant every (_, done) in rows[..at] {
+      periods.has(unicode.name_key(done.class))
+        and periods.get(unicode.name_key(done.class)) == parse_period(done.keep)
+    }
+
+    invariant every class, _ in periods {
+      any (_, done) in rows { class == unicode.name_key(done.class) }
+    }
+
     class = unicode.name_key(row.class)
     if class.is_empty() { fail sheet.mistake(line, "the class is blank") }
     if periods.has(class) {
