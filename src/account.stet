@@ -31,6 +31,10 @@ pub fn State.settled(self, survives: Bool, now: Moment) -> State {
   claim (result is :missing(_)) == (not survives and self is :missing(_))
   claim if self is :aside(seen) and result is :destroyed(gone) { gone.content == seen }
 
+  // A deletion that wasn't recorded gets no time but the one at which it was found.
+  claim if self is :aside(_) and result is :destroyed(gone) { gone.is_inferred and gone.at == now }
+  claim if self is :destroyed(_) | :missing(_) and not survives { result == self }
+
   if survives { return :kept }
   match self {
     :intended | :kept => :kept
@@ -55,6 +59,8 @@ pub fn Ledger.was_destroyed(self, id: Str) -> Bool { @entry(id)?.state is some(:
 
 // A file that was missing may turn up and be destroyed later, which replaces its entry.
 pub fn Ledger.enter(edit self, take item: Item) {
+  claim fails
+    == (old item.state is :destroyed(_) | :missing(_) and (old self).was_destroyed(old item.id))
   claim if succeeds and old item.state is :destroyed(_) | :missing(_) {
     @entry(old item.id) == old item
   }

@@ -18,6 +18,15 @@ pub data Family { name: Text, course: Course, size: Size, destroyed_before: Size
 
 // Leaves out the families that earlier runs have finished with.
 pub fn draw_up(plan: Plan, found: [Found], ledger: Ledger) -> List<Family> {
+  // Only the catalog's own documents are on the agenda, and none that the plan keeps.
+  claim every family in result {
+    every member in due_in(family.course) {
+      any at, document in plan.records.catalog.documents {
+        member.document == document and plan.objection(at) is none
+      }
+    }
+  }
+
   documents = plan.records.catalog.documents
   plan.families().filter_map(members => Family {
     name: documents[members[0]].id,

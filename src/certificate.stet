@@ -12,6 +12,8 @@ pub fn Certificate.of(ledger: Ledger) -> Certificate {
 
   claim every item in result.destroyed { ledger.entry(item.id) == item }
 
+  claim every item in result.missing { ledger.entry(item.id) == item }
+
   // No document is listed as destroyed twice.
   claim every item in result.destroyed { result.destroyed.count(other => other.id == item.id) == 1 }
 

@@ -32,6 +32,12 @@ pub type Plan {
   claim every at, document in @records.catalog.documents {
     @objections.has(@family_of[at]) or is_disposable(@records, document, @today)
   }
+  // A family is only kept for the sake of one of its own members.
+  claim every family, objection in @objections {
+    objection.member < @family_of.size
+      and @family_of[objection.member] == family
+      and not is_disposable(@records, @records.catalog.documents[objection.member], @today)
+  }
 
 fn reason_to_keep(records: Records, document: Document, today: Date) -> Reason? {
   claim (result is none) == is_disposable(records, document, today)
@@ -96,8 +102,34 @@ pub fn Plan.new(take records: Records, today: Date) -> Plan {
 
 // Returns each family's members, all in the catalog's order.
 pub fn Plan.families(self) -> List<List<Size>> {
+  // No document is left out, and no list mixes two families or has only a part of one.
+  claim every member in 0..@family_of.size {
+    any family in result { family.has(member) }
+  }
+
+  claim every family in result {
+    family.size > 0 and every member in family {
+      member < @family_of.size and @family_of[member] == @family_of[family[0]]
+    }
+  }
+
+  claim every family in result {
+    every member, name in @family_of {
+      if name == @family_of[family[0]] { family.has(member) }
+    }
+  }
+
   var members = Map<Size, List<Size>>()
-  for member, family in @family_of { members.get_or_insert(family, []).push(member) }
+  for member, family in @family_of {
+    invariant every name, list in members {
+      list.size > 0 and every at in list { at < member and @family_of[at] == name }
+    }
+
+    invariant every at in 0..member { members.get(@family_of[at]) is some(list) and list.has(at) }
+
+    members.get_or_insert(family, []).push(member)
+  }
+
   members.values()
 }
 
