@@ -74,7 +74,7 @@ fn is_accounted_for(ledger: Ledger, document: Document) -> Bool {
   ledger.was_destroyed(document.id) or ledger.entry(document.id)?.path == document.path
 }
 
-spec fn due_in(course: Course?) -> [Member] {
+pub spec fn due_in(course: Course?) -> [Member] {
   if course is some(:destroy(due)) { due } else { [] }
 }
 

@@ -70,6 +70,15 @@ pub fn Session.run(edit self, path: Path, source: Source) {
 }
 
 fn Session.plan_and_dispose(edit self, path: Path, source: Source) {
+  // A batch only has files that the catalog names, and that its plan doesn't keep.
+  claim before Session.dispose_of(_, work, _, reading) {
+    every item in work.batch.items {
+      any at, document in reading.plan.records.catalog.documents {
+        item.path == document.path and reading.plan.objection(at) is none
+      }
+    }
+  }
+
   var reading = source.read()
   found = store.survey(path, reading.plan.records.catalog.documents)
   families = agenda.draw_up(reading.plan, found, @history.ledger)
@@ -84,15 +93,58 @@ fn Session.plan_and_dispose(edit self, path: Path, source: Source) {
 
 // Makes a batch of the due families from `next` on, or returns none if there are no more.
 fn gather(families: [Family], edit next: Size, number: Size) -> Work? {
+  // Each due family that's passed goes in whole, and nothing else goes in.
+  claim every at in old next..next {
+    if families[at].course is :destroy(members) {
+      result is some(work) and has_whole(work, members)
+    }
+  }
+
+  claim if result is some(work) { is_drawn_from(work, families) }
+  claim if result is none { next >= families.size }
+
   batch = Batch { number, began: Clock.now(), is_open: true, items: [] }
   var work = Work { batch, families: [], surveyed: [] }
   while next < families.size and work.batch.items.size < batch_size {
+    invariant work.surveyed.size == work.batch.items.size and old next <= next
+    invariant is_drawn_from(work, families)
+    invariant every at in old next..next {
+      if families[at].course is :destroy(members) { has_whole(work, members) }
+    }
+
     family = families[next]
     next += 1
     if family.course is :destroy(members) { work.add(family.name, members) }
   }
 
   if work.families.is_empty() { none } else { work }
+}
+
+spec fn has_whole(work: Work, members: [Member]) -> Bool {
+  any span in work.families { is_laid_out(work, span, members) }
+}
+
+spec fn is_drawn_from(work: Work, families: [Family]) -> Bool {
+  (every span in work.families {
+    any family in families {
+      family.course is :destroy(members) and is_laid_out(work, span, members)
+    }
+  })
+    and every item in work.batch.items {
+      any family in families {
+        any member in agenda.due_in(family.course) { item.path == member.document.path }
+      }
+    }
+}
+
+spec fn is_laid_out(work: Work, span: Span, members: [Member]) -> Bool {
+  span.end == span.start + members.size
+    and span.end <= work.batch.items.size
+    and span.end <= work.surveyed.size
+    and every offset, member in members {
+      work.batch.items[span.start + offset].path == member.document.path
+        and work.surveyed[span.start + offset] == member.file
+    }
 }
 
 fn Work.add(edit self, family: Str, members: [Member]) {
@@ -119,6 +171,7 @@ fn Session.dispose_of(edit self, take work: Work, source: Source, edit reading: 
   // That intent names the file and its slot, so recovery knows where it goes back to.
   claim before Aside.move_in(_, path, slot) {
     last journal.save(_, saved) returned _
+      and saved == old work.batch
       and any at, item in saved.items { item.path == path and slot == slot_of(saved, at) }
   }
 
