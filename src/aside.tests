@@ -1,5 +1,6 @@
 import file_details
 import system { FakeDisk }
+import unix { Metadata }
 
 with Fs, Disk, FileInfo, FileControl = FakeDisk.new()
 
@@ -56,4 +57,49 @@ test "a move that was killed with both names is undone" {
   file_details.make_hard_link("store/.dispose/aside/1", "store/mail/a")
   aside.put_back("1", "mail/a")
   expect io.read_text("store/mail/a") == "abc" and aside.slots().is_empty()
+}
+
+table Change | why: Text {
+  edited     | "changed during the run"
+  swapped    | "changed during the run"
+  linked     | "has another hard link, which would keep its contents"
+}
+
+test "a file is unfit after a change that keeps its size" {
+  (aside, stat) = set_aside("mail/a")
+  slot: Path = "store/.dispose/aside/1"
+  change = each(Change.all)
+  match change {
+    :edited => {
+      Fs.time += 60_000_000_000
+      io.open_to_write(slot).write_at(0, "x")
+    }
+    :swapped => {
+      io.save(slot, "xbc")
+      file_details.set_times(slot, stat.modified, stat.modified)
+    }
+    :linked => file_details.make_hard_link(slot, "store/copy")
+  }
+
+  expect aside.examine("1", stat) fails Unfit { why: change.why }
+}
+
+fn metadata_of(path: Path) -> Metadata {
+  file_details.metadata(path, follow: false) else panic("it's there")
+}
+
+test "a file goes back as itself, with its permissions and its time" {
+  (aside, stat) = set_aside("mail/a")
+  file_details.chmod("store/.dispose/aside/1", 0o440)
+  Fs.time += 60_000_000_000
+  aside.put_back("1", "mail/a")
+  expect io.stat("store/mail/a") == stat and metadata_of("store/mail/a").mode == 0o440
+}
+
+test "the aside folder is private, and so is a folder that has to be made again" {
+  (aside, _) = set_aside("mail/2019/a")
+  expect metadata_of("store/.dispose/aside").mode == 0o700
+  io.remove("store/mail/2019")
+  aside.put_back("1", "mail/2019/a")
+  expect metadata_of("store/mail/2019").mode == 0o700
 }

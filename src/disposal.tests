@@ -4,8 +4,8 @@ import server/scenarios {
   CommandResult, check_concurrent, main_host, read_file, run_command, write_file,
 }
 import ./office {
-  add_row, all_files, certified, files_in, interrupt_run, lines, max_operations, run, survives,
-  with_office,
+  add_row, all_files, catalog_header, catalog_rows, certified, files_in, interrupt_run, lines,
+  max_operations, run, survives, with_office,
 }
 
 with scenarios
@@ -113,5 +113,32 @@ test "whenever a missing file turns up, it's either left or certified as destroy
       else return
     expect certified().destroyed.has("files/b.pdf") == not survives("late")
     expect certified().destroyed.has("mail/2.eml") == not survives("two")
+  })
+}
+
+fn has_saved_intent() -> Bool { read_file("store/.dispose/journal/000001.json") is not none }
+
+test "a file that's there before the intent is saved isn't certified as missing" {
+  with_office(() => {
+    is_late = interrupt_run(each(1..=max_operations), _ => {
+      write_file("store/files/b.pdf", "late")
+      has_saved_intent()
+    })
+
+    if is_late == false { expect certified().missing.is_empty() }
+  })
+}
+
+test "a file in a destroyed attachment's place blocks the members that came before it too" {
+  with_office(() => {
+    _ = run_command(run)
+    write_file("store/files/a.pdf", "another")
+    write_file("store/cover.txt", "cover")
+    write_file(
+      "records/catalog.csv",
+      catalog_header + "C1,cover.txt,mail,2001-01-01,,M1\n" + catalog_rows,
+    )
+    expect run_command(run).exit_code == 1
+    expect files_in("") == ["cover.txt", "files/a.pdf", "mail/3.eml"]
   })
 }

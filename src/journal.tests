@@ -1,3 +1,4 @@
+import file_details
 import system { FakeDisk }
 import ./account { Content, Destruction, Item, State }
 
@@ -46,4 +47,9 @@ test "a batch that's lost, cut short or misplaced is noticed" {
   expect load(root) fails io.Error { reason: :missing, .. }
   root.rename(file_of(2), file_of(1))
   expect load(root) fails Refusal { .. }
+}
+
+test "the journal's folder is private" {
+  root = store_with([])
+  expect file_details.metadata_in(root, journal_folder)?.mode == 0o700
 }

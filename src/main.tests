@@ -2,7 +2,7 @@ import file_details
 import server/scenarios {
   CommandResult, main_host, move_clock, remove_file, run_command, write_file,
 }
-import ./office { add_row, all_files, files_in, lines, with_office }
+import ./office { add_row, all_files, catalog_header, catalog_rows, files_in, lines, with_office }
 
 with scenarios
 
@@ -79,9 +79,28 @@ test "a family is blocked by a link or a folder in place of a file" {
 test "a file that a held document reaches by a link isn't destroyed" {
   with_office(() => {
     make_link(each("files", "../store/files"), "store/exhibits")
-    add_row("catalog.csv", "X1,exhibits/a.pdf,mail,1990-01-01,,")
+    link_row = "X1,exhibits/a.pdf,mail,1990-01-01,,\n"
+    rows = each(catalog_rows + link_row, link_row + catalog_rows)
+    write_file("records/catalog.csv", catalog_header + rows)
     add_row("holds.csv", "H1,document,X1")
     expect_planned("blocked M1: files/a.pdf is also the file of X1")
+  })
+}
+
+test "a file that a held document names in another case isn't destroyed, if the disk ignores case" {
+  with_office(() => {
+    main_host().edit_disk(disk => { disk.ignores_case = true })
+    add_row("catalog.csv", "X1,files/A.PDF,mail,1990-01-01,,")
+    add_row("holds.csv", "H1,document,X1")
+    expect run_command("run store records").exit_code == 1
+    expect files_in("") == ["files/a.pdf", "mail/1.eml", "mail/3.eml"]
+  })
+}
+
+test "a file that can't be looked at isn't taken for a missing one" {
+  with_office(() => {
+    main_host().edit_disk(disk => { disk.denied = ["store/files/a.pdf"] })
+    expect_planned("blocked M1: files/a.pdf can't be examined: access is denied")
   })
 }
 
