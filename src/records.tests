@@ -3,11 +3,13 @@ import io
 import tasks
 import server/scenarios { main_host, read_file, run_command, start_command, wait, write_file }
 import ./office {
-  add_row, all_files, expect_exact_account, files_in, interrupt_run, max_operations, run, survives,
-  with_office,
+  add_row, all_files, catalog_header, expect_exact_account, files_in, interrupt_run, max_operations,
+  run, survives, with_office,
 }
 
 with scenarios
+
+const replanned = "the records have changed"
 
 type Protection = hold | permanent_attachment | longer_period
 
@@ -59,10 +61,64 @@ test "a run gives up, and puts everything back, if the records never stop changi
     }
 
     expect process.wait_for_exit(1m) == 2 and process.stderr().contains("keep changing")
+    expect process.stdout().count(replanned) == 5
     expect files_in("") == all_files
   })
 }
 
 test "the records can't be the store's own folder" {
   with_office(() => expect run_command("run records records").exit_code == 2)
+}
+
+test "the records aren't read while an editor has the folder's lock" {
+  with_office(() => {
+    lock = main_host().run_function(() => io.lock("records/") catch e { panic("{e}") })
+    process = start_command(each(run, "plan store records"))
+    wait(1m)
+    expect process.exit_code() is none and files_in("") == all_files
+    protect_m1(:hold)
+    _ = take lock
+    expect process.wait_for_exit(1m) == 0 and process.stdout().contains("keep M1: hold H1")
+    expect count_of_m1() == 2
+  })
+}
+
+test "whenever the holds become unreadable, the deleting stops and nothing is left aside" {
+  with_office(() => {
+    paused = interrupt_run(each(1..=max_operations), _ => {
+      main_host().edit_disk(disk => { disk.denied = ["records/holds.csv"] })
+      count_left()
+    })
+
+    expect count_left() >= (paused else return) - 1
+    expect_exact_account()
+  })
+}
+
+fn count_left() -> Int { files_in("").size }
+
+test "a run that's getting somewhere goes on, however often the records change" {
+  with_office(() => {
+    write_file("store/busy", "busy")
+    write_file("records/catalog.csv", catalog_header + "B,busy,mail,2001-01-01,,\n")
+    _writer =
+      main_host().run_function(() => io.open_to_write("store/busy") catch e { panic("{e}") })
+    for number in 1..=16 {
+      write_file("store/{number}", "old")
+      add_row("catalog.csv", "D{number},{number},mail,2001-01-01,,")
+    }
+
+    // The records change after each deletion.
+    process = start_command(run)
+    var left = count_left()
+    while process.exit_code() is none {
+      if count_left() < left { add_row("holds.csv", "") }
+      left = count_left()
+      wait(1ms)
+    }
+
+    expect process.stdout().count(replanned) > 5
+    expect process.exit_code() == 1 and files_in("") == ["busy"] + all_files
+    expect process.stdout().ends_with("0 on hold, 1 needing attention.\n")
+  })
 }

@@ -29,3 +29,32 @@ test "a file isn't read while it's being written" {
   writer.close()
   expect Watched.read("holds.csv").text == "H1"
 }
+
+// Setting `Fs.files` leaves the file's times alone, as an edit within the same tick would.
+test "an edit that leaves the same stamp is noticed, even after a check has passed" {
+  io.save("holds.csv", "H1")
+  var watched = Watched.read("holds.csv")
+  _ = tasks.sleep(each(0s, 1900ms))
+  expect watched.is_current()
+  _ = tasks.sleep(each(0s, 1m))
+  Fs.files["holds.csv"] = copy "H2".bytes
+  expect stamp_of("holds.csv") == watched.stamp and not watched.is_current()
+}
+
+test "an edit to the file that a link leads to is noticed" {
+  io.save("shared.csv", "H1")
+  file_details.make_symlink("shared.csv", "holds.csv")
+  var watched = Watched.read("holds.csv")
+  _ = tasks.sleep(1m)
+  expect watched.is_current()
+  io.save("shared.csv", "H2")
+  expect not watched.is_current()
+}
+
+test "a writer is waited for, for ten seconds" {
+  writer = io.open_to_write("holds.csv")
+  began = Clock.monotonic()
+  expect Watched.read("holds.csv") fails Refusal { .. }
+  expect 10s <= Clock.monotonic() - began < 11s
+  writer.close()
+}
