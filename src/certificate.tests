@@ -1,7 +1,11 @@
 import codec
 import sha256
-import server/scenarios { run_command, write_file }
-import ./office { Listed, add_row, certified, correct_catalog, lines, survives, with_office }
+import server/scenarios { move_clock, run_command, write_file }
+import ./account { Content }
+import ./office {
+  Listed, add_row, certified, correct_catalog, interrupt_run, lines, max_operations, survives,
+  with_office,
+}
 
 with scenarios
 
@@ -105,4 +109,33 @@ test "a folder with no journal gets no certificate" {
     outcome = run_command("certificate store")
     expect outcome.exit_code == 2 and outcome.stdout.is_empty()
   })
+}
+
+test "whenever the date changes during a run, a file is certified for the day on which it went" {
+  with_office(() => {
+    paused = interrupt_run(each(1..=max_operations), _ => {
+      move_clock(24h)
+      survives("one")
+    })
+
+    day = if paused == true { "2027-03-02" } else { "2027-03-01" }
+    expect certificate_text().contains("sha256={hash("one")} destroyed-at={day}\n")
+  })
+}
+
+test "a line gives the time to the second, and no name in it can pass for another field" {
+  at = Moment.from_ms(1_803_945_599_999)
+  content = Content { size: 3, sha256: "abc" }
+  item = Item {
+    id: "i bytes=0",
+    family: "f\n",
+    path: "a b",
+    class: "",
+    date: none,
+    state: :destroyed(Destruction { content, at, is_inferred: true }),
+  }
+
+  expect line_for(item)
+    == `"a b" id="i bytes=0" family="f\u{a}" class="" bytes=3 sha256=abc `
+      + "destroyed-by=2027-03-01T23:59:59.000Z"
 }

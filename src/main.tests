@@ -1,6 +1,7 @@
 import file_details
+import io
 import server/scenarios {
-  CommandResult, main_host, move_clock, remove_file, run_command, write_file,
+  CommandResult, main_host, move_clock, remove_file, run_command, start_command, write_file,
 }
 import ./office { add_row, all_files, catalog_header, catalog_rows, files_in, lines, with_office }
 
@@ -155,5 +156,37 @@ test "a family is kept from the first minute of its last day to the last, and go
     expect run_command("plan store records").stdout.starts_with("destroy M1: ")
     expect run_command("run store records").exit_code == 0
     expect files_in("") == ["mail/3.eml"]
+  })
+}
+
+test "a hold that matches nothing stops a run, and allowing it releases no other hold" {
+  with_office(() => {
+    add_row("holds.csv", "H1,document,M11\nH2,document,A1")
+    expect run_command("run store records").exit_code == 2 and files_in("") == all_files
+    expect run_command("run store records --allow-unmatched-holds").exit_code == 0
+    expect files_in("") == ["files/a.pdf", "mail/1.eml", "mail/3.eml"]
+  })
+}
+
+test "a command that finds the store in use stops at once, unless both only read" {
+  with_office(() => {
+    _ = run_command("run store records")
+    is_shared = each(false, true)
+    _lock =
+      main_host().run_function(() => io.lock("store/", shared: is_shared) catch e { panic("{e}") })
+    (command, only_reads) = each(
+      ("run store records", false),
+      ("recover store", false),
+      ("plan store records", true),
+      ("certificate store", true),
+    )
+
+    process = start_command(command)
+    if is_shared and only_reads {
+      expect process.wait_for_exit(1s) == 0
+    } else {
+      expect process.wait_for_exit(1s) == 2
+      expect process.stderr() == "dispose: another command is using the store\n"
+    }
   })
 }

@@ -1,6 +1,8 @@
 import io
 import sim
-import server/scenarios { main_host, power_loss, read_file, remove_file, run_command, write_file }
+import server/scenarios {
+  CommandResult, main_host, power_loss, read_file, remove_file, run_command, write_file,
+}
 import ./office {
   Listed, add_row, all_files, certified, expect_exact_account, files_in, interrupt_run,
   kill_run_when, lines, max_operations, run, survives, with_office,
@@ -72,8 +74,13 @@ test "a family that's aside and intact is restored for a new hold" {
 test "a deletion that wasn't recorded is certified, and its family is reported as broken" {
   with_office(() => {
     kill_run_when(has_deleted_one)
-    expect run_command("certificate store").stderr
-      == "dispose: a run was interrupted, so use `dispose recover` first\n"
+    for command in ["certificate store", "plan store records"] {
+      expect run_command(command) == CommandResult {
+        exit_code: 2,
+        stderr: "dispose: a run was interrupted, so use `dispose recover` first\n",
+      }
+    }
+
     add_row("holds.csv", "H1,document,A1")
     expect run_command(run).stdout
       .contains("keep M1: hold H1 covers A1 (1 of 2 files already destroyed)")
@@ -113,6 +120,15 @@ test "a file whose path has been taken waits aside, and nothing more is destroye
     remove_file("store/mail/1.eml")
     expect run_command("recover store").exit_code == 0 and files_in("") == all_files
     expect_exact_account()
+  })
+}
+
+test "a newcomer in a deleted file's place doesn't hide the deletion, even if it's the same size" {
+  with_office(() => {
+    kill_run_when(has_deleted_one)
+    write_file("store/mail/1.eml", "uno")
+    expect run_command("recover store").exit_code == 0
+    expect certified().destroyed == ["mail/1.eml"] and survives("uno")
   })
 }
 

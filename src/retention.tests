@@ -9,6 +9,7 @@ test parse_period {
   " 1 Month "                 => :months(1)
   "7 years"                   => :months(84)
   "Forever"                   => :forever
+  "2 weeks"                   => none
   "7"                         => none
   ""                          => none
   "-1 days"                   => none
