@@ -7,6 +7,7 @@ import system
 import ./account { Content }
 import ./catalog { own_folder }
 import ./store
+import ./wording { Refusal }
 
 pub const aside_folder = "{own_folder}/aside"
 
@@ -16,6 +17,15 @@ pub type Aside { pub readonly root: io.Folder, folder: io.Folder }
 pub data Unfit { why: Text }
 
 pub fn prepare(root: io.Folder) { root.make_folders(aside_folder, mode: 0o700) }
+
+// Files are only aside while a batch is open. So if one is there otherwise, some of the journal has
+// been lost, and with it the record of what was deleted.
+pub fn check_empty(root: io.Folder) {
+  names = root.list_names(aside_folder) catch io.Error { reason: :missing, .. } { [] }
+  if not names.is_empty() {
+    fail Refusal { message: "{aside_folder} has files that the journal doesn't account for" }
+  }
+}
 
 pub fn Aside.open(take root: io.Folder) -> Aside {
   folder = root.subfolder(aside_folder)

@@ -45,10 +45,7 @@ pub fn Session.open(path: Path) -> Session {
 
   var session = Session { aside: Aside.open(root), history, lock, tally: Tally.new() }
   if unfinished is some(batch) { session.close(batch) }
-  if not session.aside.slots().is_empty() {
-    fail Refusal { message: "{aside_folder} has files that the journal doesn't account for" }
-  }
-
+  aside.check_empty(session.aside.root)
   session
 }
 

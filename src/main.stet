@@ -71,6 +71,7 @@ fn finished_history(root: io.Folder) -> History {
     fail Refusal { message: "a run was interrupted, so use `dispose recover` first" }
   }
 
+  aside.check_empty(root)
   history
 }
 

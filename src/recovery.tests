@@ -149,6 +149,26 @@ test "nothing is certified or destroyed once the journal or the aside folder has
     kill_run_when(is_all_aside)
     move("store/.dispose/{each("aside", "journal")}", "taken")
     expect run_command(run).exit_code == 2
-    expect not run_command("certificate store").stdout.contains("sha256")
+    outcome = run_command("certificate store")
+    expect outcome.exit_code == 2 and outcome.stdout.is_empty()
+  })
+}
+
+// A certificate would leave out the deletion, and a plan would call the other files missing.
+test "no command goes on while there are files aside that the journal has lost track of" {
+  with_office(() => {
+    kill_run_when(has_deleted_one)
+    lost: Path = each("store/.dispose/journal", "store/.dispose/journal/000001.json")
+    move(lost, "taken")
+    if each(false, true) { move("store/.dispose/aside/1-2", "store/mail/2.eml") }
+    left = files_in("")
+    for command in [run, "recover store", "certificate store", "plan store records"] {
+      expect run_command(command) == CommandResult {
+        exit_code: 2,
+        stderr: "dispose: .dispose/aside has files that the journal doesn't account for\n",
+      }
+    }
+
+    expect files_in("") == left
   })
 }
