@@ -1,0 +1,169 @@
+// Years in the life of one store, against a model that's written from SPEC.md and NOTES.md.
+import codec
+import sha256
+import sim
+import server/scenarios { move_clock, read_file, remove_file, run_command, write_file }
+import ./office { all_files, catalog_header, files_in, interrupt_run, run, with_office }
+
+with scenarios
+
+// A mail is kept for three years, so `due_after` is the number of years that have to pass first.
+table Doc | family: Int | parent: Str | date: Str    | due_after: Int {
+  letter  | 1           | ""          | "2001-01-01" | 0
+  scan    | 1           | "letter"    | "2001-01-01" | 0
+  photo   | 1           | "scan"      | "2001-01-01" | 0
+  reply   | 2           | "memo"      | "2001-01-01" | 0
+  memo    | 2           | ""          | "2024-09-01" | 1
+}
+
+type Operation = Int where 1 <= it <= 200
+
+type Step =
+  | toggle_hold(Doc)
+  | toggle_file(Doc)  // The file is lost, or one turns up.
+  | correct_path(Doc, moves_file: Bool)
+  | pass_a_year
+  | whole_run
+  | killed_run(Operation)
+
+type Steps = List<Step> where it.size <= 10
+
+type Entry = unlisted | missing(path: Text) | destroyed(path: Text, contents: Text)
+
+data Paper {
+  doc: Doc,
+  path: Text,
+  contents: Text?,
+  is_held: Bool = false,
+  entry: Entry = :unlisted,
+}
+
+data Model { papers: List<Paper>, years: Int = 0 }
+
+fn Model.family_of(self, paper: Paper) -> List<Paper> {
+  @papers.filter(member => member.doc.family == paper.doc.family)
+}
+
+fn Model.is_due(self, paper: Paper) -> Bool {
+  @family_of(paper).all(member => not member.is_held and @years >= member.doc.due_after)
+}
+
+fn Model.is_blocked(self, paper: Paper) -> Bool {
+  @is_due(paper)
+    and @family_of(paper)
+      .any(member => member.entry is :destroyed(_, _) and member.contents is not none)
+}
+
+fn Paper.dispose(edit self) {
+  if @contents.take() is some(contents) {
+    @entry = :destroyed(@path, contents)
+  } else if @entry is not :destroyed(_, _) {
+    @entry = :missing(@path)
+  }
+}
+
+fn Model.write_records(self) {
+  var catalog = copy catalog_header, holds = "hold,scope,value\n"
+  for Paper { doc, path, is_held, .. } in @papers {
+    catalog.add("{doc.name},{path},mail,{doc.date},,{doc.parent}\n")
+    if is_held { holds.add("H1,document,{doc.name}\n") }
+  }
+
+  write_file("records/catalog.csv", catalog)
+  write_file("records/holds.csv", holds)
+}
+
+// Returns how the certificate's line for this paper begins, if it should have one.
+fn Paper.line(self) -> Text? {
+  first = if @doc.family == 1 { "letter" } else { "reply" }
+  about = "id={@doc.name} family={first} class=mail dated={@doc.date}"
+  match @entry {
+    :unlisted => none
+    :missing(path) => "  {path} {about} found-missing-at="
+    :destroyed(path, contents) => {
+      "  {path} {about} bytes={contents.size} sha256={codec.hex(sha256.sha256(contents))} destroyed-"
+    }
+  }
+}
+
+fn certificate_lines() -> List<Text> {
+  outcome = run_command("certificate store")
+  expect outcome.exit_code == 0
+  outcome.stdout.lines().filter_map(line => if line.starts_with("  ") { copy line } else { none })
+}
+
+// A run that's killed may have got to any of the due papers, so the disk says which files went. A
+// missing one may or may not have been listed yet.
+fn Model.follow_run(edit self, is_whole: Bool) {
+  before = copy self
+  listed = certificate_lines()
+  for edit paper in @papers {
+    if not before.is_due(paper) or before.is_blocked(paper) { continue }
+    is_done = if paper.contents is none {
+      listed.any(line => line.starts_with("  {paper.path} "))
+    } else {
+      read_file("store/{paper.path}") is none
+    }
+
+    if is_whole or is_done { paper.dispose() }
+  }
+
+  wanted = @papers.filter_map(paper => paper.line())
+  expect listed.size == wanted.size
+  for start in wanted { expect listed.any(line => line.starts_with(start)) }
+
+  // The office's own files aren't in this catalog, so they're never touched.
+  present = @papers.filter(paper => paper.contents is not none).map(paper => paper.path)
+  expect files_in("") == (present + all_files).sorted()
+  for paper in @papers { expect read_file("store/{paper.path}") == paper.contents }
+}
+
+fn Paper.set_file(edit self, take contents: Text?) {
+  if contents is some(text) {
+    write_file("store/{@path}", text)
+  } else if @contents is not none {
+    remove_file("store/{@path}")
+  }
+
+  @contents = contents
+}
+
+fn Model.take_step(edit self, step: Step, number: Int) {
+  @write_records()
+  match step {
+    :toggle_hold(doc) => @papers[Int(doc)].is_held = not @papers[Int(doc)].is_held
+    :toggle_file(doc) => {
+      edit paper = @papers[Int(doc)]
+      paper.set_file(if paper.contents is none { "found in step {number}" } else { none })
+    }
+    :correct_path(doc, moves_file) => {
+      edit paper = @papers[Int(doc)]
+      contents = if moves_file { copy paper.contents } else { none }
+      paper.set_file(none)
+      paper.path = "box/{number}/{doc.name}"
+      paper.set_file(contents)
+    }
+    :pass_a_year => {
+      move_clock(24h * 366)
+      @years += 1
+    }
+    :whole_run => {
+      expect run_command(run).exit_code
+        == if @papers.any(paper => @is_blocked(paper)) { 1 } else { 0 }
+      @follow_run(is_whole: true)
+    }
+    :killed_run(operation) => {
+      killed = interrupt_run(operation, process => sim.kill(process))
+      expect run_command("recover store").exit_code == 0
+      @follow_run(is_whole: killed is none)
+    }
+  }
+}
+
+test "the store and the certificate agree with a simple model" (steps: Steps) {
+  with_office(() => {
+    var model = Model { papers: Doc.all.map(doc => Paper { doc, path: doc.name, contents: none }) }
+    for edit paper in model.papers { paper.set_file("the {paper.doc.name}") }
+    for number, step in steps + [Step.whole_run] { model.take_step(step, number) }
+  })
+}
