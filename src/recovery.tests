@@ -172,3 +172,27 @@ test "no command goes on while there are files aside that the journal has lost t
     expect files_in("") == left
   })
 }
+
+// There a move is a link and then a removal, so a fault can leave a file with both names.
+test "whatever fails on a disk like NFS, recovery leaves an exact account" {
+  with_office(() => {
+    main_host().edit_disk(disk => { disk.supports_new_renames = false })
+    _ = simulate(() => run_command(run))
+    expect run_command("recover store").exit_code == 0
+    power_loss()
+    main_host().start()
+    expect_exact_account()
+    expect_finished()
+  })
+}
+
+test "whatever fails while a family goes back for a hold, none of it is lost" {
+  with_office(() => {
+    kill_run_when(is_all_aside)
+    add_row("holds.csv", "H1,document,A1")
+    _ = simulate(() => run_command(run))
+    expect run_command(run).exit_code == 0
+    expect files_in("") == ["files/a.pdf", "mail/1.eml", "mail/3.eml"]
+    expect_exact_account()
+  })
+}
