@@ -27,6 +27,17 @@ pub fn draw_up(plan: Plan, found: [Found], ledger: Ledger) -> List<Family> {
     }
   }
 
+  // What's to be destroyed is one of the plan's families, and all that's left of it.
+  claim every family in result {
+    if family.course is :destroy(due) {
+      any members in plan.families() {
+        family.name == plan.records.catalog.documents[members[0]].id and every at in members {
+          at < found.size and is_covered(due, ledger, plan.records.catalog.documents[at], found[at])
+        }
+      }
+    }
+  }
+
   documents = plan.records.catalog.documents
   plan.families().filter_map(members => Family {
     name: documents[members[0]].id,
@@ -41,7 +52,8 @@ fn course_of(plan: Plan, found: [Found], ledger: Ledger, members: [Size]) -> Cou
   claim if result is none | some(:destroy(_)) { plan.objection(members[0]) is none }
   claim if result is none | some(:destroy(_)) {
     every at in members {
-      is_covered(due_in(result), ledger, plan.records.catalog.documents[at], found[at])
+      at < found.size
+        and is_covered(due_in(result), ledger, plan.records.catalog.documents[at], found[at])
     }
   }
 

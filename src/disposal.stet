@@ -192,7 +192,7 @@ fn Session.set_aside_and_destroy(
   claim before journal.save(_, _) { Aside.sync returned _ and Aside.sync_folders_of returned _ }
   claim before Aside.delete(_, _) { journal.save returned _ }
 
-  // Wherever the run stops, the journal has the file that was deleted as aside, with its hash.
+  // Wherever the run stops, the journal has the file that was deleted as aside.
   claim before Aside.delete(_, slot) {
     last journal.save(_, saved) returned _
       and any at, item in saved.items { slot == slot_of(saved, at) and item.state is :aside(_) }
@@ -200,13 +200,17 @@ fn Session.set_aside_and_destroy(
 
   // No family is begun on unless the journal has all of it as aside.
   claim before destroy(_, _, family, _) {
-    last journal.save(_, saved) returned _ and is_all_aside(saved, old work.surveyed, family)
+    (old work.families).has(family)
+      and last journal.save(_, saved) returned _
+      and is_all_aside(saved, old work.surveyed, family)
   }
 
   var ready = List<Span>()
   for family in copy work.families {
     invariant work.surveyed == old work.surveyed
-    invariant every whole in ready { is_all_aside(work.batch, work.surveyed, whole) }
+    invariant every whole in ready {
+      (old work.families).has(whole) and is_all_aside(work.batch, work.surveyed, whole)
+    }
 
     set_aside(@aside, edit work, family) catch e {
       @tally.note_blocked(work.batch.items[family.start].family, e.why)
