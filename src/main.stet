@@ -23,8 +23,7 @@ claim never uses aside.Aside.put_back except [disposal.Session.close]
 // Nothing else writes, so a document can't be lost to a save or a rename that those claims miss.
 claim never uses files except [
   files.read,
-  store.lock,
-  records.Source.lock,
+  io.Folder.lock,
   io.Folder.open_to_edit,
   journal.prepare,
   journal.save,
@@ -83,7 +82,7 @@ fn check_apart(path: Path, source: Source) {
 }
 
 fn show_plan(path: Path, source: Source) -> u8 {
-  claim never uses files except [files.read, store.lock, Source.lock]
+  claim never uses files except [files.read, io.Folder.lock]
 
   check_apart(path, source)
   root = io.Folder.open_to_read(path)
@@ -112,7 +111,7 @@ fn recover(path: Path) -> u8 {
 }
 
 fn show_certificate(path: Path) -> u8 {
-  claim never uses files except [files.read, store.lock]
+  claim never uses files except [files.read, io.Folder.lock]
 
   root = io.Folder.open_to_read(path)
   lock = store.lock(root, is_shared: true)
