@@ -80,24 +80,53 @@ Deleting a file unlinks it. That doesn't overwrite its blocks, or reach snapshot
 Destroying 600,000 small files took about a minute and 700 MB of memory.
 
 ## What's proved, and what isn't
-**Proved**
-- In a plan, an attachment and its parent always share one fate, and no document is due while a hold
-  matches it or its period is still running. The period's arithmetic is right for every date.
-- No file is moved before the intent is saved. None is deleted before the moves are synced and the
-  journal is saved again, or without a check of its own that found the records unchanged.
-- Recovery never takes the step that deletes a file that's aside. No file goes back while the journal
-  still records any as aside.
-- A file is settled as destroyed only if it was recorded as aside or destroyed, and wasn't found to
-  survive. The ledger never forgets or rewrites a destruction. The certificate's list of destroyed
-  files has each of the ledger's once, and nothing else.
+The numbers are those of the rules in NOTES.md. Each step is proved by itself, and that one step's
+result is what the next is given is mostly only tested.
 
-**Checked on every deletion:** the plan has cleared that document and that path.
+**Holds and retention (1, 2)**
+- Proved: every row that's read from the records keeps its holds, its period, its date, its custodians
+  and its parents. An attachment and its parent share one fate. No document is due while a hold matches
+  it or its period is still running, and a family is only kept from being due by one of its own members.
+  The period's arithmetic is right for every date.
+- Proved: a family is only destroyed by a plan for a day that the clock has already shown, in UTC. Each
+  deletion is of a document that the plan has cleared, and follows a check of its own that found the
+  records unchanged. The clearance holds because it's checked on every deletion, which would otherwise
+  panic.
+- Only tested: reading the CSV files into rows, splitting a cell into names, matching names whatever
+  their case, and that the check notices an edit. The machine's clock is trusted.
 
-**Only tested**
-- Reading the CSV files, finding the links between documents, noticing an edit to the records, and that
-  whatever is due does get destroyed.
-- What goes into the journal, finding which files survive, putting them back, staying inside the store,
-  and printing the certificate.
-- The account as a whole. On a simulated disk, a run meets a kill, a new hold or a changed store at each
-  of its file operations, and power cuts, disk errors and a second run. The built program is killed at
-  each rename, write, unlink and sync, and takes a hold under `flock` in a store of 15,000 files.
+**The order of the steps (3, 4)**
+- Proved: a batch has whole families. No file is moved before an intent is saved that names it and its
+  slot. None is deleted before the moves are synced and the journal has it as aside, with every other
+  file that was found of its family. The journal's saves and the aside folder's syncs ask the system to
+  make them durable.
+- Proved: recovery never takes the step that deletes a file that's aside. No file goes back while the
+  journal still records any as aside. Going back only removes a name if the same file was just seen at
+  its path.
+- Only tested: that the right folders of the store are synced, and that a file goes back to its path,
+  unchanged, and replaces nothing.
+
+**The certificate (5)**
+- Proved: a size and a SHA-256 are taken of all of a file's bytes, if nothing changes it meanwhile.
+- Proved: when a family is to be destroyed or counts as finished, each member is either to be disposed
+  of, or has no file and is already in the ledger, as destroyed or as missing from the same path.
+- Proved: a file is settled as destroyed only if it was recorded as aside or destroyed, and wasn't found
+  to survive. The ledger never forgets or rewrites a destruction. The certificate's list of destroyed
+  files has each of the ledger's once, and nothing else, and its missing files are the ledger's too.
+- Only tested: that the hash which was taken is the one that's printed, noticing that a file has
+  changed, finding which files survive, reading the journal back, and the certificate's text and times.
+
+**Which files are touched (6)**
+- Proved: a batch only has paths that the catalog names, in families that are due. Only the journal and
+  the aside folder's own steps can change a file, and `plan` and `certificate` only read and take locks.
+- Only tested: that no path or link leads out of the store, and finding the files that two documents
+  share.
+
+**The program as a whole is only tested,** and so is that whatever is due does get destroyed.
+- On a simulated disk, a run meets a kill, a new hold, a new day or a changed store at each of its file
+  operations, and power cuts, disk errors and a second run. The faults are also tried on a disk that
+  renames as NFS does. A real NFS mount hasn't been tried.
+- Generated histories of holds, lost files, corrected paths, passing years and killed runs are compared
+  with a simple model.
+- The built program is killed at each rename, write, unlink and sync, if the machine has strace. It takes
+  a hold under `flock` in a store of 15,000 files, and its hash of a 50 MB file is compared with Python's.
