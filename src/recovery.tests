@@ -187,6 +187,7 @@ test "whatever fails on a disk like NFS, recovery leaves an exact account" {
 }
 
 test "whatever fails while a family goes back for a hold, none of it is lost" {
+  set_time_limit(120s)
   with_office(() => {
     kill_run_when(is_all_aside)
     add_row("holds.csv", "H1,document,A1")
