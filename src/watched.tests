@@ -58,3 +58,12 @@ test "a writer is waited for, for ten seconds" {
   expect 10s <= Clock.monotonic() - began < 11s
   writer.close()
 }
+
+test "a file isn't read through a link while it's being written" {
+  writer = io.open_to_write("shared.csv")
+  file_details.make_symlink("shared.csv", "holds.csv")
+  writer.add("H1")
+  expect Watched.read("holds.csv") fails Refusal { .. }
+  writer.close()
+  expect Watched.read("holds.csv").text == "H1"
+}
