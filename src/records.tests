@@ -1,5 +1,7 @@
 // Changes to the records while a run is under way.
+import file_details
 import io
+import system
 import tasks
 import server/scenarios { main_host, read_file, run_command, start_command, wait, write_file }
 import ./office {
@@ -120,5 +122,50 @@ test "a run that's getting somewhere goes on, however often the records change" 
     expect process.stdout().count(replanned) > 5
     expect process.exit_code() == 1 and files_in("") == ["busy"] + all_files
     expect process.stdout().ends_with("0 on hold, 1 needing attention.\n")
+  })
+}
+
+type Route = direct | link | absolute_link | link_to_link | linked_folder
+
+// Moves the file, if need be, so that the records folder leads to it by this route.
+fn reroute(file: Str, route: Route) {
+  if route is :direct { return }
+  if route is :linked_folder {
+    io.rename("records", "legal")
+    return file_details.make_symlink("legal", "records")
+  }
+
+  io.rename("records/{file}", "export.csv")
+  file_details.make_symlink("export.csv", "latest.csv")
+  target: Path = match route {
+    :link => "../export.csv"
+    :absolute_link => "/here/export.csv"
+    else => "../latest.csv"
+  }
+
+  file_details.make_symlink(target, "records/{file}")
+}
+
+test "a run waits for the writer of any of the records, however its path leads to the file" {
+  with_office(() => {
+    (file, last_row) = each(
+      ("holds.csv", "H1,document,A1\n"),
+      ("catalog.csv", "D1,deed.pdf,deed,2001-01-01,,A1\n"),
+      ("retention.csv", "memo,1 year\n"),
+    )
+
+    route = each(Route.all)
+    writer = main_host().run_function(() => {
+      reroute(file, route) catch e { panic("{e}") }
+      io.open_to_write(system.any_path("records/{file}")) catch e { panic("{e}") }
+    })
+
+    process = start_command(run)
+    wait(5s)
+    expect process.exit_code() is none and files_in("") == all_files
+    main_host().run_function(() => writer.add(last_row) catch e { panic("{e}") })
+    _ = take writer
+    expect process.wait_for_exit(1m) == 0 and not survives("two")
+    expect count_of_m1() == if file == "retention.csv" { 0 } else { 2 }
   })
 }
