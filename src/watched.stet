@@ -27,7 +27,7 @@ pub fn Watched.read(path: Path) -> Watched {
   loop {
     stamp = stamp_of(path)
     stamped_at = Clock.monotonic()
-    if io.is_open_for_writing(path) != true {
+    if not has_known_writer(path) {
       return Watched { path, text: io.read_text(path), stamp, stamped_at, is_stamp_enough: false }
     }
 
@@ -44,6 +44,11 @@ pub fn Watched.is_current(edit self) -> Bool {
   if io.read(@path) != @text.bytes { return false }
   @is_stamp_enough = has_tick_passed
   true
+}
+
+// The system can't tell for a symbolic link, so this asks about the file that it leads to.
+fn has_known_writer(path: Path) -> Bool {
+  io.is_open_for_writing(system.any_path(io.real_path(path))) == true
 }
 
 fn stamp_of(path: Path) -> Stamp? {
