@@ -88,6 +88,24 @@ test "a file that a held document reaches by a link isn't destroyed" {
   })
 }
 
+test "whatever fails, a file that a held document reaches by a link isn't destroyed" {
+  with_office(() => {
+    make_link("files", "store/exhibits")
+    add_row("catalog.csv", "X1,exhibits/a.pdf,mail,1990-01-01,,")
+    add_row("holds.csv", "H1,document,X1;M2")
+    _ = simulate(() => run_command("run store records"))
+    expect files_in("") == all_files
+  })
+}
+
+test "a link that leads nowhere, or to itself, blocks only its own family" {
+  with_office(() => {
+    make_link(each("nowhere", "b.pdf"), "store/files/b.pdf")
+    expect_planned("blocked M2: files/b.pdf isn't a regular file")
+    expect_planned("destroy M1: mail/1.eml, files/a.pdf")
+  })
+}
+
 test "a file that a held document names in another case isn't destroyed, if the disk ignores case" {
   with_office(() => {
     main_host().edit_disk(disk => { disk.ignores_case = true })
