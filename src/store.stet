@@ -17,6 +17,11 @@ pub fn lock(root: io.Folder, is_shared: Bool) -> io.Lock {
 
 // Looks at every document's file, whether or not it's due.
 pub fn survey(root: Path, documents: [Document]) -> List<Found> {
+  // A failing disk is never taken to say that a path leads nowhere.
+  claim if succeeds {
+    every io.stat(_) failed error { error.reason is :denied | :invalid }
+  }
+
   folder = io.Folder.open_to_read(root)
   var found = documents.map(document => look(folder, document.path))
 
