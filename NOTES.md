@@ -34,6 +34,7 @@ SPEC.md is silent on these. Each has the answer that destroys less.
 - A due family is blocked, and left whole, if one of its files isn't a regular file, is behind a symbolic
   link, has another hard link, is reached by another catalog path, is on another mount, is open for
   writing, or changes during the run. The last three only show in a run, and not in a plan.
+- If a disk error hides where any catalog path leads, the command stops, since it may lead to a due file.
 - Linux only says whether a file is open for writing to its owner or to root, on a local disk.
 - A records file that's open for writing is waited for, for 10 seconds, and then the command stops.
 - A run stops after five plans in a row have gone out of date before anything was destroyed.

@@ -47,9 +47,12 @@ pub fn survey(root: Path, documents: [Document]) -> List<Found> {
 fn same_file_as(other: Document) -> Found { :obstacle("is also the file of {shown(other.id)}") }
 
 // This is the one place where links are followed, and only to see where they lead, since one may
-// leave the store and come back in. If we can't follow it, it gives us no way to any file.
+// leave the store and come back in. A loop of links, or one that we aren't allowed to follow, gives
+// us no way to any file.
 fn follow(root: Path, path: Str) -> io.Stat? {
-  io.stat((try root.inside(path)).any_links()) catch _ { none }
+  io.stat((try root.inside(path)).any_links()) catch io.Error { reason: :denied | :invalid, .. } {
+    none
+  }
 }
 
 pub fn look(folder: io.Folder, path: Str) -> Found {
