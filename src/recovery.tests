@@ -144,6 +144,19 @@ test "a file that someone moved back by hand isn't certified as destroyed" {
   })
 }
 
+test "whenever a file is moved back by hand during a run, it isn't certified as destroyed" {
+  with_office(() => {
+    was_moved = interrupt_run(each(1..=max_operations), _ => {
+      is_aside = files_in(".dispose/aside/").has("1-1")
+      if is_aside { move("store/.dispose/aside/1-1", "store/files/a.pdf") }
+      is_aside
+    })
+
+    expect survives("attached") == (was_moved == true)
+    expect_exact_account()
+  })
+}
+
 test "nothing is certified or destroyed once the journal or the aside folder has been taken away" {
   with_office(() => {
     kill_run_when(is_all_aside)
