@@ -4,6 +4,7 @@ import codec
 import io
 import sha256
 import system
+import unix { FileControl }
 import ./account { Content }
 import ./catalog { own_folder }
 import ./store
@@ -91,7 +92,16 @@ spec fn describes(content: Content, bytes: [u8]) -> Bool {
   content.size == bytes.size and content.sha256 == codec.hex_of(sha256.sha256_of(bytes))
 }
 
-pub fn Aside.delete(self, slot: Str) { @folder.remove(slot, durable: false) }
+pub fn Aside.delete(self, slot: Str) {
+  // It only succeeds if the system says that this very call removed the file.
+  claim if succeeds {
+    any FileControl.remove_in(folder, name) returned :done {
+      identical(folder, @folder.handle) and name == slot.bytes
+    }
+  }
+
+  @folder.remove(slot, durable: false)
+}
 
 pub fn Aside.slots(self) -> Set<Text> { Set.of(@folder.list_names()) }
 

@@ -308,9 +308,11 @@ fn destroy(aside: Aside, edit batch: Batch, family: Span, edit reading: Reading)
   }
 
   claim has_nothing_new_aside(batch, old batch)
+  claim has_only_real_deletions(batch, old batch)
 
   for at in family.start..family.end {
     invariant has_nothing_new_aside(batch, old batch) and identical(reading.plan, old reading.plan)
+    invariant has_only_real_deletions(batch, old batch)
 
     if not reading.plan.clears(batch.items[at].id, batch.items[at].path) {
       panic("a batch only has what its plan has cleared")
@@ -322,6 +324,15 @@ fn destroy(aside: Aside, edit batch: Batch, family: Span, edit reading: Reading)
       :destroyed(Destruction { content, at: Clock.now(), is_inferred: false })
     } else {
       :missing(Clock.now())
+    }
+  }
+}
+
+// A file is only marked as destroyed once its own deletion has succeeded.
+spec fn has_only_real_deletions(batch: Batch, earlier: Batch) -> Bool {
+  batch.items.size == earlier.items.size and every at, item in batch.items {
+    if item.state is :destroyed(_) and item != earlier.items[at] {
+      any Aside.delete(_, slot) returned _ { slot == slot_of(earlier, at) }
     }
   }
 }
