@@ -100,7 +100,10 @@ pub fn Aside.delete(self, slot: Str) {
     }
   }
 
-  @folder.remove(slot, durable: false)
+  // `Folder.remove` would also succeed if someone had taken the file away.
+  if FileControl.remove_in(@folder.handle, slot) is :failed(reason) {
+    fail @folder.error(slot, reason)
+  }
 }
 
 pub fn Aside.slots(self) -> Set<Text> { Set.of(@folder.list_names()) }
