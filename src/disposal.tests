@@ -1,11 +1,12 @@
 import file_details
 import io
 import server/scenarios {
-  CommandResult, check_concurrent, main_host, read_file, run_command, write_file,
+  CommandResult, check_concurrent, main_host, read_file, run_command, start_command, wait,
+  write_file,
 }
 import ./office {
-  add_row, all_files, catalog_header, catalog_rows, certified, files_in, interrupt_run, lines,
-  max_operations, run, survives, with_office,
+  Listed, add_row, all_files, catalog_header, catalog_rows, certified, files_in, interrupt_run,
+  lines, max_operations, run, survives, with_office,
 }
 
 with scenarios
@@ -140,5 +141,28 @@ test "a file in a destroyed attachment's place blocks the members that came befo
     )
     expect run_command(run).exit_code == 1
     expect files_in("") == ["cover.txt", "files/a.pdf", "mail/3.eml"]
+  })
+}
+
+// Makes the change once everything is aside and hashed, while the run waits for the records' lock.
+// Returns what the run prints.
+fn run_with_late_change(change: fn() fails io.Error) -> Text {
+  process = start_command(run)
+  while not has_saved_intent() { wait(1ms) }
+  lock = main_host().run_function(() => io.lock("records/") catch e { panic("{e}") })
+  wait(1m)
+  expect files_in(".dispose/aside/").size == 3
+  main_host().run_function(() => change() catch e { panic("{e}") })
+  _ = take lock
+  expect process.wait_for_exit(1m) == 1
+  process.stdout()
+}
+
+test "a missing file that turns up while its family waits aside isn't certified as missing" {
+  with_office(() => {
+    printed = run_with_late_change(() => io.save("store/files/b.pdf", "late"))
+    expect printed.starts_with("blocked M2: files/b.pdf turned up during the run\n")
+    expect files_in("") == ["files/b.pdf", "mail/2.eml", "mail/3.eml"]
+    expect certified() == Listed { destroyed: ["files/a.pdf", "mail/1.eml"], missing: [] }
   })
 }
