@@ -1,5 +1,6 @@
 import file_details
 import io
+import system
 import server/scenarios {
   CommandResult, check_concurrent, main_host, read_file, run_command, start_command, wait,
   write_file,
@@ -164,5 +165,27 @@ test "a missing file that turns up while its family waits aside isn't certified 
     expect printed.starts_with("blocked M2: files/b.pdf turned up during the run\n")
     expect files_in("") == ["files/b.pdf", "mail/2.eml", "mail/3.eml"]
     expect certified() == Listed { destroyed: ["files/a.pdf", "mail/1.eml"], missing: [] }
+  })
+}
+
+type LateChange = edited | linked | moved_back | taken_away
+
+test "a family is left whole, whatever happens to either of its files while it waits aside" {
+  with_office(() => {
+    (name, home) = each(("1-0", "mail/1.eml"), ("1-1", "files/a.pdf"))
+    slot: Path = "store/.dispose/aside/{name}"
+    change = each(LateChange.all)
+    printed = run_with_late_change(() => match change {
+      :edited => io.open_to_write(slot).add(" and more")
+      :linked => file_details.make_hard_link(slot, "backup")
+      :moved_back => io.rename(slot, system.any_path("store/{home}"))
+      :taken_away => io.rename(slot, "quarantine")
+    })
+
+    expect printed.starts_with("blocked M1: {home} ")
+    expect files_in("") == all_files.filter(
+      path => path != "mail/2.eml" and (path != home or change is not :taken_away)
+    )
+    expect certified() == Listed { destroyed: ["mail/2.eml"], missing: ["files/b.pdf"] }
   })
 }
