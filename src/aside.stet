@@ -42,10 +42,23 @@ pub fn Aside.move_in(self, path: Str, slot: Str) {
 pub fn Aside.examine(self, slot: Str, surveyed: io.Stat) -> Content {
   if @folder.is_open_for_writing(slot) == true { fail Unfit { why: "is open for writing" } }
   content = content_of(@folder.open(slot))
+  @check_unchanged(slot, surveyed)
+  content
+}
+
+pub fn Aside.check_unchanged(self, slot: Str, surveyed: io.Stat) {
   match store.look(@folder, slot) {
-    :file(stat) if stat == surveyed => content
+    :file(stat) if stat == surveyed => {}
     :obstacle(why) => fail Unfit { why }
     :file(_) | :nothing => fail Unfit { why: "changed during the run" }
+  }
+}
+
+pub fn Aside.check_missing(self, path: Str) {
+  match store.look(@root, path) {
+    :nothing => {}
+    :obstacle(why) => fail Unfit { why }
+    :file(_) => fail Unfit { why: "turned up during the run" }
   }
 }
 

@@ -205,6 +205,12 @@ fn Session.set_aside_and_destroy(
       and is_all_aside(saved, old work.surveyed, family)
   }
 
+  // It's looked at again after the last wait for the records' lock.
+  claim before destroy(_, _, family, _) {
+    Source.lock returned _
+      and after Source.lock returned _ { check_again(family: family) returned _ }
+  }
+
   var ready = List<Span>()
   for family in copy work.families {
     invariant work.surveyed == old work.surveyed
@@ -228,6 +234,12 @@ fn Session.set_aside_and_destroy(
     invariant has_nothing_new_aside(work.batch, recorded)
 
     _lock = source.lock()
+    check_again(@aside, work, family) catch e {
+      @tally.note_blocked(work.batch.items[family.start].family, e.why)
+      spare(edit work.batch, family)
+      continue
+    }
+
     destroy(@aside, edit work.batch, family, edit reading)
   }
 }
@@ -274,7 +286,7 @@ fn move_and_examine(aside: Aside, path: Str, slot: Str, surveyed: io.Stat?) -> C
 
   {
     stat = surveyed else {
-      if aside.root.exists(path) { fail Unfit { why: "turned up during the run" } }
+      aside.check_missing(path)
       return none
     }
 
@@ -288,6 +300,29 @@ fn move_and_examine(aside: Aside, path: Str, slot: Str, surveyed: io.Stat?) -> C
 
     fail Unfit { why: "{shown(path)} {why}" }
   }
+}
+
+// A family may have waited aside for long, behind the rest of its batch or the records' lock.
+fn check_again(aside: Aside, work: Work, family: Span) {
+  for at in family.start..family.end {
+    path = work.batch.items[at].path
+    {
+      match work.surveyed[at] {
+        some(stat) => aside.check_unchanged(slot_of(work.batch, at), stat)
+        none => aside.check_missing(path)
+      }
+    } catch e {
+      fail Unfit { why: "{shown(path)} {e.why}" }
+    }
+  }
+}
+
+// We've deleted none of this family, so a file that's gone from its slot mustn't count as
+// destroyed.
+fn spare(edit batch: Batch, family: Span) {
+  claim has_nothing_new_aside(batch, old batch)
+
+  for at in family.start..family.end { batch.items[at].state = :kept }
 }
 
 fn destroy(aside: Aside, edit batch: Batch, family: Span, edit reading: Reading) {

@@ -182,6 +182,8 @@ test "a family is left whole, whatever happens to either of its files while it w
       :taken_away => io.rename(slot, "quarantine")
     })
 
+    // The fake disk lists a file under only one of its names.
+    main_host().run_function(() => io.remove("backup") catch e { panic("{e}") })
     expect printed.starts_with("blocked M1: {home} ")
     expect files_in("") == all_files.filter(
       path => path != "mail/2.eml" and (path != home or change is not :taken_away)
