@@ -139,3 +139,23 @@ test "a line gives the time to the second, and no name in it can pass for anothe
     == `"a b" id="i bytes=0" family="f\u{a}" class="" bytes=3 sha256=abc `
       + "destroyed-by=2027-03-01T23:59:59.000Z"
 }
+
+test "a destroyed document that gets a new id isn't listed as missing too" {
+  with_office(() => {
+    _ = run_command("run store records")
+    listed = certified()
+    correct_catalog("A1,", "B1,")
+    expect not run_command("plan store records").stdout.contains("missing")
+    expect run_command("run store records").stdout.starts_with("Files: 0 destroyed, 0 already")
+    expect certified() == listed
+  })
+}
+
+test "a document of another date that's missing from a destroyed file's path is listed" {
+  with_office(() => {
+    _ = run_command("run store records")
+    correct_catalog("A1,files/a.pdf,mail,2019", "B1,files/a.pdf,mail,2021")
+    _ = run_command("run store records")
+    expect certified().destroyed.has("files/a.pdf") and certified().missing.has("files/a.pdf")
+  })
+}
