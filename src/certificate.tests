@@ -3,8 +3,8 @@ import sha256
 import server/scenarios { move_clock, run_command, write_file }
 import ./account { Content }
 import ./office {
-  Listed, add_row, certified, correct_catalog, interrupt_run, lines, max_operations, survives,
-  with_office,
+  Listed, add_row, catalog_header, certified, correct_catalog, interrupt_run, lines, max_operations,
+  survives, with_office,
 }
 
 with scenarios
@@ -157,5 +157,25 @@ test "a document of another date that's missing from a destroyed file's path is 
     correct_catalog("A1,files/a.pdf,mail,2019", "B1,files/a.pdf,mail,2021")
     _ = run_command("run store records")
     expect certified().destroyed.has("files/a.pdf") and certified().missing.has("files/a.pdf")
+  })
+}
+
+// Whatever its id is, a run finds the one document's file either there or not.
+test "under any ids, a path is listed once for each deletion, and as missing only if there's none" {
+  with_office(() => {
+    var deletions = 0
+    for _ in 0..3 {
+      write_file(
+        "records/catalog.csv",
+        catalog_header + "{each("X", "Y", "Z")},x,mail,2001-01-01,,\n",
+      )
+      if each(false, true) { write_file("store/x", "contents") }
+      was_there = survives("contents")
+      _ = run_command("run store records")
+      if was_there and not survives("contents") { deletions += 1 }
+      listed = certified()
+      expect listed.destroyed.size == deletions
+      expect listed.missing.size == if deletions == 0 { 1 } else { 0 }
+    }
   })
 }
