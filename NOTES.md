@@ -40,6 +40,8 @@ SPEC.md is silent on these. Each has the answer that destroys less.
 - A run stops after five plans in a row have gone out of date before anything was destroyed.
 - A missing file is certified only when its family is disposed of. If it turns up later, it's destroyed
   and listed only as that.
+- A row with a new id, but the path and date of a file on the certificate, is taken for that file. It
+  isn't listed as missing a second time, or at all if we destroyed it.
 - A file that can't go back, as when its path is taken, stays aside. Nothing more is planned, destroyed
   or certified until the way is clear. If its folder is gone, that's made again with mode 0700.
 - `plan` and `certificate` refuse a store whose last run was interrupted, until it's recovered.

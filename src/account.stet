@@ -43,26 +43,45 @@ pub fn State.settled(self, survives: Bool, now: Moment) -> State {
   }
 }
 
-// The documents that were destroyed or found missing, by `key_of` their ids.
-pub type Ledger { pub readonly entries: Map<Text, Item> }
+// The documents that were destroyed or found missing, by `key_of` their ids. One that gets a new id
+// is still known by its path and date, which `keys` leads from.
+pub type Ledger { pub readonly entries: Map<Text, Item>, keys: Map<(Text, Date?), Text> }
   claim every key, item in @entries { key == key_of(item.id) }
 
 pub data DestroyedTwice { id: Text }
 
 fn key_of(id: Str) -> Text { unicode.name_key(id) }
 
-pub fn Ledger.new() -> Ledger { Ledger { entries: Map() } }
+pub fn Ledger.new() -> Ledger { Ledger { entries: Map(), keys: Map() } }
 
 pub fn Ledger.entry(self, id: Str) -> read Item? { @entries.get(key_of(id)) }
 
 pub fn Ledger.was_destroyed(self, id: Str) -> Bool { @entry(id)?.state is some(:destroyed(_)) }
 
-// A file that was missing may turn up and be destroyed later, which replaces its entry.
+fn Ledger.entry_at(self, path: Str, date: Date?) -> read Item? {
+  item = try @entries.get(try @keys.get((copy path, date)))
+  if item.path == path and item.date == date { item } else { none }
+}
+
+pub fn Ledger.was_destroyed_at(self, path: Str, date: Date?) -> Bool {
+  claim if result {
+    any _, item in @entries {
+      item.path == path and item.date == date and item.state is :destroyed(_)
+    }
+  }
+
+  @entry_at(path, date)?.state is some(:destroyed(_))
+}
+
+// A file that was missing may turn up and be destroyed later, or get a new id, which replaces its
+// entry. One that we destroyed is never entered as missing.
 pub fn Ledger.enter(edit self, take item: Item) {
   claim fails
     == (old item.state is :destroyed(_) | :missing(_) and (old self).was_destroyed(old item.id))
   claim if succeeds and old item.state is :destroyed(_) | :missing(_) {
     @entry(old item.id) == old item
+      or (old item.state is :missing(_)
+        and (old self).was_destroyed_at(old item.path, old item.date))
   }
 
   // A destruction is never forgotten or rewritten, and none is made up.
@@ -72,8 +91,22 @@ pub fn Ledger.enter(edit self, take item: Item) {
 
   claim every key, now in @entries { (old @entries).get(key) == now or now == old item }
 
+  // An id only loses its entry to the same file under another.
+  claim every key, was in old @entries {
+    @entries.has(key) or (was.path == old item.path and was.date == old item.date)
+  }
+
   if item.state is not :destroyed(_) | :missing(_) { return }
   if @was_destroyed(item.id) { fail DestroyedTwice { id: item.id } }
+  if item.state is :missing(_) and @was_destroyed_at(item.path, item.date) { return }
   key = key_of(item.id)
+  replaced = if @entry_at(item.path, item.date) is some(earlier) and earlier.state is :missing(_) {
+    key_of(earlier.id)
+  } else {
+    copy key
+  }
+
+  @keys[(item.path, item.date)] = key
   @entries[key] = item
+  if replaced != key { @entries.swap_remove(replaced) }
 }

@@ -83,7 +83,9 @@ fn course_of(plan: Plan, found: [Found], ledger: Ledger, members: [Size]) -> Cou
 }
 
 fn is_accounted_for(ledger: Ledger, document: Document) -> Bool {
-  ledger.was_destroyed(document.id) or ledger.entry(document.id)?.path == document.path
+  ledger.was_destroyed(document.id)
+    or ledger.was_destroyed_at(document.path, document.date)
+    or ledger.entry(document.id)?.path == document.path
 }
 
 pub spec fn due_in(course: Course?) -> [Member] {
@@ -98,6 +100,7 @@ spec fn is_covered(due: [Member], ledger: Ledger, document: Document, found: Fou
     :nothing => (any member in due { member.document == document and member.file is none })
       or (ledger.entry(document.id) is some(entry)
         and (entry.state is :destroyed(_) or entry.path == document.path))
+      or ledger.was_destroyed_at(document.path, document.date)
     :obstacle(_) => false
   }
 }

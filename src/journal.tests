@@ -34,6 +34,14 @@ test "a document has one entry, however many batches it was in" {
   expect history.closed_count == 3 and history.unfinished?.number == 4
 }
 
+test "a journal that calls a destroyed file missing, under another id, gives just the destruction" {
+  root = store_with([destroyed()])
+  state = State.missing(Moment.epoch())
+  item = Item { id: "N1", family: "N1", path: "a", class: "mail", date: none, state }
+  save(root, Batch { number: 2, began: Moment.epoch(), is_open: false, items: [item] })
+  expect load(root).ledger.entries.values().map(entry => entry.state) == [destroyed()]
+}
+
 test "a history that can't have happened is refused" {
   states: List<State> = each([destroyed(), destroyed()], [:intended, :kept])
   expect load(store_with(states)) fails Refusal { .. }
