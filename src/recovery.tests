@@ -186,6 +186,23 @@ test "no command goes on while there are files aside that the journal has lost t
   })
 }
 
+test "no command goes on once the journal has lost a batch that's finished" {
+  with_office(() => {
+    _ = run_command(run)
+    lost: Path = each("store/.dispose/journal", "store/.dispose/journal/000001.json")
+    move(lost, "taken")
+    for command in [run, "recover store", "certificate store", "plan store records"] {
+      expect run_command(command) == CommandResult {
+        exit_code: 2,
+        stderr: "dispose: .dispose/journal/000001.json has been lost, so restore it from a backup\n",
+      }
+    }
+
+    move("taken", lost)
+    expect_finished()
+  })
+}
+
 // There a move is a link and then a removal, so a fault can leave a file with both names.
 test "whatever fails on a disk like NFS, recovery leaves an exact account" {
   with_office(() => {
