@@ -203,6 +203,27 @@ test "no command goes on once the journal has lost a batch that's finished" {
   })
 }
 
+test "wherever a run is killed and whichever batches are lost, no certificate is wrong" {
+  set_time_limit(120s)
+  with_office(() => {
+    add_row("holds.csv", "H1,document,M1")
+    _ = run_command(run)
+    write_file("records/holds.csv", "hold,scope,value\n")
+    _ = interrupt_run(each(1..=max_operations), process => sim.kill(process)) else return
+    lost: List<Int> = each([1], [2], [1, 2])
+    for number in lost {
+      path = "store/.dispose/journal/00000{number}.json"
+      if read_file(path) is not none { remove_file(path) }
+    }
+
+    if run_command("recover store").exit_code == 0 {
+      expect_exact_account()
+    } else {
+      expect run_command("certificate store").exit_code == 2
+    }
+  })
+}
+
 // There a move is a link and then a removal, so a fault can leave a file with both names.
 test "whatever fails on a disk like NFS, recovery leaves an exact account" {
   with_office(() => {
