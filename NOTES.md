@@ -46,6 +46,8 @@ SPEC.md is silent on these. Each has the answer that destroys less.
   or certified until the way is clear. If its folder is gone, that's made again with mode 0700.
 - `plan` and `certificate` refuse a store whose last run was interrupted, until it's recovered.
 - `certificate` refuses a folder that has no journal.
-- Every command refuses a store that has files aside which the journal doesn't account for.
+- Every command refuses a store whose journal has lost a batch, or doesn't account for a file that's
+  aside. To go on without the last batches, remove their marks from .dispose/begun. Their files are then
+  certified as missing.
 - While a run or a recovery has the store, other commands on it stop at once and don't wait.
 - The records folder can't be the store's top folder.

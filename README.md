@@ -67,7 +67,7 @@ flock records sh -c 'echo "Jones v. Acme,custodian,Bo" >> records/holds.csv'
 
 ## How it works
 Families go in batches of about 1,000 files, and each step is synced before the next:
-1. The intent is saved in STORE/.dispose/journal.
+1. The intent is saved in STORE/.dispose/journal, and the batch is marked in STORE/.dispose/begun.
 2. The files are renamed into STORE/.dispose/aside, and checked and hashed there.
 3. The journal records that they're aside. From here on, one that's gone from there was deleted.
 4. The files are deleted, and the journal records the outcome.

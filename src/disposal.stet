@@ -172,7 +172,14 @@ fn Session.dispose_of(edit self, take work: Work, source: Source, edit reading: 
       and any at, item in saved.items { item.path == path and slot == slot_of(saved, at) }
   }
 
+  // A batch is marked once it's saved, and before anything moves, so that its loss would show.
+  claim before journal.mark_begun(_, _) { journal.save returned _ }
+  claim before Aside.move_in(_, _, _) {
+    journal.mark_begun(number: old work.batch.number) returned _
+  }
+
   journal.save(@aside.root, work.batch)
+  journal.mark_begun(@aside.root, work.batch.number)
   @set_aside_and_destroy(edit work, source, edit reading) catch e {
     @close(take work.batch)
     fail e

@@ -8,6 +8,10 @@ import ./wording { Refusal, shown }
 
 const journal_folder = "{own_folder}/journal"
 
+// This has an empty folder for each batch that was begun. It's outside the journal, so that it
+// shows if the journal has lost its end.
+const begun_folder = "{own_folder}/begun"
+
 // `ledger` and `closed_count` cover the closed batches. Only the last batch can be open.
 pub data History { ledger: Ledger, closed_count: Size, unfinished: Batch? }
 
@@ -31,6 +35,10 @@ pub fn save(root: io.Folder, batch: Batch) {
   root.save(file_of(batch.number), json.encode(batch) + "\n")
 }
 
+pub fn mark_begun(root: io.Folder, number: Size) {
+  root.make_folders("{begun_folder}/{number.zero_pad(6)}", mode: 0o700)
+}
+
 pub fn load(root: io.Folder) -> History {
   names = root.list_names(journal_folder) catch io.Error { reason: :missing, .. } { [] }
   count = names.count(name => name.ends_with(".json") and not name.starts_with("."))
@@ -48,6 +56,11 @@ pub fn load(root: io.Folder) -> History {
     } else {
       fail damaged(number, "it's open, though a later batch has begun")
     }
+  }
+
+  marks = root.list_names(begun_folder) catch io.Error { reason: :missing, .. } { [] }
+  if marks.any(mark => mark.to_int() is some(number) and number > count) {
+    fail Refusal { message: "{file_of(count + 1)} has been lost, so restore it from a backup" }
   }
 
   history

@@ -27,6 +27,7 @@ claim never uses files except [
   io.Folder.open_to_edit,
   journal.prepare,
   journal.save,
+  journal.mark_begun,
   aside.prepare,
   aside.Aside.open,
   aside.Aside.move_in,
@@ -115,15 +116,14 @@ fn show_certificate(path: Path) -> u8 {
 
   root = io.Folder.open_to_read(path)
   lock = store.lock(root, is_shared: true)
+  history = finished_history(root)
 
   // It may be the wrong folder, and an empty certificate would say that nothing was destroyed.
   if not journal.exists(root) {
     fail Refusal { message: "no run has been recorded in that store" }
   }
 
-  history = finished_history(root)
   _ = take lock
-
   Certificate.of(history.ledger).print(io.real_path(path), Clock.now())
   0
 }

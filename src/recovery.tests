@@ -174,12 +174,15 @@ test "no command goes on while there are files aside that the journal has lost t
     lost: Path = each("store/.dispose/journal", "store/.dispose/journal/000001.json")
     move(lost, "taken")
     if each(false, true) { move("store/.dispose/aside/1-2", "store/mail/2.eml") }
+    var why = ".dispose/journal/000001.json has been lost, so restore it from a backup"
+    if each(false, true) {
+      move("store/.dispose/begun", "marks")
+      why = ".dispose/aside has files that the journal doesn't account for"
+    }
+
     left = files_in("")
     for command in [run, "recover store", "certificate store", "plan store records"] {
-      expect run_command(command) == CommandResult {
-        exit_code: 2,
-        stderr: "dispose: .dispose/aside has files that the journal doesn't account for\n",
-      }
+      expect run_command(command) == CommandResult { exit_code: 2, stderr: "dispose: {why}\n" }
     }
 
     expect files_in("") == left
