@@ -62,8 +62,10 @@ ahead. To rule that out, edit under the folder's lock. Then a live run never spl
 the command has returned, nothing that the hold covers is deleted:
 
 ```sh
-flock records sh -c 'echo "Jones v. Acme,custodian,Bo" >> records/holds.csv'
+flock records sh -c 'printf "\n%s\n" "Jones v. Acme,custodian,Bo" >> records/holds.csv'
 ```
+
+The first `\n` keeps the hold on a line of its own, even if the file's last line wasn't ended.
 
 ## How it works
 Families go in batches of about 1,000 files, and each step is synced before the next:
