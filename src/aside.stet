@@ -34,6 +34,12 @@ pub fn Aside.open(take root: io.Folder) -> Aside {
 }
 
 pub fn Aside.move_in(self, path: Str, slot: Str) {
+  // The claims on which files are moved take this to move just the one that it's given.
+  claim never uses files except [io.Folder.rename_new]
+  claim before io.Folder.rename_new(folder, from, to) {
+    identical(folder, @root) and from == path and to == slot
+  }
+
   @root.rename_new(path, slot, durable: false, into: @folder)
 }
 
@@ -112,6 +118,10 @@ pub fn Aside.delete(self, slot: Str) {
       identical(folder, @folder.handle) and name == slot.bytes
     }
   }
+
+  // It removes nothing else.
+  claim never uses files except [FileControl.remove_in]
+  claim FileControl.remove_in.calls.size <= 1
 
   // `Folder.remove` would also succeed if someone had taken the file away.
   if FileControl.remove_in(@folder.handle, slot) is :failed(reason) {

@@ -337,6 +337,7 @@ fn destroy(aside: Aside, edit batch: Batch, family: Span, edit reading: Reading)
   claim before Aside.delete(_, _) {
     last Reading.is_current returned true
       and Aside.delete.calls.size < Reading.is_current.calls.size
+      and after Aside.delete returned _ { Reading.is_current returned true }
   }
 
   // What's deleted is the slot of a member that's aside, and that the plan has cleared.

@@ -27,8 +27,8 @@ pub fn exists(root: io.Folder) -> Bool { root.exists(journal_folder) }
 pub fn save(root: io.Folder, batch: Batch) {
   // The claims on the order of the steps take a save that has returned to be on the disk.
   claim if succeeds {
-    any io.Folder.save(_, path, _, _, durable) returned _ {
-      durable and path == file_of(batch.number)
+    any io.Folder.save(_, path, contents, _, durable) returned _ {
+      durable and path == file_of(batch.number) and contents == (json.encode(batch) + "\n").bytes
     }
   }
 

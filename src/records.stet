@@ -36,6 +36,11 @@ pub fn Source.read(self) -> Reading {
 
 // Any edit counts, since a new catalog row or a longer period protects a family as a hold does.
 pub fn Reading.is_current(edit self) -> Bool {
+  // There's a check for each of the files, and none has found a change.
+  claim if succeeds and result {
+    Watched.is_current.calls.size == @files.size and Watched.is_current never returned false
+  }
+
   for edit file in @files {
     if not file.is_current() { return false }
   }
