@@ -1,10 +1,34 @@
 # Notes
 
 ## Open questions
-SPEC.md is silent on these. Each has the answer that destroys less.
+SPEC.md is silent on these. In the first five, today's answer can destroy something that should be kept.
+- **What if Linux can't say whether a records file is being written,** as when it's another user's or on
+  NFS? It's read as it is, so a half-written file lacks holds unless its writer takes the folder's lock.
+  The run could refuse such a file, or wait until it has been unchanged for some time.
+- **What if a held document is a link that we aren't allowed to follow?** It's taken to share no other
+  document's file. It could stop every run instead.
+- **What if a held document's path is a folder?** That doesn't protect the documents inside it, unless
+  they're attached to it. They could be blocked.
+- **How loosely should a hold match?** Only case, spaces at the ends and how an accent is encoded are
+  ignored. So a hold on `Ann Lee` misses a row with `Ann  Lee` or `Ann Lee, Bo`, without a word if some
+  other row matches. Such near misses could stop the run.
+- **Should `--allow-unmatched-holds` name the holds that it allows?** It allows them all, without a word.
+  That includes a class hold such as `mail;deed`, which is one name and not a list.
+
+In these, today's answer can make the certificate misleading.
+- **What if STORE is the wrong folder, or isn't mounted?** `run` and `recover` start a journal there, and
+  `run` certifies every due file as missing. The same goes for a store that has lost all of .dispose.
+  A first run could need a flag.
+- **What if a file is taken out of the aside folder** after a kill, or after its batch has been cut
+  short, and isn't back at its path unchanged? It's listed as `destroyed-by`, like a deletion that wasn't
+  recorded. Such files could have a section of their own.
+- **May an id be used again for another document?** It's taken for the same document with a corrected
+  path, so the first one's line as missing is replaced, and one that was destroyed blocks the second.
+
+Each of these has the answer that destroys less.
 - **What if a hold arrives when part of a family is already destroyed?** The deleting stops and the
   survivors are put back. The certificate lists the files that went, and the family is reported as
-  partly destroyed.
+  partly destroyed. If it's a longer period that arrives, only `plan` reports that.
 - **What if a family's members expire on different days?** The family waits for its last member.
 - **What if a hold matches nothing in the catalog?** It may be a typing mistake that leaves the real
   document unprotected, so nothing is destroyed until it's corrected or the operator allows it.
@@ -33,7 +57,8 @@ SPEC.md is silent on these. Each has the answer that destroys less.
 - A family is named after its first row in the catalog.
 - A due family is blocked, and left whole, if one of its files isn't a regular file, is behind a symbolic
   link, has another hard link, is reached by another catalog path, is on another mount, is open for
-  writing, or changes during the run. The last three only show in a run, and not in a plan.
+  writing, or changes before its family's first deletion. The last three only show in a run, and not
+  in a plan. A file that leaves the aside folder after that first deletion stops the run.
 - If a disk error hides where any catalog path leads, the command stops, since it may lead to a due file.
 - Linux only says whether a file is open for writing to its owner or to root, on a local disk.
 - A records file that's open for writing is waited for, for 10 seconds, and then the command stops.

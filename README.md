@@ -10,6 +10,7 @@ attachments, and it's destroyed only when all of its members have expired and no
     dispose certificate STORE     # list what was destroyed, and what was already missing
 
 It exits with 0 when it's done, 1 when it's done but some family needs a person, and 2 if it had to stop.
+Lost output gives 101, or 141 for a closed pipe, which stops a run as a kill does.
 
 ## Try it
 Build it with `stet build`, and put tmp/main on your PATH as `dispose`. Then, in an empty folder:
@@ -76,10 +77,10 @@ Families go in batches of about 1,000 files, and each step is synced before the 
 
 Recovery certifies what's gone and puts back everything else. The run then reads the holds afresh and
 goes on. Back up .dispose, and change nothing in it: the journal isn't signed, and a file that someone
-takes out of the aside folder counts as destroyed, unless it's back at its path.
+takes out of the aside folder may count as destroyed, unless it's back at its path.
 
 Deleting a file unlinks it. That doesn't overwrite its blocks, or reach snapshots and backups.
-Destroying 600,000 small files took about a minute and 700 MB of memory.
+Destroying 600,000 small files took about a minute and 750 MB of memory.
 
 ## What's proved, and what isn't
 The numbers are those of the rules in NOTES.md. Each step is proved by itself, and that one step's
@@ -91,17 +92,18 @@ result is what the next is given is mostly only tested.
   it or its period is still running, and a family is only kept from being due by one of its own members.
   The period's arithmetic is right for every date.
 - Proved: a family is only destroyed by a plan for a day that the clock has already shown, in UTC. Each
-  deletion is of a document that the plan has cleared, and follows a check of its own that found the
-  records unchanged. The clearance holds because it's checked on every deletion, which would otherwise
-  panic.
-- Only tested: reading the CSV files into rows, splitting a cell into names, matching names whatever
-  their case, and that the check notices an edit. The machine's clock is trusted.
+  deletion is of a document that the plan has cleared, and follows a check of its own that found no
+  watched file changed. The clearance holds because it's checked on every deletion, which would
+  otherwise panic.
+- Only tested: reading the CSV files into rows, reading a period such as `7 years`, splitting a cell into
+  names, matching names whatever their case, keeping unrelated documents in separate families, waiting
+  for a writer, and that an edit to any of the three files is noticed. The machine's clock is trusted.
 
 **The order of the steps (3, 4)**
 - Proved: a batch has whole families. No file is moved before an intent is saved that names it and its
   slot. None is deleted before the moves are synced and the journal has it as aside, with every other
   file that was found of its family. The journal's saves and the aside folder's syncs ask the system to
-  make them durable.
+  make them durable. A batch is marked as begun after its intent is saved, and before any move.
 - Proved: recovery never takes the step that deletes a file that's aside. No file goes back while the
   journal still records any as aside. Going back only removes a name if the same file was just seen at
   its path.
@@ -111,18 +113,21 @@ result is what the next is given is mostly only tested.
 **The certificate (5)**
 - Proved: a size and a SHA-256 are taken of all of a file's bytes, if nothing changes it meanwhile.
 - Proved: when a family is to be destroyed or counts as finished, each member is either to be disposed
-  of, or has no file and is already in the ledger, as destroyed or as missing from the same path.
+  of, or has no file and is already in the ledger: as missing from the same path, or as destroyed, under
+  its id or with its path and date.
+- Proved: the step that deletes only marks a file as destroyed once the system has said that it removed it.
 - Proved: a file is settled as destroyed only if it was recorded as aside or destroyed, and wasn't found
   to survive. The ledger never forgets or rewrites a destruction. The certificate's list of destroyed
   files has each of the ledger's once, and nothing else, and its missing files are the ledger's too.
 - Only tested: that the hash which was taken is the one that's printed, noticing that a file has
-  changed, finding which files survive, reading the journal back, and the certificate's text and times.
+  changed, finding which files survive, listing a file once when its id changes, reading the journal
+  back, noticing a lost batch, and the certificate's text and times.
 
 **Which files are touched (6)**
 - Proved: a batch only has paths that the catalog names, in families that are due. Only the journal and
   the aside folder's own steps can change a file, and `plan` and `certificate` only read and take locks.
-- Only tested: that no path or link leads out of the store, and finding the files that two documents
-  share.
+- Proved: a disk error in following a link stops the search for files that two documents share.
+- Only tested: the rest of that search, and that no path or link leads out of the store.
 
 **The program as a whole is only tested,** and so is that whatever is due does get destroyed.
 - On a simulated disk, a run meets a kill, a new hold, a new day or a changed store at each of its file
