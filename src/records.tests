@@ -169,3 +169,19 @@ test "a run waits for the writer of any of the records, however its path leads t
     expect count_of_m1() == if file == "retention.csv" { 0 } else { 2 }
   })
 }
+
+// The records stay root's, so Linux won't tell us whether they're being written.
+fn become_another_user() {
+  main_host().edit_disk(disk => { disk.user = 1000 })
+}
+
+test "a hold that comes a second after its header is obeyed, in a file that Linux can't answer for" {
+  with_office(() => {
+    become_another_user()
+    process = start_command(run)
+    wait(1s)
+    protect_m1(:hold)
+    expect process.wait_for_exit(1m) == 0
+    expect files_in("") == ["files/a.pdf", "mail/1.eml", "mail/3.eml"]
+  })
+}

@@ -8,10 +8,7 @@ import sys
 sys.dont_write_bytecode = True
 import office
 
-if subprocess.run("strace -o /dev/null true", shell=True, capture_output=True).returncode != 0:
-    with open(os.environ["SKIP_FILE"], "w") as skip:
-        skip.write("it needs strace")
-    sys.exit(0)
+office.need_strace()
 
 missing = office.family_paths(1)[1]
 sizes_seen = set()

@@ -3,9 +3,17 @@ import hashlib
 import os
 import shutil
 import subprocess
+import sys
 
 PROGRAM = os.environ["PROGRAM"]
 RUN = [PROGRAM, "run", "store", "records"]
+
+
+def need_strace():
+    if subprocess.run("strace -o /dev/null true", shell=True, capture_output=True).returncode != 0:
+        with open(os.environ["SKIP_FILE"], "w") as skip:
+            skip.write("it needs strace")
+        sys.exit(0)
 
 
 def family_paths(family):
