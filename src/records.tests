@@ -146,14 +146,17 @@ fn reroute(file: Str, route: Route) {
   file_details.make_symlink(target, "records/{file}")
 }
 
+fn any_last_row() -> (Text, Text) {
+  each(
+    ("holds.csv", "H1,document,A1\n"),
+    ("catalog.csv", "D1,deed.pdf,deed,2001-01-01,,A1\n"),
+    ("retention.csv", "memo,1 year\n"),
+  )
+}
+
 test "a run waits for the writer of any of the records, however its path leads to the file" {
   with_office(() => {
-    (file, last_row) = each(
-      ("holds.csv", "H1,document,A1\n"),
-      ("catalog.csv", "D1,deed.pdf,deed,2001-01-01,,A1\n"),
-      ("retention.csv", "memo,1 year\n"),
-    )
-
+    (file, last_row) = any_last_row()
     route = each(Route.all)
     writer = main_host().run_function(() => {
       reroute(file, route) catch e { panic("{e}") }
@@ -183,5 +186,47 @@ test "a hold that comes a second after its header is obeyed, in a file that Linu
     protect_m1(:hold)
     expect process.wait_for_exit(1m) == 0
     expect files_in("") == ["files/a.pdf", "mail/1.eml", "mail/3.eml"]
+  })
+}
+
+// Like `cp -p`, this puts the file's time of modification back.
+fn append_and_backdate(file: Str, text: Str) {
+  main_host().run_function(() => {
+    {
+      path = system.any_path(io.real_path(system.any_path("records/{file}")))
+      io.open_to_write(path).add(text)
+      long_ago = system.FileTime.from_seconds(0)
+      file_details.set_times(path, long_ago, long_ago)
+    } catch e {
+      panic("{e}")
+    }
+  })
+}
+
+test "nothing is done on any records file whose unknown writer pauses for under five seconds" {
+  with_office(() => {
+    (file, last_row) = any_last_row()
+    route = each(Route.direct, Route.link_to_link)
+    main_host().run_function(() => reroute(file, route) catch e { panic("{e}") })
+    wait(1m)
+    append_and_backdate(file, "\n")
+    become_another_user()
+
+    // The run stops if the file's five quiet seconds wouldn't end within ten.
+    (pause, count, code) = each((4800ms, 1, 0), (1s, 4, 0), (3s, 2, 2), (4800ms, 4, 2))
+    process = start_command(each(run, "plan store records"))
+    for number in 1..=count {
+      wait(pause)
+      expect process.stdout() == "" and files_in("") == all_files
+      append_and_backdate(file, if number == count { last_row } else { "\n" })
+    }
+
+    expect process.wait_for_exit(1m) == code
+    if code == 2 {
+      expect process.stderr().contains(file) and files_in("") == all_files
+    } else {
+      expect process.stdout().contains("mail/2.eml")
+      expect process.stdout().contains("mail/1.eml") == (file == "retention.csv")
+    }
   })
 }
