@@ -1,10 +1,7 @@
 # Notes
 
 ## Open questions
-SPEC.md is silent on these. In the first five, today's answer can destroy something that should be kept.
-- **What if Linux can't say whether a records file is being written,** as when it's another user's or on
-  NFS? It's read as it is, so a half-written file lacks holds unless its writer takes the folder's lock.
-  The run could refuse such a file, or wait until it has been unchanged for some time.
+SPEC.md is silent on these. In the first four, today's answer can destroy something that should be kept.
 - **What if a held document is a link that we aren't allowed to follow?** It's taken to share no other
   document's file. It could stop every run instead.
 - **What if a held document's path is a folder?** That doesn't protect the documents inside it, unless
@@ -61,7 +58,8 @@ Each of these has the answer that destroys less.
   in a plan. A file that leaves the aside folder after that first deletion stops the run.
 - If a disk error hides where any catalog path leads, the command stops, since it may lead to a due file.
 - Linux only says whether a file is open for writing to its owner or to root, on a local disk.
-- A records file that's open for writing is waited for, for 10 seconds, and then the command stops.
+- A records file's age is the time since any change to it, even to its owner or its dates. One that's
+  dated in the future counts as just changed. Each of the three files has its own 10 seconds.
 - A run stops after five plans in a row have gone out of date before anything was destroyed.
 - A missing file is certified only when its family is disposed of. If it turns up later, it's destroyed
   and listed only as that.

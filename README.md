@@ -68,6 +68,11 @@ flock records sh -c 'printf "\n%s\n" "Jones v. Acme,custodian,Bo" >> records/hol
 
 The first `\n` keeps the hold on a line of its own, even if the file's last line wasn't ended.
 
+**A records file that's being written is waited for.** If Linux can't say whether it is, as when it's
+another user's or on NFS, it's used only once it has been unchanged for 5 seconds. After 10 seconds of
+either wait, the command stops. A writer that pauses for longer than 5 seconds needs the folder's lock,
+and so does one on a file server whose clock is behind, since a new file looks old there.
+
 ## How it works
 Families go in batches of about 1,000 files, and each step is synced before the next:
 1. The intent is saved in STORE/.dispose/journal, and the batch is marked in STORE/.dispose/begun.
@@ -137,3 +142,4 @@ result is what the next is given is mostly only tested.
   with a simple model.
 - The built program is killed at each rename, write, unlink and sync, if the machine has strace. It takes
   a hold under `flock` in a store of 15,000 files, and its hash of a 50 MB file is compared with Python's.
+  With strace it also meets a half-written holds.csv that Linux won't answer for.

@@ -67,3 +67,43 @@ test "a file isn't read through a link while it's being written" {
   writer.close()
   expect Watched.read("holds.csv").text == "H1"
 }
+
+// The file stays root's, so Linux won't tell us whether it's being written. `age` is by its own
+// disk's clock.
+fn save_as_another_user(age: Duration) {
+  Fs.time = (Clock.now() - age).micros() * 1000
+  io.save("holds.csv", "H1")
+  Fs.user = 1000
+}
+
+test "a file that Linux can't answer for is read as soon as it's five seconds old" {
+  (age, delay) = each((0s, 5s), (3s, 2s), (5001ms, 0s), (24h, 0s), (-24h, 5s))
+  save_as_another_user(age)
+  began = Clock.monotonic()
+  expect Watched.read("holds.csv").text == "H1"
+  expect delay - 10ms <= Clock.monotonic() - began < delay + 50ms
+}
+
+test "a file that Linux can't answer for is waited for, for ten seconds, even on a slow clock" {
+  save_as_another_user(0s)
+  began = Clock.monotonic()
+  _ = tasks.all(
+    () => {
+      expect Watched.read("holds.csv") fails Refusal { .. }
+      expect 10s <= Clock.monotonic() - began < 11s
+    },
+    () => {
+      for _ in 0..3 {
+        _ = tasks.sleep(2s)
+        Fs.time -= 60_000_000_000
+        io.open_to_write("holds.csv").add("H")
+      }
+    },
+  )
+}
+
+test "a new file causes no wait if Linux says that nobody is writing it" {
+  io.save("holds.csv", "H1")
+  began = Clock.monotonic()
+  expect Watched.read("holds.csv").text == "H1" and Clock.monotonic() - began < 10ms
+}
