@@ -1,3 +1,8 @@
+import server/scenarios { CommandResult, run_command }
+import ./office { lines, run, set_records, with_office }
+
+with scenarios
+
 const header = "hold,scope,value\n"
 
 fn sample() -> Catalog {
@@ -20,6 +25,12 @@ test hold_on_sample {
   "H1,document,Ann\nH2,custodian,mail\nH3,class,M1" => none
 }
 
+test "a hold on Ann Lee covers her name with two spaces, or a no-break space" {
+  row = "M1,a,mail,,{each("Ann  Lee", "Ann\u{a0}Lee")},"
+  catalog = Catalog.parse("id,path,class,date,custodian,parent\n{row}")
+  expect Holds.parse(header + "H1,custodian,Ann Lee").on(catalog.documents[0]) == "H1"
+}
+
 test "a hold that matches nothing is found" {
   holds = Holds.parse(header + "H1,custodian,ann\nH2,document,M1;M11\nH3,class,mail")
   expect holds.unmatched(sample())
@@ -37,4 +48,31 @@ test mistake_in {
   "hold,scope,value\nH1,person,Ann"   => "line 2: the scope should be document, custodian or class"
   "hold,scope,value\nH1,document, ; " => "line 2: the value is blank"
   "hold,scope,value\nH1,class,"       => "line 2: the value is blank"
+}
+
+test "a hold covers a custodian whose name is spaced differently" {
+  with_office(() => {
+    set_records(
+      [
+        "M1,1.eml,mail,2015-03-01,Ann Lee,",
+        "M2,2.eml,mail,2015-03-01,Ann  Lee,",
+        "M3,3.eml,mail,2015-03-01,Bo;ann\u{a0}lee,",
+        "M4,4.eml,mail,2015-03-01,AnnLee,",
+        "M5,5.eml,mail,2015-03-01,Cy Young,",
+      ],
+      holds: ["Smith,custodian,Ann Lee", "Jones,custodian,Cy \tYoung"],
+      files: ["1.eml", "2.eml", "3.eml", "4.eml", "5.eml"],
+    )
+
+    expect run_command(run) == CommandResult {
+      stdout: lines([
+        "destroyed 4.eml",
+        "keep M1: hold Smith covers M1",
+        "keep M2: hold Smith covers M2",
+        "keep M3: hold Smith covers M3",
+        "keep M5: hold Jones covers M5",
+        "Files: 1 destroyed, 0 already missing, 0 restored. Families: 4 on hold, 0 needing attention.",
+      ]),
+    }
+  })
 }

@@ -40,6 +40,14 @@ fn fill_store() {
   for (path, text) in documents { write_file("store/{path}", text) }
 }
 
+// Puts these rows in place of the office's records, and adds these files to the store.
+pub fn set_records(catalog: [Str], holds: [Str], files: [Str]) {
+  write_file("records/catalog.csv", catalog_header + lines(catalog))
+  write_file("records/retention.csv", "class,keep\nmail,7 years\ndeed,3 years\ntax,1 year\n")
+  write_file("records/holds.csv", "hold,scope,value\n" + lines(holds))
+  for path in files { write_file("store/{path}", path) }
+}
+
 pub fn add_row(file: Str, row: Str) {
   path = "records/{file}"
   write_file(path, ((read_file(path) else panic("the office has that file")).bytes) + row + "\n")
