@@ -76,3 +76,38 @@ test "a hold covers a custodian whose name is spaced differently" {
     }
   })
 }
+
+// Unicode's white space.
+const spaces = " \t\n\u{b}\u{c}\r\u{85}\u{a0}\u{1680}\u{2000}\u{2001}\u{2002}\u{2003}\u{2004}"
+  + "\u{2005}\u{2006}\u{2007}\u{2008}\u{2009}\u{200a}\u{2028}\u{2029}\u{202f}\u{205f}\u{3000}"
+
+type Gap = List<u8> where 1 <= it.size <= 3
+
+fn spaced(words: [Text], gap: Gap) -> Text {
+  choices = spaces.char_list()
+  words.join(gap.map(choice => "{choices[Int(choice) % choices.size]}").join(""))
+}
+
+fn any_words() -> List<Text> {
+  each(["ann", "lee"], ["annlee"], ["lee,", "ann"], ["lee"], ["ann", "b", "lee"], ["ann", "blee"])
+}
+
+// Returns a catalog of one document, which has this name in that scope's column.
+fn catalog_with(scope: Scope, name: Str) -> Catalog {
+  cell = "\"{name}\""
+  row = match scope {
+    :document => "{cell},a,mail,,,"
+    :class => "M1,a,{cell},,,"
+    :custodian => "M1,a,mail,,{cell},"
+  }
+
+  Catalog.parse("id,path,class,date,custodian,parent\n{row}")
+}
+
+test "a hold of any scope covers just the names with the same words" (ours: Gap, theirs: Gap) {
+  (scope, held, listed) = (each(Scope.all), any_words(), any_words())
+  holds = Holds.parse(header + "H1,{scope.name},\"{spaced(held, ours)}\"")
+  catalog = catalog_with(scope, spaced(listed, theirs))
+  expect (holds.on(catalog.documents[0]) == "H1") == (held == listed)
+  expect holds.unmatched(catalog).is_empty() == (held == listed)
+}
