@@ -1,14 +1,11 @@
 # Notes
 
 ## Open questions
-SPEC.md is silent on these. In the first four, today's answer can destroy something that should be kept.
+SPEC.md is silent on these. In the first three, today's answer can destroy something that should be kept.
 - **What if a held document is a link that we aren't allowed to follow?** It's taken to share no other
   document's file. It could stop every run instead.
 - **What if a held document's path is a folder?** That doesn't protect the documents inside it, unless
   they're attached to it. They could be blocked.
-- **How loosely should a hold match?** Only case, spaces at the ends and how an accent is encoded are
-  ignored. So a hold on `Ann Lee` misses a row with `Ann  Lee` or `Ann Lee, Bo`, without a word if some
-  other row matches. Such near misses could stop the run.
 - **Should `--allow-unmatched-holds` name the holds that it allows?** It allows them all, without a word.
   That includes a class hold such as `mail;deed`, which is one name and not a list.
 
@@ -46,6 +43,8 @@ Each of these has the answer that destroys less.
 ## Other rules
 - A document is kept through the day on which its period ends, and is due the next day, in UTC. If that
   month is too short for the day, the period ends on its last day.
+- Only holds ignore how a name is spaced. Two ids that differ in that are two documents, and a hold on
+  either covers both. A class has to be spaced as it is in retention.csv to get its period.
 - A class with no retention period keeps its family, and needs attention.
 - The catalog is refused if it repeats an id or a path, names a parent that it doesn't have, or has a
   path that's absolute, has `.` or `..` in it, or is in .dispose. An attachment that's stored once for

@@ -46,7 +46,9 @@ the time when recovery found it.
 
 ## The records
 All three files are required, and a mistake in any of them stops the run. Other columns are ignored.
-Ids, classes and custodians are matched whatever their case.
+Ids, classes and custodians are matched whatever their case. When a hold is matched, each run of white
+space also counts as one space, tabs and no-break spaces included. A comma separates nothing, since
+`Lee, Ann` is one person, so a hold on `Ann Lee` doesn't cover `Ann Lee, Bo`.
 
 | File | Columns |
 |-|-|
@@ -101,7 +103,7 @@ result is what the next is given is mostly only tested.
   watched file changed. The clearance holds because it's checked on every deletion, which would
   otherwise panic.
 - Only tested: reading the CSV files into rows, reading a period such as `7 years`, splitting a cell into
-  names, matching names whatever their case, keeping unrelated documents in separate families, waiting
+  names, matching names whatever their case and spacing, keeping unrelated documents in separate families, waiting
   for a writer, and that an edit to any of the three files is noticed. The machine's clock is trusted.
 
 **The order of the steps (3, 4)**

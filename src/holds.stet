@@ -7,7 +7,7 @@ import ./sheet
 // The part of a catalog row that a hold is matched against.
 pub type Scope = document | custodian | class
 
-// What a hold covers. The name is a `unicode.name_key`, so its case doesn't matter.
+// What a hold covers. The name is in the one form that `target` gives it.
 pub data Target { scope: Scope, name: Text }
 
 pub type Holds { pub readonly by_target: Map<Target, Text> }
@@ -52,7 +52,11 @@ spec fn is_in_force(by_target: Map<Target, Text>, row: Row) -> Bool {
   }
 }
 
-fn target(scope: Scope, name: Str) -> Target { Target { scope, name: unicode.name_key(name) } }
+// Case doesn't matter, and each run of white space counts as one space.
+fn target(scope: Scope, name: Str) -> Target {
+  key = unicode.name_key(name)
+  Target { scope, name: unicode.words(key).join(" ") }
+}
 
 // Returns the name of a hold that covers this document itself, if there is one.
 pub fn Holds.on(self, document: Document) -> Text? {

@@ -65,3 +65,11 @@ test "matches a simple model" (samples: Samples) {
   expect plan.families().flat_map(members => members).sorted()
     == List.filled_by(samples.size, at => at)
 }
+
+test "spacing still tells two ids apart, and two classes, though a hold covers both" {
+  rows = "A 1,a,mail,2001-01-01,,\nA  1,b,mail,2001-01-01,,"
+  expect plan_of(rows, "").families() == [[0], [1]]
+  held = plan_of(rows, "H1,document,A 1")
+  expect not held.clears("A 1", "a") and not held.clears("A  1", "b")
+  expect Schedule.parse("class,keep\nold mail,1 day").period_of("old  mail") is none
+}
