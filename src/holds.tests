@@ -1,5 +1,5 @@
 import server/scenarios { CommandResult, run_command }
-import ./office { lines, run, set_records, with_office }
+import ./office { add_row, lines, run, set_records, with_office }
 
 with scenarios
 
@@ -19,7 +19,7 @@ test hold_on_sample {
   "H1,document,M0; M1"             => "H1"
   "H1,Custodian, ZOE\u{308} "      => "H1"
   "H1,class,Mail"                  => "H1"
-  "H1,class,mail;deed"             => none
+  "H1,class,mail;deed"             => "H1"
   "H1,document,M0\nH1,document,M1" => "H1"
   ",class,mail"                    => ""
   "H1,document,Ann\nH2,custodian,mail\nH3,class,M1" => none
@@ -47,6 +47,7 @@ test mistake_in {
   "H1,document,M1"                    => "line 1: there's no column named hold"
   "hold,scope,value\nH1,person,Ann"   => "line 2: the scope should be document, custodian or class"
   "hold,scope,value\nH1,document, ; " => "line 2: the value is blank"
+  "hold,scope,value\nH1,class, ; "    => "line 2: the value is blank"
   "hold,scope,value\nH1,class,"       => "line 2: the value is blank"
 }
 
@@ -110,4 +111,41 @@ test "a hold of any scope covers just the names with the same words" (ours: Gap,
   catalog = catalog_with(scope, spaced(listed, theirs))
   expect (holds.on(catalog.documents[0]) == "H1") == (held == listed)
   expect holds.unmatched(catalog).is_empty() == (held == listed)
+}
+
+fn set_three_classes(holds: [Str]) {
+  set_records(
+    [
+      "M1,m.eml,mail,2015-03-01,Ann,",
+      "D1,d.pdf,deed,2015-03-01,Bo,",
+      "T1,t.pdf,tax,2015-03-01,Cy,",
+    ],
+    holds,
+    files: ["m.eml", "d.pdf", "t.pdf"],
+  )
+}
+
+test "a class hold covers each class that it lists" {
+  with_office(() => {
+    set_three_classes(["Smith,class,mail; Deed"])
+    expect run_command(run + each(" --allow-unmatched-holds", "")) == CommandResult {
+      stdout: lines([
+        "destroyed t.pdf",
+        "keep M1: hold Smith covers M1",
+        "keep D1: hold Smith covers D1",
+        "Files: 1 destroyed, 0 already missing, 0 restored. Families: 2 on hold, 0 needing attention.",
+      ]),
+    }
+  })
+}
+
+test "a class with a semicolon, which no hold could name, is a mistake in retention.csv" {
+  with_office(() => {
+    set_three_classes([])
+    add_row("retention.csv", "mail;deed,1 year")
+    expect run_command(run) == CommandResult {
+      exit_code: 2,
+      stderr: "dispose: retention.csv: line 5: a class can't have a semicolon\n",
+    }
+  })
 }
