@@ -47,7 +47,6 @@ pub fn Holds.parse(text: Str) -> Holds {
 spec fn is_in_force(by_target: Map<Target, Text>, row: Row) -> Bool {
   match Scope.from_name(unicode.name_key(row.scope)) {
     none => false
-    some(:class) => by_target.has(target(:class, unicode.trim(row.value)))
     some(scope) => every name in names_in(row.value) { by_target.has(target(scope, name)) }
   }
 }

@@ -47,6 +47,8 @@ spec fn months_apart(from: Date, to: Date) -> Int {
 }
 
 pub type Schedule { periods: Map<Text, Period> }
+  // A hold lists names with semicolons, so it couldn't name such a class to save it.
+  claim every class, _ in @periods { not class.contains(";") }
 
 data Row { class: Text, keep: Text }
 Row is csv.Csv
