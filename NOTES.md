@@ -7,7 +7,6 @@ SPEC.md is silent on these. In the first three, today's answer can destroy somet
 - **What if a held document's path is a folder?** That doesn't protect the documents inside it, unless
   they're attached to it. They could be blocked.
 - **Should `--allow-unmatched-holds` name the holds that it allows?** It allows them all, without a word.
-  That includes a class hold such as `mail;deed`, which is one name and not a list.
 
 In these, today's answer can make the certificate misleading.
 - **What if STORE is the wrong folder, or isn't mounted?** `run` and `recover` start a journal there, and
@@ -45,7 +44,8 @@ Each of these has the answer that destroys less.
   month is too short for the day, the period ends on its last day.
 - Only holds ignore how a name is spaced. Two ids that differ in that are two documents, and a hold on
   either covers both. A class has to be spaced as it is in retention.csv to get its period.
-- A class with no retention period keeps its family, and needs attention.
+- A class with no retention period keeps its family, and needs attention. A catalog row has one class,
+  so that goes for one such as `mail;deed` too.
 - The catalog is refused if it repeats an id or a path, names a parent that it doesn't have, or has a
   path that's absolute, has `.` or `..` in it, or is in .dispose. An attachment that's stored once for
   several messages is one row with several parents, which makes them one family.

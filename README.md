@@ -53,8 +53,8 @@ space also counts as one space, tabs and no-break spaces included. A comma separ
 | File | Columns |
 |-|-|
 | catalog.csv | `id`; `path`, below the store; `class`; `date`, when retention began, or blank if it hasn't; `custodian`; `parent`, the id that it's attached to. The last two may be blank, or list several with `;` between them |
-| retention.csv | `class`; `keep`, such as `90 days`, `18 months`, `7 years` or `forever` |
-| holds.csv | `hold`, its name; `scope`, which is `document`, `custodian` or `class`; `value`. To release a hold, remove its row |
+| retention.csv | `class`, which can't have a `;` in it; `keep`, such as `90 days`, `18 months`, `7 years` or `forever` |
+| holds.csv | `hold`, its name; `scope`, which is `document`, `custodian` or `class`; `value`, one name or several with `;` between them. To release a hold, remove its row |
 
 A hold that matches nothing in the catalog may be a typing mistake, so it stops the run unless you pass
 `--allow-unmatched-holds`.

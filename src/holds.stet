@@ -30,8 +30,8 @@ pub fn Holds.parse(text: Str) -> Holds {
 
     scope = Scope.from_name(unicode.name_key(row.scope))
       else fail sheet.mistake(line, "the scope should be document, custodian or class")
-    names = if scope is :class { [copy unicode.trim(row.value)] } else { names_in(row.value) }
-    if names.all(name => name.is_empty()) { fail sheet.mistake(line, "the value is blank") }
+    names = names_in(row.value)
+    if names.is_empty() { fail sheet.mistake(line, "the value is blank") }
     spec earlier = by_target
     for count, name in names {
       invariant every held, _ in earlier { by_target.has(held) }

@@ -78,6 +78,7 @@ pub fn Schedule.parse(text: Str) -> Schedule {
 
     class = unicode.name_key(row.class)
     if class.is_empty() { fail sheet.mistake(line, "the class is blank") }
+    if class.contains(";") { fail sheet.mistake(line, "a class can't have a semicolon") }
     if periods.has(class) {
       fail sheet.mistake(line, "class {shown(row.class)} is listed twice")
     }
