@@ -149,3 +149,14 @@ test "a class with a semicolon, which no hold could name, is a mistake in retent
     }
   })
 }
+
+test "a name that matches nothing is reported when it's allowed" {
+  with_office(() => {
+    set_three_classes(["Smith,class,mail;dede"])
+    expect run_command("plan store records").exit_code == 2
+    expect run_command("plan store records --allow-unmatched-holds") == CommandResult {
+      stdout: lines(["keep M1: hold Smith covers M1", "destroy D1: d.pdf", "destroy T1: t.pdf"]),
+      stderr: "dispose: holds.csv: hold Smith names class dede, which isn't in the catalog\n",
+    }
+  })
+}
