@@ -1,5 +1,5 @@
-import server/scenarios { CommandResult, run_command }
-import ./office { add_row, lines, run, set_records, with_office }
+import server/scenarios { CommandResult, run_command, start_command, wait }
+import ./office { add_row, files_in, lines, run, set_records, with_office }
 
 with scenarios
 
@@ -158,5 +158,50 @@ test "a name that matches nothing is reported when it's allowed" {
       stdout: lines(["keep M1: hold Smith covers M1", "destroy D1: d.pdf", "destroy T1: t.pdf"]),
       stderr: "dispose: holds.csv: hold Smith names class dede, which isn't in the catalog\n",
     }
+  })
+}
+
+// `matches` is the scope in which `set_three_classes` has that name.
+table Name | typed: Str | matches: Scope? {
+  id       | "M1"       | :document
+  person   | "ann"      | :custodian
+  class    | "Deed"     | :class
+  unknown  | "Zed"      | none
+}
+
+type Names = List<Name> where 1 <= it.size <= 3
+data Order { is_second: Bool, scope: Scope, names: Names }
+type Orders = List<Order> where it.size <= 4
+
+test "each hold is reported once for each of its names that matches nothing" (orders: Orders) {
+  var rows = List<Text>(), wanted = List<Text>()
+  for Order { is_second, scope, names } in orders {
+    hold = if is_second { "H2" } else { "H1" }
+    rows.push("{hold},{scope.name},{names.map(name => name.typed).join(";")}")
+    for name in names.filter(name => name.matches != scope) {
+      wanted.push_unique(
+        "dispose: holds.csv: hold {hold} names {scope.name} {name.typed}, which isn't in the catalog"
+      )
+    }
+  }
+
+  with_office(() => {
+    set_three_classes(rows.map(row => row[..]))
+    for command in ["plan store records", run] {
+      if not wanted.is_empty() { expect run_command(command).exit_code == 2 }
+      outcome = run_command("{command} --allow-unmatched-holds")
+      expect outcome.exit_code == 0 and outcome.stderr == lines(wanted.map(line => line[..]))
+    }
+  })
+}
+
+test "a hold that matches nothing is reported if it arrives during a run" {
+  with_office(() => {
+    process = start_command("{run} --allow-unmatched-holds")
+    while files_in(".dispose/aside/").is_empty() { wait(1ms) }
+    add_row("holds.csv", "H1,document,M11")
+    expect process.wait_for_exit(1m) == 0
+    expect process.stderr()
+      == "dispose: holds.csv: hold H1 names document M11, which isn't in the catalog\n"
   })
 }
