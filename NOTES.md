@@ -1,12 +1,11 @@
 # Notes
 
 ## Open questions
-SPEC.md is silent on these. In the first three, today's answer can destroy something that should be kept.
+SPEC.md is silent on these. In the first two, today's answer can destroy something that should be kept.
 - **What if a held document is a link that we aren't allowed to follow?** It's taken to share no other
   document's file. It could stop every run instead.
 - **What if a held document's path is a folder?** That doesn't protect the documents inside it, unless
   they're attached to it. They could be blocked.
-- **Should `--allow-unmatched-holds` name the holds that it allows?** It allows them all, without a word.
 
 In these, today's answer can make the certificate misleading.
 - **What if STORE is the wrong folder, or isn't mounted?** `run` and `recover` start a journal there, and
@@ -38,6 +37,7 @@ Each of these has the answer that destroys less.
 5. The certificate lists every file that we destroyed, once, wherever a run was killed. It never calls
    a file destroyed that survives or was already missing.
 6. Only the files that the catalog names, inside the store, are ever touched.
+7. No hold is passed over without a word.
 
 ## Other rules
 - A document is kept through the day on which its period ends, and is due the next day, in UTC. If that
@@ -59,6 +59,7 @@ Each of these has the answer that destroys less.
 - Linux only says whether a file is open for writing to its owner or to root, on a local disk.
 - A records file's age is the time since any change to it, even to its owner or its dates. One that's
   dated in the future counts as just changed. Each of the three files has its own 10 seconds.
+- A run reports the names that match nothing each time that it reads the records.
 - A run stops after five plans in a row have gone out of date before anything was destroyed.
 - A missing file is certified only when its family is disposed of. If it turns up later, it's destroyed
   and listed only as that.

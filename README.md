@@ -56,8 +56,9 @@ space also counts as one space, tabs and no-break spaces included. A comma separ
 | retention.csv | `class`, which can't have a `;` in it; `keep`, such as `90 days`, `18 months`, `7 years` or `forever` |
 | holds.csv | `hold`, its name; `scope`, which is `document`, `custodian` or `class`; `value`, one name or several with `;` between them. To release a hold, remove its row |
 
-A hold that matches nothing in the catalog may be a typing mistake, so it stops the run unless you pass
-`--allow-unmatched-holds`.
+A name in a hold that matches nothing in the catalog may be a typing mistake, so it stops the run unless
+you pass `--allow-unmatched-holds`. Then `plan` and `run` print a line on standard error for each such
+name, with its hold, and go on.
 
 **You can add a hold during a run.** The records are checked before each deletion. If they've changed,
 what's aside goes back and the run plans again. One deletion whose check has just passed can still go
@@ -103,7 +104,7 @@ result is what the next is given is mostly only tested.
   watched file changed. The clearance holds because it's checked on every deletion, which would
   otherwise panic.
 - Only tested: reading the CSV files into rows, reading a period such as `7 years`, splitting a cell into
-  names, matching names whatever their case and spacing, keeping unrelated documents in separate families, waiting
+  names, matching names whatever their case and spacing, reporting those that match nothing, keeping unrelated documents in separate families, waiting
   for a writer, and that an edit to any of the three files is noticed. The machine's clock is trusted.
 
 **The order of the steps (3, 4)**

@@ -78,6 +78,7 @@ fn Session.plan_and_dispose(edit self, path: Path, source: Source) {
 
   var reading = source.read()
   found = store.survey(path, reading.plan.records.catalog.documents)
+  reading.warn_of_unmatched()
   families = agenda.draw_up(reading.plan, found, @history.ledger)
   var next: Size = 0
   while gather(families, edit next, @history.closed_count + 1) is some(work) {

@@ -10,7 +10,11 @@ pub type Scope = document | custodian | class
 // What a hold covers. The name is in the one form that `target` gives it.
 pub data Target { scope: Scope, name: Text }
 
-pub type Holds { pub readonly by_target: Map<Target, Text> }
+// One name in one hold, as it was typed.
+pub data Listing { hold: Text, scope: Scope, name: Text }
+
+// Several holds may list one target. `by_target` has the first of them.
+pub type Holds { pub readonly by_target: Map<Target, Text>, listings: Set<Listing> }
 
 data Row { hold: Text, scope: Text, value: Text }
 Row is csv.Csv
@@ -23,7 +27,7 @@ pub fn Holds.parse(text: Str) -> Holds {
     }
   }
 
-  var by_target = Map<Target, Text>()
+  var by_target = Map<Target, Text>(), listings = Set<Listing>()
   rows = sheet.rows<Row>(text)
   for at, (line, row) in rows {
     invariant every (_, done) in rows[..at] { is_in_force(by_target, done) }
@@ -38,10 +42,11 @@ pub fn Holds.parse(text: Str) -> Holds {
       invariant every done in names[..count] { by_target.has(target(scope, done)) }
 
       _ = by_target.get_or_insert(target(scope, name), unicode.trim(row.hold))
+      listings.add(Listing { hold: unicode.trim(row.hold), scope, name })
     }
   }
 
-  Holds { by_target }
+  Holds { by_target, listings }
 }
 
 spec fn is_in_force(by_target: Map<Target, Text>, row: Row) -> Bool {
@@ -56,6 +61,8 @@ fn target(scope: Scope, name: Str) -> Target {
   key = unicode.name_key(name)
   Target { scope, name: unicode.words(key).join(" ") }
 }
+
+pub fn Listing.target(self) -> Target { target(@scope, @name) }
 
 // Returns the name of a hold that covers this document itself, if there is one.
 pub fn Holds.on(self, document: Document) -> Text? {
@@ -72,8 +79,8 @@ pub fn Holds.on(self, document: Document) -> Text? {
   @by_target.get(target(:class, document.class))
 }
 
-// Returns the targets that no document matches, each with its hold's name.
-pub fn Holds.unmatched(self, catalog: Catalog) -> Map<Target, Text> {
+// Returns the listings that no document matches, in the file's order.
+pub fn Holds.unmatched(self, catalog: Catalog) -> List<Listing> {
   var matched = Set<Target>()
   for document in catalog.documents {
     targets = [target(:document, document.id), target(:class, document.class)]
@@ -83,7 +90,5 @@ pub fn Holds.unmatched(self, catalog: Catalog) -> Map<Target, Text> {
     }
   }
 
-  var left = copy @by_target
-  left.retain((wanted, _) => not matched.has(wanted))
-  left
+  @listings.keys().filter(listing => not matched.has(listing.target()))
 }

@@ -33,8 +33,7 @@ test "a hold on Ann Lee covers her name with two spaces, or a no-break space" {
 
 test "a hold that matches nothing is found" {
   holds = Holds.parse(header + "H1,custodian,ann\nH2,document,M1;M11\nH3,class,mail")
-  expect holds.unmatched(sample())
-    == Map.of_pairs([(Target { scope: :document, name: "m11" }, "H2")])
+  expect holds.unmatched(sample()) == [Listing { hold: "H2", scope: :document, name: "M11" }]
 }
 
 fn mistake_in(text: Str) -> Text {

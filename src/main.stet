@@ -89,10 +89,12 @@ fn show_plan(path: Path, source: Source) -> u8 {
   root = io.Folder.open_to_read(path)
   lock = store.lock(root, is_shared: true)
   history = finished_history(root)
-  plan = source.read().plan
+  reading = source.read()
+  plan = reading.plan
   found = store.survey(path, plan.records.catalog.documents)
   _ = take lock  // Someone who leaves the output open in a pager mustn't hold up a run.
 
+  reading.warn_of_unmatched()
   families = agenda.draw_up(plan, found, history.ledger)
   for family in families { Console.print(report.describe(plan, family)) }
   if families.any(report.needs_attention) { 1 } else { 0 }

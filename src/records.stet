@@ -2,7 +2,7 @@
 import io
 import time { Date }
 import ./catalog { Catalog }
-import ./holds { Holds }
+import ./holds { Holds, Listing }
 import ./plan { Plan, Records }
 import ./retention { Schedule }
 import ./sheet
@@ -11,8 +11,8 @@ import ./wording { Refusal, shown }
 
 pub data Source { folder: Path, today: Date, allow_unmatched_holds: Bool }
 
-// A plan, and the files that it was made from.
-pub type Reading { pub readonly plan: Plan, files: List<Watched> }
+// A plan, the files that it was made from, and the names in their holds that match nothing.
+pub type Reading { pub readonly plan: Plan, files: List<Watched>, unmatched: List<Listing> }
 
 // Keeps out an editor that takes the folder's flock, and waits for one that has it.
 pub fn Source.lock(self) -> io.Lock { io.Folder.open_to_read(@folder).lock(shared: true) }
@@ -30,8 +30,17 @@ pub fn Source.read(self) -> Reading {
     holds: Holds.parse(holds.text) catch e { fail mistake_in("holds.csv", e) },
   }
 
-  if not @allow_unmatched_holds { check_holds_match(records) }
-  Reading { plan: Plan.new(records, @today), files: [catalog, schedule, holds] }
+  unmatched = records.holds.unmatched(records.catalog)
+  if not @allow_unmatched_holds and unmatched.first() is some(listing) {
+    problem = describe_unmatched(Listing { ..listing, name: listing.target().name })
+    fail Refusal { message: "{problem}. Correct it, or pass --allow-unmatched-holds" }
+  }
+
+  Reading { plan: Plan.new(records, @today), files: [catalog, schedule, holds], unmatched }
+}
+
+pub fn Reading.warn_of_unmatched(self) {
+  for listing in @unmatched { io.print_error("dispose: {describe_unmatched(listing)}") }
 }
 
 // Any edit counts, since a new catalog row or a longer period protects a family as a hold does.
@@ -52,11 +61,7 @@ fn mistake_in(file: Str, mistake: sheet.Mistake) -> Refusal {
   Refusal { message: "{file}: {mistake.message}" }
 }
 
-fn check_holds_match(records: Records) {
-  for target, hold in records.holds.unmatched(records.catalog) {
-    fail Refusal {
-      message: "holds.csv: hold {shown(hold)} names {target.scope.name} {shown(target.name)}, "
-        + "which isn't in the catalog. Correct it, or pass --allow-unmatched-holds",
-    }
-  }
+fn describe_unmatched(listing: Listing) -> Text {
+  "holds.csv: hold {shown(listing.hold)} names {listing.scope.name} {shown(listing.name)}, "
+    + "which isn't in the catalog"
 }
