@@ -3,7 +3,7 @@ import io
 import server/scenarios {
   CommandResult, main_host, move_clock, remove_file, run_command, start_command, write_file,
 }
-import ./office { add_row, all_files, catalog_header, catalog_rows, files_in, lines, with_office }
+import ./office { add_row, all_files, catalog_header, catalog_rows, files_in, lines, make_link, with_office }
 
 with scenarios
 
@@ -45,10 +45,6 @@ test "a holds file that's empty or missing doesn't mean that there are no holds"
       stderr: "dispose: \"records/holds.csv\": no such file or folder\n",
     }
   })
-}
-
-fn make_link(target: Path, at: Path) {
-  main_host().run_function(() => file_details.make_symlink(target, at) catch e { panic("{e}") })
 }
 
 fn expect_planned(line: Str) {

@@ -1,5 +1,6 @@
 // A small department for the tests that run the real main on a simulated machine, whose date is
 // 2027-03-01.
+import file_details
 import io
 import sim
 import server/scenarios { main_host, read_file, run_command, write_file }
@@ -57,6 +58,10 @@ pub fn correct_catalog(wrong: Str, right: Str) {
   catalog = read_file("records/catalog.csv") else panic("the office has that file")
   expect catalog.count(wrong) == 1
   write_file("records/catalog.csv", catalog.replace(wrong, right))
+}
+
+pub fn make_link(target: Path, at: Path) {
+  main_host().run_function(() => file_details.make_symlink(target, at) catch e { panic("{e}") })
 }
 
 pub fn lines(items: [Str]) -> Text { items.map(item => "{item}\n").join("") }

@@ -1,5 +1,9 @@
-import server/scenarios { CommandResult, run_command }
-import ./office { lines, run, set_records, with_office }
+import io
+import system
+import server/scenarios { CommandResult, main_host, run_command, write_file }
+import ./office {
+  add_row, interrupt_run, lines, make_link, max_operations, run, set_records, survives, with_office,
+}
 
 with scenarios
 
@@ -24,6 +28,119 @@ test "a file inside a held folder blocks its family" {
         "blocked F2: case/old/a.txt is inside the folder of F1",
         "Files: 1 destroyed, 0 already missing, 0 restored. Families: 1 on hold, 1 needing attention.",
       ]),
+    }
+  })
+}
+
+// The folders that a row may name, outermost first. Only a link can lead to the first two.
+table Place | path: Str {
+  above     | ".."
+  top       | "."
+  outer     | "a"
+  middle    | "a/b"
+  inner     | "a/b/c"
+  beside    | "a/bc"
+}
+
+// Each file, with the folders that it's inside, nearest first.
+const files: List<(Text, List<Place>)> = [
+  ("ab", [:top, :above]),
+  ("a/x", [:outer, :top, :above]),
+  ("a/b/c/d/x", [:inner, :middle, :outer, :top, :above]),
+  ("a/bc/x", [:beside, :outer, :top, :above]),
+]
+
+type Spelling = plain | capitals | link | through_link
+data Naming { place: Place, spelling: Spelling, is_held: Bool, comes_first: Bool }
+type Namings = List<Naming> where it.size <= 3
+
+// Returns a path for the catalog that leads to the folder.
+fn spell(place: Place, spelling: Spelling) -> Text {
+  if spelling is :link or place is :above | :top {
+    make_link(system.any_path(place.path), "store/{place.name}")
+    return place.name
+  }
+
+  if spelling is :through_link {
+    make_link(".", "store/{place.name}")
+    return "{place.name}/{place.path}"
+  }
+
+  if spelling is :capitals { place.path.upper_ascii() } else { place.path }
+}
+
+test "just the files inside another row's folder are blocked, however it's named" (drawn: Namings) {
+  with_office(() => {
+    main_host().edit_disk(disk => { disk.ignores_case = true })
+    var rows = files.map(((path, _)) => "{path},{path},mail,2001-01-01,,")
+    var named = List<Place>(), holds = List<Text>()
+    for Naming { place, spelling, is_held, comes_first } in drawn {
+      if named.has(place) { continue }
+      named.push(place)
+      row = "{place.name},{spell(place, spelling)},mail,2001-01-01,,"
+      rows.insert(if comes_first { 0 } else { rows.size }, row)
+      if is_held { holds.push("H1,document,{place.name}") }
+    }
+
+    set_records(rows.map(row => row[..]), holds.map(row => row[..]), files.map(file => file.0[..]))
+    outcomes = [run_command("plan store records"), run_command(run)]
+    for (path, around) in files {
+      nearest = around.first_where(place => named.has(place))
+      expect survives(path) == (nearest is not none)
+      row = (nearest else continue).name
+      for outcome in outcomes {
+        expect outcome.exit_code == 1
+        expect outcome.stdout.lines().has("blocked {path}: {path} is inside the folder of {row}")
+      }
+    }
+  })
+}
+
+test "whatever fails, nothing inside a held folder is destroyed" {
+  with_office(() => {
+    make_link("files", "store/exhibits")
+    add_row("catalog.csv", "X1,{each("files", "exhibits")},mail,1990-01-01,,")
+    add_row("holds.csv", "H1,document,X1;M2")
+    _ = simulate(() => run_command(run))
+    expect survives("attached") and survives("one")
+  })
+}
+
+test "whenever a held folder arrives in the store, nothing inside it is destroyed" {
+  with_office(() => {
+    add_row("catalog.csv", "F1,case,mail,1990-01-01,,\nF2,case/a.txt,mail,1990-01-01,,")
+    add_row("holds.csv", "H1,document,F1")
+    write_file("inbox/a.txt", "evidence")
+    _ = interrupt_run(each(1..=max_operations), _ => {
+      main_host().run_function(() => io.rename("inbox", "store/case") catch e { panic("{e}") })
+    }) else return
+
+    expect survives("evidence")
+  })
+}
+
+test "whenever a folder gets a row and a hold, at most one more of its files goes" {
+  with_office(() => {
+    left = interrupt_run(each(1..=max_operations), _ => {
+      add_row("catalog.csv", "F1,mail,mail,1990-01-01,,")
+      add_row("holds.csv", "H1,document,F1")
+      ["one", "two"].count(text => survives(text))
+    })
+
+    expect ["one", "two"].count(text => survives(text)) >= (left else return) - 1
+  })
+}
+
+test "a file that's missing from another row's folder blocks nothing" {
+  with_office(() => {
+    set_records(
+      ["F1,case,mail,2015-03-01,,", "F2,case/a.txt,mail,2015-03-01,,"],
+      holds: ["Smith,document,F1"],
+      files: ["case/other.txt"],
+    )
+
+    expect run_command("plan store records") == CommandResult {
+      stdout: lines(["keep F1: hold Smith covers F1", "destroy F2: case/a.txt (already missing)"]),
     }
   })
 }
