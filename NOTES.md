@@ -1,11 +1,9 @@
 # Notes
 
 ## Open questions
-SPEC.md is silent on these. In the first two, today's answer can destroy something that should be kept.
+SPEC.md is silent on these. In the first, today's answer can destroy something that should be kept.
 - **What if a held document is a link that we aren't allowed to follow?** It's taken to share no other
   document's file. It could stop every run instead.
-- **What if a held document's path is a folder?** That doesn't protect the documents inside it, unless
-  they're attached to it. They could be blocked.
 
 In these, today's answer can make the certificate misleading.
 - **What if STORE is the wrong folder, or isn't mounted?** `run` and `recover` start a journal there, and
@@ -29,7 +27,8 @@ Each of these has the answer that destroys less.
 
 ## Rules that must always hold
 1. Nothing is destroyed while any member of its family is under a hold, even a hold that arrives
-   during a run or after a crash.
+   during a run or after a crash, and however its name is spaced or listed. Nor is anything that's
+   inside a held folder.
 2. Nothing is destroyed until every member of its family is past its retention period.
 3. Nothing is moved until the intent is on the disk, and nothing is deleted until its whole family is
    aside and that is on the disk too.
@@ -55,6 +54,9 @@ Each of these has the answer that destroys less.
   link, has another hard link, is reached by another catalog path, is on another mount, is open for
   writing, or changes before its family's first deletion. The last three only show in a run, and not
   in a plan. A file that leaves the aside folder after that first deletion stops the run.
+- A row names a folder if its path leads there, even by a symbolic link or on a disk that ignores case.
+  So a row that's a link to the store, or to a folder above it, blocks every due file. A file that's
+  missing from such a folder blocks nothing.
 - If a disk error hides where any catalog path leads, the command stops, since it may lead to a due file.
 - Linux only says whether a file is open for writing to its owner or to root, on a local disk.
 - A records file's age is the time since any change to it, even to its owner or its dates. One that's

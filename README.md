@@ -60,6 +60,10 @@ A name in a hold that matches nothing in the catalog may be a typing mistake, so
 you pass `--allow-unmatched-holds`. Then `plan` and `run` print a line on standard error for each such
 name, with its hold, and go on.
 
+A row's path may be a folder, which is never destroyed. A due family is blocked, and needs a person, if
+one of its files is inside another row's folder, at any depth and whether or not that row is held:
+`blocked F2: case/a.txt is inside the folder of F1` names the nearest such row.
+
 **You can add a hold during a run.** The records are checked before each deletion. If they've changed,
 what's aside goes back and the run plans again. One deletion whose check has just passed can still go
 ahead. To rule that out, edit under the folder's lock. Then a live run never splits a family, and once
@@ -135,7 +139,7 @@ result is what the next is given is mostly only tested.
 - Proved: a batch only has paths that the catalog names, in families that are due. Only the journal and
   the aside folder's own steps can change a file, and `plan` and `certificate` only read and take locks.
 - Proved: a disk error in following a link stops the search for files that two documents share.
-- Only tested: the rest of that search, and that no path or link leads out of the store.
+- Only tested: the rest of that search, finding the files that are inside another row's folder, and that no path or link leads out of the store.
 
 **The program as a whole is only tested,** and so is that whatever is due does get destroyed.
 - On a simulated disk, a run meets a kill, a new hold, a new day or a changed store at each of its file

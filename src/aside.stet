@@ -6,7 +6,7 @@ import sha256
 import system
 import unix { FileControl }
 import ./account { Content }
-import ./catalog { own_folder }
+import ./catalog { own_folder, parent_of }
 import ./store
 import ./wording { Refusal }
 
@@ -183,9 +183,4 @@ pub fn Aside.sync_folders_of(self, paths: [Text]) {
 
 fn Aside.stat_at(self, path: Str) -> io.Stat? {
   @root.stat(path) catch io.Error { reason: :link, .. } { none }
-}
-
-fn parent_of(path: Str) -> Str {
-  (parent, name) = path.cut_last('/')
-  if name is none { "" } else { parent }
 }

@@ -136,6 +136,12 @@ pub fn names_in(cell: Str) -> List<Text> {
   names
 }
 
+// Returns the folder that a path is in, which is "" for the store itself.
+pub fn parent_of(path: Str) -> Str {
+  (parent, name) = path.cut_last('/')
+  if name is none { "" } else { parent }
+}
+
 // A path has one spelling, stays in the store, and keeps out of the program's own folder.
 fn is_document_path(path: Str) -> Bool {
   not path.has(0)

@@ -3,7 +3,9 @@ import io
 import server/scenarios {
   CommandResult, main_host, move_clock, remove_file, run_command, start_command, write_file,
 }
-import ./office { add_row, all_files, catalog_header, catalog_rows, files_in, lines, make_link, with_office }
+import ./office {
+  add_row, all_files, catalog_header, catalog_rows, files_in, lines, make_link, with_office,
+}
 
 with scenarios
 

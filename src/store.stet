@@ -3,6 +3,7 @@ import file_details
 import io
 import unix { Metadata }
 import ./catalog { Document }
+import ./folders { Folders, Identity, identity_of }
 import ./wording { Refusal, shown }
 
 // What's at a document's path. An obstacle is a reason why we can't destroy it and say so truly.
@@ -27,7 +28,7 @@ pub fn survey(root: Path, documents: [Document]) -> List<Found> {
 
   // One file can have two paths through a symbolic link, or on a disk that ignores case. The other
   // document may be on hold, so neither is destroyed.
-  var first_with = Map<(Int, Int), Size>()
+  var first_with = Map<Identity, Size>(), named_folders = Map<Identity, Size>()
   for at, document in documents {
     stat = match found[at] {
       :file(stat) => stat
@@ -35,10 +36,19 @@ pub fn survey(root: Path, documents: [Document]) -> List<Found> {
       :obstacle(_) => follow(root, document.path) else continue
     }
 
-    other = first_with.get_or_insert((stat.device, stat.inode), at)
+    other = first_with.get_or_insert(identity_of(stat), at)
+    if stat.kind is :folder { named_folders[identity_of(stat)] = other }
     if other == at { continue }
     if found[at] is :file(_) { found[at] = same_file_as(documents[other]) }
     if found[other] is :file(_) { found[other] = same_file_as(document) }
+  }
+
+  // The same goes for a file inside a folder that another row names.
+  var folders = Folders.new(root, documents, named_folders)
+  for at, document in documents {
+    if found[at] is :file(_) and folders.row_around(folder, document.path) is some(row) {
+      found[at] = :obstacle("is inside the folder of {shown(documents[row].id)}")
+    }
   }
 
   found
