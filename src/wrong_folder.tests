@@ -1,6 +1,7 @@
 // Commands that are given the wrong folder, or a store that isn't mounted.
-import server/scenarios { CommandResult, run_command }
-import ./office { lines, run, set_records, with_office }
+import io
+import server/scenarios { CommandResult, main_host, remove_file, run_command, write_file }
+import ./office { add_row, lines, make_link, run, set_records, with_office }
 
 with scenarios
 
@@ -48,5 +49,115 @@ test "one file is enough for a run to go on, even if it's held" {
         "Files: 0 destroyed, 2 already missing, 0 restored. Families: 1 on hold, 0 needing attention.",
       ]),
     }
+  })
+}
+
+// Every name in the store, with its size and its time.
+fn snapshot() -> List<(Text, io.Stat)> {
+  entries = main_host().run_function(() => io.walk("store", _ => true) catch e { panic("{e}") })
+  entries.map(entry => (entry.name, entry.stat))
+}
+
+// What may be at the path box/x.
+table Thing          | is_something: Bool {
+  nothing            | false
+  empty_box          | false
+  file_for_box       | false
+  dead_link_for_box  | false
+  link_to_empty_box  | false
+  link_to_full_box   | true
+  file               | true
+  folder             | true
+  dead_link          | true
+  file_we_cannot_see | true
+}
+
+fn place(thing: Thing) {
+  match thing {
+    :nothing => {}
+    :empty_box => write_file("store/box/y", "y")
+    :file_for_box => write_file("store/box", "box")
+    :dead_link_for_box => make_link("nowhere", "store/box")
+    :link_to_empty_box => make_link("mail", "store/box")
+    :link_to_full_box => {
+      write_file("elsewhere/x", "x")
+      make_link("../elsewhere", "store/box")
+    }
+    :file => write_file("store/box/x", "x")
+    :folder => write_file("store/box/x/y", "y")
+    :dead_link => {
+      write_file("store/box/y", "y")
+      make_link("nowhere", "store/box/x")
+    }
+    :file_we_cannot_see => {
+      write_file("store/box/x", "x")
+      main_host().edit_disk(disk => { disk.denied = ["store/box/x"] })
+    }
+  }
+}
+
+type Past = no_journal | empty_journal | one_destroyed | one_missing
+
+fn live_through(past: Past) {
+  kept = "K1,mail/3.eml,mail,,,"
+  match past {
+    :no_journal => return
+    :empty_journal => set_records([kept], holds: [], files: [])
+    :one_destroyed => set_records(["P1,past,mail,2001-01-01,,"], holds: [], files: ["past"])
+    :one_missing => set_records([kept, "P1,past,mail,2001-01-01,,"], holds: [], files: [])
+  }
+
+  expect run_command(run).exit_code == 0
+}
+
+test "a folder is refused, and left as it was, just when nothing shows that it's the store" {
+  with_office(() => {
+    (past, thing) = (each(Past.all), each(Thing.all))
+    live_through(past)
+    place(thing)
+    set_records(rows + ["X1,box/x,mail,{each("2001-01-01", "")},,"], holds: [], files: [])
+    is_wrong = past is :no_journal | :empty_journal and not thing.is_something
+    before = if is_wrong { snapshot() } else { [] }
+    for command in ["plan store records", run] {
+      outcome = run_command(command)
+      if is_wrong {
+        expect outcome == not_mounted() and snapshot() == before
+      } else {
+        expect outcome.stderr == "" and outcome.stdout.contains("m.eml")
+      }
+    }
+  })
+}
+
+test "whatever fails, no command changes the wrong folder" {
+  with_office(() => {
+    set_records(rows, holds: [], files: [])
+    before = snapshot()
+    command = each(run, "recover store")
+    _ = simulate(() => run_command(command))
+    expect snapshot() == before
+  })
+}
+
+test "a run that refuses its records creates nothing" {
+  with_office(() => {
+    file = each("catalog.csv", "retention.csv", "holds.csv")
+    match each(0..3) {
+      0 => add_row(file, "short")
+      1 => remove_file("records/{file}")
+      else => add_row("holds.csv", "H1,document,M11")
+    }
+
+    before = snapshot()
+    expect run_command(run).exit_code == 2 and snapshot() == before
+  })
+}
+
+test "a catalog with no rows isn't refused, and its run is recorded" {
+  with_office(() => {
+    set_records([], holds: [], files: [])
+    expect run_command("plan store records") == CommandResult {}
+    expect run_command(run).exit_code == 0 and run_command("recover store").exit_code == 0
+    expect run_command("certificate store").stdout.contains("Destroyed: 0 files")
   })
 }
