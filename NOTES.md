@@ -6,9 +6,6 @@ SPEC.md is silent on these. In the first, today's answer can destroy something t
   document's file. It could stop every run instead.
 
 In these, today's answer can make the certificate misleading.
-- **What if STORE is the wrong folder, or isn't mounted?** `run` and `recover` start a journal there, and
-  `run` certifies every due file as missing. The same goes for a store that has lost all of .dispose.
-  A first run could need a flag.
 - **What if a file is taken out of the aside folder** after a kill, or after its batch has been cut
   short, and isn't back at its path unchanged? It's listed as `destroyed-by`, like a deletion that wasn't
   recorded. Such files could have a section of their own.
@@ -37,6 +34,7 @@ Each of these has the answer that destroys less.
    a file destroyed that survives or was already missing.
 6. Only the files that the catalog names, inside the store, are ever touched.
 7. No hold is passed over without a word.
+8. A command that refuses a folder as the wrong one leaves it as it was.
 
 ## Other rules
 - A document is kept through the day on which its period ends, and is due the next day, in UTC. If that
@@ -70,7 +68,9 @@ Each of these has the answer that destroys less.
 - A file that can't go back, as when its path is taken, stays aside. Nothing more is planned, destroyed
   or certified until the way is clear. If its folder is gone, that's made again with mode 0700.
 - `plan` and `certificate` refuse a store whose last run was interrupted, until it's recovered.
-- `certificate` refuses a folder that has no journal.
+- In asking whether a store is mounted, a folder or a dead link at a catalog path counts as something,
+  and so does a path that we may not look at. A link on the way to a path that has nothing doesn't.
+- The first run that accepts its records and its store starts the journal, even if nothing is due.
 - Every command refuses a store whose journal has lost a batch, or doesn't account for a file that's
   aside. To go on without the last batches, remove their marks from .dispose/begun. Their files are then
   certified as missing.

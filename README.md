@@ -80,6 +80,15 @@ another user's or on NFS, it's used only once it has been unchanged for 5 second
 either wait, the command stops. A writer that pauses for longer than 5 seconds needs the folder's lock,
 and so does one on a file server whose clock is behind, since a new file looks old there.
 
+## The wrong folder
+If the certificate has no file yet, and the catalog has rows but nothing is at any of their paths,
+`plan` and `run` stop with `none of the catalog's files is in that store. Is it mounted?` `recover` and
+`certificate` refuse a folder that has no journal. These refusals create nothing there, and nor does a
+run that refuses its records at the start.
+
+A wrong folder can still pass, if it has anything at even one of those paths. So can a store that has
+lost all of .dispose, and what we destroyed there is then certified as already missing.
+
 ## How it works
 Families go in batches of about 1,000 files, and each step is synced before the next:
 1. The intent is saved in STORE/.dispose/journal, and the batch is marked in STORE/.dispose/begun.

@@ -12,7 +12,7 @@ import ./wording { Refusal }
 
 pub const aside_folder = "{own_folder}/aside"
 
-pub type Aside { pub readonly root: io.Folder, folder: io.Folder }
+pub type Aside { pub readonly root: read io.Folder, folder: io.Folder }
 
 // Why a file that was moved aside mustn't be deleted.
 pub data Unfit { why: Text }
@@ -28,10 +28,7 @@ pub fn check_empty(root: io.Folder) {
   }
 }
 
-pub fn Aside.open(take root: io.Folder) -> Aside {
-  folder = root.subfolder(aside_folder)
-  Aside { root, folder }
-}
+pub fn Aside.open(root: io.Folder) -> Aside { Aside { root, folder: root.subfolder(aside_folder) } }
 
 pub fn Aside.move_in(self, path: Str, slot: Str) {
   // The claims on which files are moved take this to move just the one that it's given.

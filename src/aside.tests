@@ -6,10 +6,11 @@ with Fs, Disk, FileInfo, FileControl = FakeDisk.new()
 
 const abc_sha256 = "ba7816bf8f01cfea414140de5dae2223b00361a396177a9cb410ff61f20015ad"
 
+fn new_store() -> io.Folder { io.Folder.open_or_create("store") }
+
 // Returns the folder with a file in slot "1", and how that file looked at its path.
-fn set_aside(path: Str) -> (Aside, io.Stat) {
+fn set_aside(root: io.Folder, path: Str) -> (Aside, io.Stat) {
   Fs.files["store/{path}"] = copy "abc".bytes
-  root = io.Folder.open_to_edit("store")
   prepare(root)
   stat = root.stat(path) else panic("it was just written")
   aside = Aside.open(root)
@@ -18,7 +19,8 @@ fn set_aside(path: Str) -> (Aside, io.Stat) {
 }
 
 test "a file is moved, hashed and deleted" {
-  (aside, stat) = set_aside("mail/a")
+  root = new_store()
+  (aside, stat) = set_aside(root, "mail/a")
   expect not io.exists("store/mail/a") and aside.slots().keys() == ["1"]
   expect aside.examine("1", stat) == Content { size: 3, sha256: abc_sha256 }
   aside.delete("1")
@@ -26,7 +28,8 @@ test "a file is moved, hashed and deleted" {
 }
 
 test "a file that's being written, or has changed since the survey, is unfit" {
-  (aside, stat) = set_aside("mail/a")
+  root = new_store()
+  (aside, stat) = set_aside(root, "mail/a")
   writer = io.open_to_write("store/.dispose/aside/1")
   expect aside.examine("1", stat) fails Unfit { why: "is open for writing" }
   writer.add("d")
@@ -36,7 +39,8 @@ test "a file that's being written, or has changed since the survey, is unfit" {
 
 test "a file goes back, even if its folder was tidied away" {
   path = each("a", "mail/a")
-  (aside, _) = set_aside(path)
+  root = new_store()
+  (aside, _) = set_aside(root, path)
   io.remove("store/mail")
   aside.put_back("1", path)
   aside.sync_folders_of([copy path])
@@ -46,14 +50,16 @@ test "a file goes back, even if its folder was tidied away" {
 }
 
 test "going back replaces nothing" {
-  (aside, _) = set_aside("mail/a")
+  root = new_store()
+  (aside, _) = set_aside(root, "mail/a")
   io.save("store/mail/a", "new")
   expect aside.put_back("1", "mail/a") fails io.Error { reason: :exists, .. }
   expect io.read_text("store/mail/a") == "new" and aside.slots().has("1")
 }
 
 test "a move that was killed with both names is undone" {
-  (aside, _) = set_aside("mail/a")
+  root = new_store()
+  (aside, _) = set_aside(root, "mail/a")
   file_details.make_hard_link("store/.dispose/aside/1", "store/mail/a")
   aside.put_back("1", "mail/a")
   expect io.read_text("store/mail/a") == "abc" and aside.slots().is_empty()
@@ -66,7 +72,8 @@ table Change | why: Text {
 }
 
 test "a file is unfit after a change that keeps its size" {
-  (aside, stat) = set_aside("mail/a")
+  root = new_store()
+  (aside, stat) = set_aside(root, "mail/a")
   slot: Path = "store/.dispose/aside/1"
   change = each(Change.all)
   match change {
@@ -89,7 +96,8 @@ fn metadata_of(path: Path) -> Metadata {
 }
 
 test "a file goes back as itself, with its permissions and its time" {
-  (aside, stat) = set_aside("mail/a")
+  root = new_store()
+  (aside, stat) = set_aside(root, "mail/a")
   file_details.chmod("store/.dispose/aside/1", 0o440)
   Fs.time += 60_000_000_000
   aside.put_back("1", "mail/a")
@@ -97,7 +105,8 @@ test "a file goes back as itself, with its permissions and its time" {
 }
 
 test "the aside folder is private, and so is a folder that has to be made again" {
-  (aside, _) = set_aside("mail/2019/a")
+  root = new_store()
+  (aside, _) = set_aside(root, "mail/2019/a")
   expect metadata_of("store/.dispose/aside").mode == 0o700
   io.remove("store/mail/2019")
   aside.put_back("1", "mail/2019/a")

@@ -160,14 +160,15 @@ test "a document of another date that's missing from a destroyed file's path is 
   })
 }
 
-// Whatever its id is, a run finds the one document's file either there or not.
+// Whatever its id is, a run finds the due document's file either there or not. M3 shows that this
+// is the right store.
 test "under any ids, a path is listed once for each deletion, and as missing only if there's none" {
   with_office(() => {
     var deletions = 0
     for _ in 0..3 {
       write_file(
         "records/catalog.csv",
-        catalog_header + "{each("X", "Y", "Z")},x,mail,2001-01-01,,\n",
+        catalog_header + "{each("X", "Y", "Z")},x,mail,2001-01-01,,\nM3,mail/3.eml,mail,,,\n",
       )
       if each(false, true) { write_file("store/x", "contents") }
       was_there = survives("contents")

@@ -19,7 +19,7 @@ const max_stale_plans = 5
 data RecordsChanged {}
 
 // The right to change one store, which other runs don't get until this is dropped.
-pub type Session { aside: Aside, history: History, lock: io.Lock, pub readonly tally: Tally }
+pub type Session { history: History, lock: io.Lock, pub readonly tally: Tally }
 
 // The positions in a batch of one family's items.
 data Span { start: Size, end: Size }
@@ -28,33 +28,32 @@ data Span { start: Size, end: Size }
 data Work { batch: Batch, families: List<Span>, surveyed: List<io.Stat?> }
 
 // Recovers first. Recovery destroys nothing: it puts back whatever survived, so that the run that
-// follows decides afresh, with the holds as they are now.
-pub fn Session.open(path: Path) -> Session {
+// follows decides afresh, with the holds as they are now. It starts no journal, since this may be
+// the wrong folder.
+pub fn Session.open(root: io.Folder) -> Session {
   claim Aside.delete never called
 
-  root = io.Folder.open_to_edit(path)
   lock = store.lock(root, is_shared: false)
   var history = journal.load(root)
   unfinished = history.unfinished.take()
-
-  // If the folder of an open batch has been moved away, an empty one would say that all is deleted.
-  if unfinished is none {
-    journal.prepare(root)
-    aside.prepare(root)
+  var session = Session { history, lock, tally: Tally.new() }
+  if unfinished is some(batch) {
+    // If its aside folder has been moved away, a new one would say that all is deleted.
+    session.close(Aside.open(root), batch)
+  } else if journal.exists(root) {
+    journal.prepare(root)  // This only syncs it.
   }
 
-  var session = Session { aside: Aside.open(root), history, lock, tally: Tally.new() }
-  if unfinished is some(batch) { session.close(batch) }
-  aside.check_empty(session.aside.root)
+  aside.check_empty(root)
   session
 }
 
 // When the records change, whatever is aside goes back and the run begins again.
-pub fn Session.run(edit self, path: Path, source: Source) {
+pub fn Session.run(edit self, root: io.Folder, path: Path, source: Source) {
   var stale_plans = 0
   while stale_plans < max_stale_plans {
     disposed_before = @tally.disposed()
-    @plan_and_dispose(path, source) catch RecordsChanged(_) {
+    @plan_and_dispose(root, path, source) catch RecordsChanged(_) {
       stale_plans = if @tally.disposed() > disposed_before { 0 } else { stale_plans + 1 }
       @tally.note_new_plan()
       continue
@@ -66,9 +65,9 @@ pub fn Session.run(edit self, path: Path, source: Source) {
   fail Refusal { message: "the records keep changing, so try again when they're quiet" }
 }
 
-fn Session.plan_and_dispose(edit self, path: Path, source: Source) {
+fn Session.plan_and_dispose(edit self, root: io.Folder, path: Path, source: Source) {
   // A batch only has files that the catalog names, and that its plan doesn't keep.
-  claim before Session.dispose_of(_, work, _, reading) {
+  claim before Session.dispose_of(_, _, work, _, reading) {
     every item in work.batch.items {
       any at, document in reading.plan.records.catalog.documents {
         item.path == document.path and reading.plan.objection(at) is none
@@ -78,15 +77,23 @@ fn Session.plan_and_dispose(edit self, path: Path, source: Source) {
 
   var reading = source.read()
   found = store.survey(path, reading.plan.records.catalog.documents)
+  store.check_is_mounted(path, reading.plan.records.catalog.documents, found, @history.ledger)
   reading.warn_of_unmatched()
+  aside = prepare(root)
   families = agenda.draw_up(reading.plan, found, @history.ledger)
   var next: Size = 0
   while gather(families, edit next, @history.closed_count + 1) is some(work) {
     if not reading.is_current() { fail RecordsChanged {} }
-    @dispose_of(work, source, edit reading)
+    @dispose_of(aside, work, source, edit reading)
   }
 
   for family in families { @tally.note_left(reading.plan, family) }
+}
+
+fn prepare(root: io.Folder) -> Aside {
+  journal.prepare(root)
+  aside.prepare(root)
+  Aside.open(root)
 }
 
 // Makes a batch of the due families from `next` on, or returns none if there are no more.
@@ -162,7 +169,13 @@ fn Work.add(edit self, family: Str, members: [Member]) {
 
 fn slot_of(batch: Batch, at: Size) -> Text { "{batch.number}-{at}" }
 
-fn Session.dispose_of(edit self, take work: Work, source: Source, edit reading: Reading) {
+fn Session.dispose_of(
+  edit self,
+  aside: Aside,
+  take work: Work,
+  source: Source,
+  edit reading: Reading,
+) {
   // Nothing is moved until the intent is on the disk.
   claim before Aside.move_in(_, _, _) { journal.save returned _ }
 
@@ -179,18 +192,19 @@ fn Session.dispose_of(edit self, take work: Work, source: Source, edit reading: 
     journal.mark_begun(number: old work.batch.number) returned _
   }
 
-  journal.save(@aside.root, work.batch)
-  journal.mark_begun(@aside.root, work.batch.number)
-  @set_aside_and_destroy(edit work, source, edit reading) catch e {
-    @close(take work.batch)
+  journal.save(aside.root, work.batch)
+  journal.mark_begun(aside.root, work.batch.number)
+  @set_aside_and_destroy(aside, edit work, source, edit reading) catch e {
+    @close(aside, take work.batch)
     fail e
   }
 
-  @close(take work.batch)
+  @close(aside, take work.batch)
 }
 
 fn Session.set_aside_and_destroy(
   edit self,
+  aside: Aside,
   edit work: Work,
   source: Source,
   edit reading: Reading,
@@ -226,7 +240,7 @@ fn Session.set_aside_and_destroy(
       (old work.families).has(whole) and is_all_aside(work.batch, work.surveyed, whole)
     }
 
-    set_aside(@aside, edit work, family) catch e {
+    set_aside(aside, edit work, family) catch e {
       @tally.note_blocked(work.batch.items[family.start].family, e.why)
       continue
     }
@@ -234,21 +248,21 @@ fn Session.set_aside_and_destroy(
     ready.push(family)
   }
 
-  @aside.sync()
-  @aside.sync_folders_of(work.batch.items.map(item => item.path))
-  journal.save(@aside.root, work.batch)
+  aside.sync()
+  aside.sync_folders_of(work.batch.items.map(item => item.path))
+  journal.save(aside.root, work.batch)
   spec recorded = work.batch
   for family in ready {
     invariant has_nothing_new_aside(work.batch, recorded)
 
     _lock = source.lock()
-    check_again(@aside, work, family) catch e {
+    check_again(aside, work, family) catch e {
       @tally.note_blocked(work.batch.items[family.start].family, e.why)
       spare(edit work.batch, family)
       continue
     }
 
-    destroy(@aside, edit work.batch, family, edit reading)
+    destroy(aside, edit work.batch, family, edit reading)
   }
 }
 
@@ -382,7 +396,7 @@ spec fn has_only_real_deletions(batch: Batch, earlier: Batch) -> Bool {
 }
 
 // Records what's gone, and puts back what isn't. It can be stopped and repeated at any point.
-fn Session.close(edit self, take batch: Batch) {
+fn Session.close(edit self, aside: Aside, take batch: Batch) {
   // A deletion isn't recorded while a power cut could still undo it.
   claim before journal.save(_, _) { Aside.sync returned _ }
 
@@ -393,17 +407,17 @@ fn Session.close(edit self, take batch: Batch) {
       and every item in saved.items { item.state is not :aside(_) }
   }
 
-  @aside.sync()
-  survivors = settle(@aside, edit batch)
+  aside.sync()
+  survivors = settle(aside, edit batch)
   if not survivors.is_empty() {
-    journal.save(@aside.root, batch)
-    @put_back(batch, survivors)
+    journal.save(aside.root, batch)
+    @put_back(aside, batch, survivors)
   }
 
-  @aside.sync_folders_of(batch.items.filter(item => item.state is :kept).map(item => item.path))
-  @aside.sync()
+  aside.sync_folders_of(batch.items.filter(item => item.state is :kept).map(item => item.path))
+  aside.sync()
   batch.is_open = false
-  journal.save(@aside.root, batch)
+  journal.save(aside.root, batch)
   for item in batch.items { @tally.note_outcome(item) }
   @history.add_closed(batch)
 }
@@ -428,11 +442,11 @@ fn settle(aside: Aside, edit batch: Batch) -> List<Size> {
 }
 
 // One file that can't go back doesn't hold up the others, but it keeps the batch open.
-fn Session.put_back(edit self, batch: Batch, survivors: [Size]) {
+fn Session.put_back(edit self, aside: Aside, batch: Batch, survivors: [Size]) {
   var stranded = 0
   for at in survivors {
     slot = slot_of(batch, at)
-    @aside.put_back(slot, batch.items[at].path) catch e {
+    aside.put_back(slot, batch.items[at].path) catch e {
       report.print_stranded(batch.items[at], "{aside_folder}/{slot}", e.reason)
       stranded += 1
       continue

@@ -3,7 +3,10 @@ import codec
 import sha256
 import sim
 import server/scenarios { move_clock, read_file, remove_file, run_command, write_file }
-import ./office { all_files, catalog_header, files_in, interrupt_run, run, with_office }
+import ./office {
+  all_files, catalog_header, files_in, has_journal, interrupt_run, no_journal, not_mounted,
+  recover_if_begun, run, with_office,
+}
 
 with scenarios
 
@@ -54,6 +57,10 @@ fn Model.is_blocked(self, paper: Paper) -> Bool {
       .any(member => member.entry is :destroyed(_, _) and member.contents is not none)
 }
 
+fn Model.looks_unmounted(self) -> Bool {
+  @papers.all(paper => paper.entry is :unlisted and paper.contents is none)
+}
+
 fn Paper.dispose(edit self) {
   if @contents.take() is some(contents) {
     @entry = :destroyed(@path, contents)
@@ -88,7 +95,7 @@ fn Paper.line(self) -> Text? {
 
 fn certificate_lines() -> List<Text> {
   outcome = run_command("certificate store")
-  expect outcome.exit_code == 0
+  if has_journal() { expect outcome.exit_code == 0 } else { expect outcome == no_journal() }
   outcome.stdout.lines().filter_map(line => if line.starts_with("  ") { copy line } else { none })
 }
 
@@ -98,7 +105,7 @@ fn Model.follow_run(edit self, is_whole: Bool) {
   before = copy self
   listed = certificate_lines()
   for edit paper in @papers {
-    if not before.is_due(paper) or before.is_blocked(paper) { continue }
+    if before.looks_unmounted() or not before.is_due(paper) or before.is_blocked(paper) { continue }
     is_done = if paper.contents is none {
       listed.any(line => line.starts_with("  {paper.path} "))
     } else {
@@ -148,22 +155,37 @@ fn Model.take_step(edit self, step: Step, number: Int) {
       @years += 1
     }
     :whole_run => {
-      expect run_command(run).exit_code
-        == if @papers.any(paper => @is_blocked(paper)) { 1 } else { 0 }
+      outcome = run_command(run)
+      if @looks_unmounted() {
+        expect outcome == not_mounted()
+      } else {
+        expect outcome.exit_code == if @papers.any(paper => @is_blocked(paper)) { 1 } else { 0 }
+        expect has_journal()
+      }
+
       @follow_run(is_whole: true)
     }
     :killed_run(operation) => {
       killed = interrupt_run(operation, process => sim.kill(process))
-      expect run_command("recover store").exit_code == 0
+      _ = recover_if_begun()
       @follow_run(is_whole: killed is none)
     }
   }
 }
 
-test "the store and the certificate agree with a simple model" (steps: Steps) {
+fn follow_history(steps: List<Step>) {
   with_office(() => {
     var model = Model { papers: Doc.all.map(doc => Paper { doc, path: doc.name, contents: none }) }
     for edit paper in model.papers { paper.set_file("the {paper.doc.name}") }
     for number, step in steps + [Step.whole_run] { model.take_step(step, number) }
   })
+}
+
+test "the store and the certificate agree with a simple model" (steps: Steps) {
+  follow_history(steps)
+}
+
+test "they agree when every file is lost, before the first run or after it" {
+  first: List<Step> = each([], [:killed_run(1)], [:whole_run])
+  follow_history(first + Doc.all.map(doc => Step.correct_path(doc, moves_file: false)))
 }

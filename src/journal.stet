@@ -24,6 +24,13 @@ pub fn prepare(root: io.Folder) {
 
 pub fn exists(root: io.Folder) -> Bool { root.exists(journal_folder) }
 
+// It may be the wrong folder, and an empty account of that would say that nothing was destroyed.
+pub fn check_exists(root: io.Folder) {
+  if not exists(root) {
+    fail Refusal { message: "no run has been recorded in that store" }
+  }
+}
+
 pub fn save(root: io.Folder, batch: Batch) {
   // The claims on the order of the steps take a save that has returned to be on the disk.
   claim if succeeds {

@@ -92,6 +92,7 @@ fn show_plan(path: Path, source: Source) -> u8 {
   reading = source.read()
   plan = reading.plan
   found = store.survey(path, plan.records.catalog.documents)
+  store.check_is_mounted(path, plan.records.catalog.documents, found, history.ledger)
   _ = take lock  // Someone who leaves the output open in a pager mustn't hold up a run.
 
   reading.warn_of_unmatched()
@@ -102,14 +103,18 @@ fn show_plan(path: Path, source: Source) -> u8 {
 
 fn run(path: Path, source: Source) -> u8 {
   check_apart(path, source)
-  var session = Session.open(path)
-  session.run(path, source)
+  root = io.Folder.open_to_edit(path)
+  var session = Session.open(root)
+  session.run(root, path, source)
   Console.print(session.tally.summary())
   if session.tally.needing_attention > 0 { 1 } else { 0 }
 }
 
 fn recover(path: Path) -> u8 {
-  Console.print(Session.open(path).tally.files_summary())
+  root = io.Folder.open_to_edit(path)
+  session = Session.open(root)
+  journal.check_exists(root)
+  Console.print(session.tally.files_summary())
   0
 }
 
@@ -119,12 +124,7 @@ fn show_certificate(path: Path) -> u8 {
   root = io.Folder.open_to_read(path)
   lock = store.lock(root, is_shared: true)
   history = finished_history(root)
-
-  // It may be the wrong folder, and an empty certificate would say that nothing was destroyed.
-  if not journal.exists(root) {
-    fail Refusal { message: "no run has been recorded in that store" }
-  }
-
+  journal.check_exists(root)
   _ = take lock
   Certificate.of(history.ledger).print(io.real_path(path), Clock.now())
   0

@@ -3,7 +3,7 @@
 import file_details
 import io
 import sim
-import server/scenarios { main_host, read_file, run_command, write_file }
+import server/scenarios { CommandResult, main_host, read_file, run_command, write_file }
 import ./main
 
 pub const catalog_header = "id,path,class,date,custodian,parent\n"
@@ -84,6 +84,29 @@ pub fn files_in(folder: Str) -> List<Text> {
 // Says whether these contents are anywhere in the store, even aside.
 pub fn survives(text: Str) -> Bool { files_in("").any(path => read_file("store/{path}") == text) }
 
+pub fn not_mounted() -> CommandResult {
+  CommandResult {
+    exit_code: 2,
+    stderr: "dispose: none of the catalog's files is in that store. Is it mounted?\n",
+  }
+}
+
+pub fn no_journal() -> CommandResult {
+  CommandResult { exit_code: 2, stderr: "dispose: no run has been recorded in that store\n" }
+}
+
+pub fn has_journal() -> Bool {
+  main_host().run_function(() => io.exists("store/.dispose/journal") catch e { panic("{e}") })
+}
+
+// Returns false if no run has got as far as starting a journal, so that recovery is refused.
+pub fn recover_if_begun() -> Bool {
+  was_begun = has_journal()
+  outcome = run_command("recover store")
+  if was_begun { expect outcome.exit_code == 0 } else { expect outcome == no_journal() }
+  was_begun
+}
+
 // The paths in each part of the certificate, sorted.
 pub data Listed { destroyed: List<Text>, missing: List<Text> }
 
@@ -110,6 +133,12 @@ pub fn expect_exact_account() {
   for (path, text) in documents {
     if present.has(path) { expect read_file("store/{path}") == text }
   }
+}
+
+// Each of the office's files is where it was, as it was, and there's no certificate.
+pub fn expect_untouched() {
+  expect files_in("") == all_files and run_command("certificate store") == no_journal()
+  for (path, text) in documents { expect read_file("store/{path}") == text }
 }
 
 // Starts a run, and pauses it just before one of its file operations to call `meanwhile` with its

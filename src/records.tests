@@ -5,8 +5,8 @@ import system
 import tasks
 import server/scenarios { main_host, read_file, run_command, start_command, wait, write_file }
 import ./office {
-  add_row, all_files, catalog_header, expect_exact_account, files_in, interrupt_run, max_operations,
-  run, survives, with_office,
+  add_row, all_files, catalog_header, expect_exact_account, expect_untouched, files_in, has_journal,
+  interrupt_run, max_operations, run, survives, with_office,
 }
 
 with scenarios
@@ -93,7 +93,7 @@ test "whenever the holds become unreadable, the deleting stops and nothing is le
     })
 
     expect count_left() >= (paused else return) - 1
-    expect_exact_account()
+    if has_journal() { expect_exact_account() } else { expect_untouched() }
   })
 }
 

@@ -4,8 +4,8 @@ import server/scenarios {
   CommandResult, main_host, power_loss, read_file, remove_file, run_command, write_file,
 }
 import ./office {
-  Listed, add_row, all_files, certified, expect_exact_account, files_in, interrupt_run,
-  kill_run_when, lines, max_operations, run, survives, with_office,
+  Listed, add_row, all_files, certified, expect_exact_account, expect_untouched, files_in,
+  interrupt_run, kill_run_when, lines, max_operations, recover_if_begun, run, survives, with_office,
 }
 
 with scenarios
@@ -27,10 +27,10 @@ test "whatever fails, the next run finishes with an exact certificate" {
 test "whatever fails, recovery leaves an exact account that outlasts a power cut" {
   with_office(() => {
     _ = simulate(() => run_command(run))
-    expect run_command("recover store").exit_code == 0
+    was_begun = recover_if_begun()
     power_loss()
     main_host().start()
-    expect_exact_account()
+    if was_begun { expect_exact_account() } else { expect_untouched() }
   })
 }
 
@@ -232,10 +232,10 @@ test "whatever fails on a disk like NFS, recovery leaves an exact account" {
   with_office(() => {
     main_host().edit_disk(disk => { disk.supports_new_renames = false })
     _ = simulate(() => run_command(run))
-    expect run_command("recover store").exit_code == 0
+    was_begun = recover_if_begun()
     power_loss()
     main_host().start()
-    expect_exact_account()
+    if was_begun { expect_exact_account() } else { expect_untouched() }
     expect_finished()
   })
 }

@@ -2,6 +2,7 @@
 import file_details
 import io
 import unix { Metadata }
+import ./account { Ledger }
 import ./catalog { Document }
 import ./folders { Folders, Identity, identity_of }
 import ./wording { Refusal, shown }
@@ -57,12 +58,37 @@ pub fn survey(root: Path, documents: [Document]) -> List<Found> {
 fn same_file_as(other: Document) -> Found { :obstacle("is also the file of {shown(other.id)}") }
 
 // This is the one place where links are followed, and only to see where they lead, since one may
-// leave the store and come back in. A loop of links, or one that we aren't allowed to follow, gives
-// us no way to any file.
+// leave the store and come back in.
+fn through_links(root: Path, path: Str) -> Path? { (try root.inside(path)).any_links() }
+
+// A loop of links, or one that we aren't allowed to follow, gives us no way to any file.
 fn follow(root: Path, path: Str) -> io.Stat? {
-  io.stat((try root.inside(path)).any_links()) catch io.Error { reason: :denied | :invalid, .. } {
-    none
+  io.stat(try through_links(root, path)) catch io.Error { reason: :denied | :invalid, .. } { none }
+}
+
+// Until the certificate has a file, only the catalog's paths can show that this is its store.
+pub fn check_is_mounted(root: Path, documents: [Document], found: [Found], ledger: Ledger) {
+  if not ledger.entries.is_empty() or documents.is_empty() { return }
+  if found.any(place => place is :file(_)) { return }
+  for at, document in documents {
+    if found[at] is :obstacle(_) and may_have_something(root, document.path) { return }
   }
+
+  fail Refusal { message: "none of the catalog's files is in that store. Is it mounted?" }
+}
+
+// An obstacle may be on the way to a path that has nothing, as a link to an unmounted disk is.
+fn may_have_something(root: Path, path: Str) -> Bool {
+  linked = through_links(root, path) else return false
+  metadata = file_details.metadata(linked, follow: false) catch e {
+    match e.reason {
+      :denied => return true
+      :invalid => return false
+      else => fail e
+    }
+  }
+
+  metadata is not none
 }
 
 pub fn look(folder: io.Folder, path: Str) -> Found {

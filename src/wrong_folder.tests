@@ -1,7 +1,9 @@
 // Commands that are given the wrong folder, or a store that isn't mounted.
 import io
 import server/scenarios { CommandResult, main_host, remove_file, run_command, write_file }
-import ./office { add_row, lines, make_link, run, set_records, with_office }
+import ./office {
+  add_row, lines, make_link, no_journal, not_mounted, run, set_records, with_office,
+}
 
 with scenarios
 
@@ -10,17 +12,6 @@ const rows: List<Str> = [
   "D1,d.pdf,deed,2015-03-01,Bo,",
   "T1,t.pdf,tax,2015-03-01,Cy,",
 ]
-
-fn not_mounted() -> CommandResult {
-  CommandResult {
-    exit_code: 2,
-    stderr: "dispose: none of the catalog's files is in that store. Is it mounted?\n",
-  }
-}
-
-fn no_journal() -> CommandResult {
-  CommandResult { exit_code: 2, stderr: "dispose: no run has been recorded in that store\n" }
-}
 
 test "a folder with none of the catalog's files gets no run, and then no certificate" {
   with_office(() => {
