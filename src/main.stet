@@ -37,6 +37,13 @@ claim never uses files except [
   aside.Aside.sync_folders_of,
 ]
 
+// A folder only gets a journal or an aside folder once it has been accepted as the store.
+claim before journal.prepare(_) {
+  journal.exists returned true or store.check_is_mounted returned _
+}
+
+claim before aside.prepare(_) { store.check_is_mounted returned _ }
+
 // A family is only destroyed by a plan for a day that the clock has already shown, in UTC.
 claim before disposal.destroy(_, _, _, reading) {
   any Clock.now() returned now { reading.plan.today == time.date(now) }

@@ -18,6 +18,8 @@ pub type Reading { pub readonly plan: Plan, files: List<Watched>, unmatched: Lis
 pub fn Source.lock(self) -> io.Lock { io.Folder.open_to_read(@folder).lock(shared: true) }
 
 pub fn Source.read(self) -> Reading {
+  claim if succeeds { result.plan.today == @today }
+
   lock = @lock()
   catalog = Watched.read("{@folder}/catalog.csv")
   schedule = Watched.read("{@folder}/retention.csv")

@@ -68,6 +68,14 @@ fn follow(root: Path, path: Str) -> io.Stat? {
 
 // Until the certificate has a file, only the catalog's paths can show that this is its store.
 pub fn check_is_mounted(root: Path, documents: [Document], found: [Found], ledger: Ledger) {
+  // A first certificate never comes from a folder where the survey found nothing at all.
+  claim if succeeds and ledger.entries.is_empty() and not documents.is_empty() {
+    any place in found { place is not :nothing }
+  }
+
+  // A store that has a certificate or one of the files is never refused.
+  claim if not ledger.entries.is_empty() or (any place in found { place is :file(_) }) { succeeds }
+
   if not ledger.entries.is_empty() or documents.is_empty() { return }
   if found.any(place => place is :file(_)) { return }
   for at, document in documents {
