@@ -1,26 +1,7 @@
 # Notes
 
 ## Open questions
-SPEC.md is silent on these. In the first, today's answer can destroy something that should be kept.
-- **What if a held document is a link that we aren't allowed to follow?** It's taken to share no other
-  document's file. It could stop every run instead.
-
-In these, today's answer can make the certificate misleading.
-- **What if a file is taken out of the aside folder** after a kill, or after its batch has been cut
-  short, and isn't back at its path unchanged? It's listed as `destroyed-by`, like a deletion that wasn't
-  recorded. Such files could have a section of their own.
-- **May an id be used again for another document?** It's taken for the same document with a corrected
-  path, so the first one's line as missing is replaced, and one that was destroyed blocks the second.
-
-Each of these has the answer that destroys less.
-- **What if a hold arrives when part of a family is already destroyed?** The deleting stops and the
-  survivors are put back. The certificate lists the files that went, and the family is reported as
-  partly destroyed. If it's a longer period that arrives, only `plan` reports that.
-- **What if a family's members expire on different days?** The family waits for its last member.
-- **What if a hold matches nothing in the catalog?** It may be a typing mistake that leaves the real
-  document unprotected, so nothing is destroyed until it's corrected or the operator allows it.
-- **What if a file turns up again for a document that was destroyed?** It may be a different
-  document, so its family is left alone until the catalog gives it a new id.
+None.
 
 ## Rules that must always hold
 1. Nothing is destroyed while any member of its family is under a hold, even a hold that arrives
@@ -39,6 +20,11 @@ Each of these has the answer that destroys less.
 ## Other rules
 - A document is kept through the day on which its period ends, and is due the next day, in UTC. If that
   month is too short for the day, the period ends on its last day.
+- A family whose members expire on different days waits for its last member.
+- If a hold arrives when part of a family is already destroyed, the deleting stops and the survivors are
+  put back. The certificate lists the files that went, and the family is reported as partly destroyed.
+  If it's a longer period that arrives, only `plan` reports that.
+- While a name in a hold matches nothing, nothing is destroyed, unless the operator allows it.
 - Only holds ignore how a name is spaced. Two ids that differ in that are two documents, and a hold on
   either covers both. A class has to be spaced as it is in retention.csv to get its period.
 - A class with no retention period keeps its family, and needs attention. A catalog row has one class,
@@ -55,6 +41,7 @@ Each of these has the answer that destroys less.
 - A row names a folder if its path leads there, even by a symbolic link or on a disk that ignores case.
   So a row that's a link to the store, or to a folder above it, blocks every due file. A file that's
   missing from such a folder blocks nothing.
+- A link that we aren't allowed to follow is taken to lead to no other document's file or folder.
 - If a disk error hides where any catalog path leads, the command stops, since it may lead to a due file.
 - Linux only says whether a file is open for writing to its owner or to root, on a local disk.
 - A records file's age is the time since any change to it, even to its owner or its dates. One that's
@@ -63,6 +50,11 @@ Each of these has the answer that destroys less.
 - A run stops after five plans in a row have gone out of date before anything was destroyed.
 - A missing file is certified only when its family is disposed of. If it turns up later, it's destroyed
   and listed only as that.
+- If a file turns up again for a document that was destroyed, it may be a different document, so its
+  family is left alone until the catalog gives it a new id.
+- An id belongs to one document for good, so a new path under an old id is a correction.
+- A file that's taken out of the aside folder after a kill, or after its batch has been cut short, is
+  listed as `destroyed-by`, unless it's back at its path unchanged.
 - A row with a new id, but the path and date of a file on the certificate, is taken for that file. It
   isn't listed as missing a second time, or at all if we destroyed it.
 - A file that can't go back, as when its path is taken, stays aside. Nothing more is planned, destroyed

@@ -86,8 +86,15 @@ If the certificate has no file yet, and the catalog has rows but nothing is at a
 `certificate` refuse a folder that has no journal. These refusals create nothing there, and nor does a
 run that refuses its records at the start.
 
-A wrong folder can still pass, if it has anything at even one of those paths. So can a store that has
-lost all of .dispose, and what we destroyed there is then certified as already missing.
+## Limits
+- A wrong folder can still pass, if it has anything at even one of the catalog's paths. So can a store
+  that has lost all of .dispose, and what we destroyed there is then certified as already missing.
+- If a held document is a link that the program isn't allowed to follow, the hold doesn't protect what
+  the link leads to. Hold that file's own row too.
+- A file that someone takes out of .dispose/aside after a kill, or after its batch has been cut short,
+  is certified as `destroyed-by`, unless it's back at its path unchanged.
+- An id belongs to one document for good. If it's used for another, that's taken for the first with a
+  corrected path: it replaces the first one's line as missing, or is blocked if the first was destroyed.
 
 ## How it works
 Families go in batches of about 1,000 files, and each step is synced before the next:
@@ -97,27 +104,27 @@ Families go in batches of about 1,000 files, and each step is synced before the 
 4. The files are deleted, and the journal records the outcome.
 
 Recovery certifies what's gone and puts back everything else. The run then reads the holds afresh and
-goes on. Back up .dispose, and change nothing in it: the journal isn't signed, and a file that someone
-takes out of the aside folder may count as destroyed, unless it's back at its path.
+goes on. Back up .dispose, and change nothing in it: the journal isn't signed.
 
 Deleting a file unlinks it. That doesn't overwrite its blocks, or reach snapshots and backups.
-Destroying 600,000 small files took about a minute and 750 MB of memory.
+Destroying 600,000 small files took one to two minutes and 750 MB of memory.
 
 ## What's proved, and what isn't
 The numbers are those of the rules in NOTES.md. Each step is proved by itself, and that one step's
 result is what the next is given is mostly only tested.
 
-**Holds and retention (1, 2)**
+**Holds and retention (1, 2, 7)**
 - Proved: every row that's read from the records keeps its holds, its period, its date, its custodians
   and its parents. An attachment and its parent share one fate. No document is due while a hold matches
   it or its period is still running, and a family is only kept from being due by one of its own members.
-  The period's arithmetic is right for every date.
+  The period's arithmetic is right for every date. No class with a `;` in its name has a period.
 - Proved: a family is only destroyed by a plan for a day that the clock has already shown, in UTC. Each
   deletion is of a document that the plan has cleared, and follows a check of its own that found no
   watched file changed. The clearance holds because it's checked on every deletion, which would
   otherwise panic.
 - Only tested: reading the CSV files into rows, reading a period such as `7 years`, splitting a cell into
-  names, matching names whatever their case and spacing, reporting those that match nothing, keeping unrelated documents in separate families, waiting
+  names, matching names whatever their case and spacing, reporting those that match nothing, finding the
+  files that are inside another row's folder, keeping unrelated documents in separate families, waiting
   for a writer, and that an edit to any of the three files is noticed. The machine's clock is trusted.
 
 **The order of the steps (3, 4)**
@@ -148,7 +155,15 @@ result is what the next is given is mostly only tested.
 - Proved: a batch only has paths that the catalog names, in families that are due. Only the journal and
   the aside folder's own steps can change a file, and `plan` and `certificate` only read and take locks.
 - Proved: a disk error in following a link stops the search for files that two documents share.
-- Only tested: the rest of that search, finding the files that are inside another row's folder, and that no path or link leads out of the store.
+- Only tested: the rest of that search, and that no path or link leads out of the store.
+
+**The wrong folder (8)**
+- Proved: the steps that start a journal and an aside folder are only taken in a folder that already has
+  a journal, or that has passed the check that it's mounted. With an empty certificate and a catalog
+  that has rows, that check never passes if every path was found empty. It always passes if one of the
+  files was found, or the certificate has one.
+- Only tested: what counts as something at a path, that `plan` makes the check, that `recover` and
+  `certificate` refuse a folder with no journal, and that a refused folder is left just as it was.
 
 **The program as a whole is only tested,** and so is that whatever is due does get destroyed.
 - On a simulated disk, a run meets a kill, a new hold, a new day or a changed store at each of its file
