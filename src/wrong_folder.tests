@@ -120,6 +120,7 @@ test "a folder is refused, and left as it was, just when nothing shows that it's
   })
 }
 
+// Stet notes that this simulation has no write to interrupt, which is just what it checks.
 test "whatever fails, no command changes the wrong folder" {
   with_office(() => {
     set_records(rows, holds: [], files: [])
