@@ -16,6 +16,9 @@ None.
 6. Only the files that the catalog names, inside the store, are ever touched.
 7. No hold is passed over without a word.
 8. A command that refuses a folder as the wrong one leaves it as it was.
+9. Under an order, nothing is destroyed unless it's the very content that was approved, and all that
+   goes with it was approved too.
+10. An approval never overrides a hold or a retention period.
 
 ## Other rules
 - A document is kept through the day on which its period ends, and is due the next day, in UTC. If that
@@ -45,7 +48,8 @@ None.
 - If a disk error hides where any catalog path leads, the command stops, since it may lead to a due file.
 - Linux only says whether a file is open for writing to its owner or to root, on a local disk.
 - A records file's age is the time since any change to it, even to its owner or its dates. One that's
-  dated in the future counts as just changed. Each of the three files has its own 10 seconds.
+  dated in the future counts as just changed. Each of the three files, and the order, has its own
+  10 seconds.
 - A run reports the names that match nothing each time that it reads the records.
 - A run stops after five plans in a row have gone out of date before anything was destroyed.
 - A missing file is certified only when its family is disposed of. If it turns up later, it's destroyed
@@ -59,7 +63,8 @@ None.
   isn't listed as missing a second time, or at all if we destroyed it.
 - A file that can't go back, as when its path is taken, stays aside. Nothing more is planned, destroyed
   or certified until the way is clear. If its folder is gone, that's made again with mode 0700.
-- `plan` and `certificate` refuse a store whose last run was interrupted, until it's recovered.
+- `plan`, `propose` and `certificate` refuse a store whose last run was interrupted, until it's
+  recovered.
 - In asking whether a store is mounted, a folder or a dead link at a catalog path counts as something,
   and so does a path that we may not look at. A link on the way to a path that has nothing doesn't.
 - The first run that accepts its records and its store starts the journal, even if nothing is due.
@@ -68,3 +73,16 @@ None.
   certified as missing.
 - While a run or a recovery has the store, other commands on it stop at once and don't wait.
 - The records folder can't be the store's top folder.
+- An order's paths and hashes have to be exactly as `propose` prints them. Its ids and approvers lose the
+  white space at their ends. A row with neither an id nor an approver is passed over.
+- An order's name is the last part of the path that was given, even if that's a link, and its case
+  matters. `certificate --order` drops any folders too, and doesn't need the file.
+- A member that's already on the certificate needs no approval for the rest of its family to go.
+- An approved family is blocked if one of its files can't be read, and the line says so.
+- A run finds that a file's contents have changed once its family is aside. It doesn't move a family
+  that has a changed path, or a file that has gone missing or turned up.
+- Under an order, a family that has no date or is kept forever counts as not due yet.
+- If an approval is withdrawn when part of its family is already destroyed, the survivors are put back,
+  as for a hold. If none of them is still approved, only `plan` reports the family as partly destroyed.
+- A store goes on needing an order even if its only line under one is replaced, as when a missing file
+  turns up and is destroyed by `--without-order`. `plan` and `recover` never need one.
