@@ -1,8 +1,6 @@
 // The private folder where files wait to be deleted. It's inside the store, so moving a file there
 // is one rename. A file's name there is its slot. Nothing is durable until it's synced.
-import codec
 import io
-import sha256
 import system
 import unix { FileControl }
 import ./account { Content }
@@ -44,7 +42,7 @@ pub fn Aside.move_in(self, path: Str, slot: Str) {
 // checked and hashed is what will be deleted.
 pub fn Aside.examine(self, slot: Str, surveyed: io.Stat) -> Content {
   if @folder.is_open_for_writing(slot) == true { fail Unfit { why: "is open for writing" } }
-  content = content_of(@folder.open(slot))
+  content = store.content_of(@folder.open(slot))
   @check_unchanged(slot, surveyed)
   content
 }
@@ -63,49 +61,6 @@ pub fn Aside.check_missing(self, path: Str) {
     :obstacle(why) => fail Unfit { why }
     :file(_) => fail Unfit { why: "turned up during the run" }
   }
-}
-
-fn content_of(file: io.File) -> Content {
-  // The size and the hash are those of the whole file, if nothing changes it meanwhile.
-  claim never uses files except [files.read]
-  claim every bytes: List<u8> {
-    if succeeds and io.holds(file.name, bytes) { describes(result, bytes) }
-  }
-
-  var input = file.reader(), hash = sha256.Sha256.new(), size: Size = 0
-  while input.fill(1) > 0 {
-    invariant input.name == file.name and input.end == system.no_limit and size == input.position()
-    invariant every bytes: List<u8> {
-      if io.holds(file.name, bytes) { size <= bytes.size and hash.has_input(bytes[..size]) }
-    }
-
-    spec was = hash
-    chunk = input.buffered()
-    hash.add(chunk)
-    prove every bytes: List<u8> {
-      if io.holds(file.name, bytes) { hash.has_input(bytes[..size + chunk.size]) }
-    } by {
-      if io.holds(file.name, bytes) {
-        hash.add_appends_input(was, bytes[..size], chunk)
-        prove bytes[..size] + chunk == bytes[..size + chunk.size]
-      }
-    }
-
-    size += chunk.size
-    input.skip(chunk.size)
-  }
-
-  prove every bytes: List<u8> {
-    if io.holds(file.name, bytes) { hash.digest_spec() == sha256.sha256_of(bytes) }
-  } by {
-    if io.holds(file.name, bytes) { hash.digest_matches_spec(bytes) }
-  }
-
-  Content { size, sha256: codec.hex(hash.digest()) }
-}
-
-spec fn describes(content: Content, bytes: [u8]) -> Bool {
-  content.size == bytes.size and content.sha256 == codec.hex_of(sha256.sha256_of(bytes))
 }
 
 pub fn Aside.delete(self, slot: Str) {
@@ -131,7 +86,7 @@ pub fn Aside.slots(self) -> Set<Text> { Set.of(@folder.list_names()) }
 // Returns true if these contents are at the path, as when someone has moved a file back by hand.
 pub fn Aside.is_back(self, path: Str, content: Content) -> Bool {
   stat = @stat_at(path) else return false
-  stat.kind is :file and stat.size == content.size and content_of(@root.open(path)) == content
+  stat.kind is :file and stat.size == content.size and store.content_of(@root.open(path)) == content
 }
 
 // Never replaces a file that has taken the path meanwhile.

@@ -1,8 +1,11 @@
 // The folder of documents. Paths are opened below it, and no symbolic link is followed.
+import codec
 import file_details
 import io
+import sha256
+import system
 import unix { Metadata }
-import ./account { Ledger }
+import ./account { Content, Ledger }
 import ./catalog { Document }
 import ./folders { Folders, Identity, identity_of }
 import ./wording { Refusal, shown }
@@ -116,4 +119,47 @@ fn classify(metadata: Metadata) -> Found {
   }
 
   :file(io.Stat { kind, size, modified, device, inode })
+}
+
+pub fn content_of(file: io.File) -> Content {
+  // The size and the hash are those of the whole file, if nothing changes it meanwhile.
+  claim never uses files except [files.read]
+  claim every bytes: List<u8> {
+    if succeeds and io.holds(file.name, bytes) { describes(result, bytes) }
+  }
+
+  var input = file.reader(), hash = sha256.Sha256.new(), size: Size = 0
+  while input.fill(1) > 0 {
+    invariant input.name == file.name and input.end == system.no_limit and size == input.position()
+    invariant every bytes: List<u8> {
+      if io.holds(file.name, bytes) { size <= bytes.size and hash.has_input(bytes[..size]) }
+    }
+
+    spec was = hash
+    chunk = input.buffered()
+    hash.add(chunk)
+    prove every bytes: List<u8> {
+      if io.holds(file.name, bytes) { hash.has_input(bytes[..size + chunk.size]) }
+    } by {
+      if io.holds(file.name, bytes) {
+        hash.add_appends_input(was, bytes[..size], chunk)
+        prove bytes[..size] + chunk == bytes[..size + chunk.size]
+      }
+    }
+
+    size += chunk.size
+    input.skip(chunk.size)
+  }
+
+  prove every bytes: List<u8> {
+    if io.holds(file.name, bytes) { hash.digest_spec() == sha256.sha256_of(bytes) }
+  } by {
+    if io.holds(file.name, bytes) { hash.digest_matches_spec(bytes) }
+  }
+
+  Content { size, sha256: codec.hex(hash.digest()) }
+}
+
+spec fn describes(content: Content, bytes: [u8]) -> Bool {
+  content.size == bytes.size and content.sha256 == codec.hex_of(sha256.sha256_of(bytes))
 }
