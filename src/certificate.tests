@@ -1,15 +1,11 @@
-import codec
-import sha256
 import server/scenarios { move_clock, run_command, write_file }
 import ./account { Content }
 import ./office {
-  Listed, add_row, catalog_header, certified, correct_catalog, interrupt_run, lines, max_operations,
-  survives, with_office,
+  Listed, add_row, catalog_header, certified, correct_catalog, hash, interrupt_run, lines,
+  max_operations, survives, with_office,
 }
 
 with scenarios
-
-fn hash(contents: [u8]) -> Text { codec.hex(sha256.sha256(contents)) }
 
 // The simulated clock starts just after 09:00, so this leaves out the seconds.
 fn certificate_text() -> Text {

@@ -3,12 +3,13 @@ import cli
 import io
 import system
 import time { Date }
-import ./agenda
+import ./agenda { Family }
 import ./aside
 import ./certificate { Certificate }
 import ./disposal { Session }
 import ./journal { History }
-import ./records { Source }
+import ./proposal
+import ./records { Reading, Source }
 import ./report
 import ./store
 import ./wording { Refusal, shown }
@@ -54,6 +55,7 @@ data Options { command: Command }
 
 type Command =
   | plan(store: cli.File, records: cli.File, PlanOptions)  // show what a run would do
+  | propose(store: cli.File, records: cli.File, ProposeOptions)  // list the due files, for signing
   | run(store: cli.File, records: cli.File, RunOptions)  // destroy the families that are due
   | recover(store: cli.File)  // settle an interrupted run, and destroy nothing more
   | certificate(store: cli.File)  // list what was destroyed, and what was already missing
@@ -63,12 +65,18 @@ data PlanOptions {
   allow_unmatched_holds: Bool,  // go on even if a hold matches nothing in the catalog
 }
 
+data ProposeOptions {
+  on: Date?,                    // propose for this day instead of today
+  allow_unmatched_holds: Bool,  // go on even if a hold matches nothing in the catalog
+}
+
 data RunOptions {
   allow_unmatched_holds: Bool,  // go on even if a hold matches nothing in the catalog
 }
 
 Options is cli.Cli { command as "COMMAND" }
 PlanOptions is cli.Cli { on as "--on DATE" }
+ProposeOptions is cli.Cli { on as "--on DATE" }
 RunOptions is cli.Cli
 
 // Reads the history, for a command that changes nothing and holds the store's lock.
@@ -89,23 +97,45 @@ fn check_apart(path: Path, source: Source) {
   }
 }
 
+// Works out what a run would do, for a command that changes nothing and holds the store's lock.
+fn look_ahead(root: io.Folder, path: Path, source: Source) -> (Reading, List<Family>) {
+  history = finished_history(root)
+  reading = source.read()
+  found = store.survey(path, reading.plan.records.catalog.documents)
+  store.check_is_mounted(path, reading.plan.records.catalog.documents, found, history.ledger)
+  families = agenda.draw_up(reading.plan, found, history.ledger)
+  (reading, families)
+}
+
 fn show_plan(path: Path, source: Source) -> u8 {
   claim never uses files except [files.read, io.Folder.lock]
 
   check_apart(path, source)
   root = io.Folder.open_to_read(path)
   lock = store.lock(root, is_shared: true)
-  history = finished_history(root)
-  reading = source.read()
-  plan = reading.plan
-  found = store.survey(path, plan.records.catalog.documents)
-  store.check_is_mounted(path, plan.records.catalog.documents, found, history.ledger)
+  (reading, families) = look_ahead(root, path, source)
   _ = take lock  // Someone who leaves the output open in a pager mustn't hold up a run.
 
   reading.warn_of_unmatched()
-  families = agenda.draw_up(plan, found, history.ledger)
-  for family in families { Console.print(report.describe(plan, family)) }
+  for family in families { Console.print(report.describe(reading.plan, family)) }
   if families.any(report.needs_attention) { 1 } else { 0 }
+}
+
+fn propose(path: Path, source: Source) -> u8 {
+  claim never uses files except [files.read, io.Folder.lock]
+
+  check_apart(path, source)
+  root = io.Folder.open_to_read(path)
+  lock = store.lock(root, is_shared: true)
+  var (reading, families) = look_ahead(root, path, source)
+  lines = proposal.draft(root, reading.plan, edit families)
+  _ = take lock
+
+  reading.warn_of_unmatched()
+  for line in lines { Console.print(line) }
+  troubled = families.filter(report.needs_attention)
+  for family in troubled { io.print_error(report.describe(reading.plan, family)) }
+  if troubled.is_empty() { 0 } else { 1 }
 }
 
 fn run(path: Path, source: Source) -> u8 {
@@ -142,6 +172,13 @@ fn perform(command: Command) -> u8 {
   match command {
     :plan(root, records, PlanOptions { on, allow_unmatched_holds }) => {
       show_plan(root.path(), Source {
+        folder: records.path(),
+        today: on else today,
+        allow_unmatched_holds,
+      })
+    }
+    :propose(root, records, ProposeOptions { on, allow_unmatched_holds }) => {
+      propose(root.path(), Source {
         folder: records.path(),
         today: on else today,
         allow_unmatched_holds,

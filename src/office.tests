@@ -1,7 +1,9 @@
 // A small department for the tests that run the real main on a simulated machine, whose date is
 // 2027-03-01.
+import codec
 import file_details
 import io
+import sha256
 import sim
 import server/scenarios { CommandResult, main_host, read_file, run_command, write_file }
 import ./main
@@ -63,6 +65,12 @@ pub fn correct_catalog(wrong: Str, right: Str) {
 pub fn make_link(target: Path, at: Path) {
   main_host().run_function(() => file_details.make_symlink(target, at) catch e { panic("{e}") })
 }
+
+pub fn make_unreadable(path: Path) {
+  main_host().run_function(() => file_details.chmod(path, 0o000) catch e { panic("{e}") })
+}
+
+pub fn hash(contents: [u8]) -> Text { codec.hex(sha256.sha256(contents)) }
 
 pub fn lines(items: [Str]) -> Text { items.map(item => "{item}\n").join("") }
 

@@ -1,0 +1,72 @@
+// The list of due files that reviewers sign.
+import io
+import time { Date }
+import ./agenda { Family, Member }
+import ./catalog { Document }
+import ./plan { Plan }
+import ./store
+import ./wording { shown }
+
+const header = "family,id,path,class,date,custodian,through,sha256,approver"
+
+data Unreadable { why: Text }
+
+// Returns the proposal's lines, and blocks each due family that has a file which can't be read.
+pub fn draft(root: io.Folder, plan: Plan, edit families: [Family]) -> List<Text> {
+  var lines: List<Text> = [header]
+  for edit family in families {
+    :destroy(members) = family.course else continue
+    rows = members.map(member => row_for(root, plan, family.name, member)) catch e {
+      family.course = :blocked(e.why)
+      continue
+    }
+
+    lines.append(rows)
+  }
+
+  lines
+}
+
+fn row_for(root: io.Folder, plan: Plan, family: Str, member: Member) -> Text {
+  document = member.document
+  (date, through) = retention_of(plan, document) else panic("a due document's period has ended")
+  cells: List<Text> = [
+    family,
+    document.id,
+    document.path,
+    document.class,
+    "{date}",
+    document.custodians.join(";"),
+    "{through}",
+    sha256_of(root, member),
+    "",
+  ]
+
+  cells.map(cell => quoted_if_needed(cell)).join(",")
+}
+
+// Returns the first and the last day of the document's own period.
+fn retention_of(plan: Plan, document: Document) -> (Date, Date)? {
+  start = try document.date
+  period = try plan.records.schedule.period_of(document.class)
+  (start, try period.last_day(start))
+}
+
+fn sha256_of(root: io.Folder, member: Member) -> Text {
+  if member.file is none { return "missing" }
+  path = member.document.path
+  content = store.content_of(root.open(path)) catch e {
+    fail Unreadable { why: "{shown(path)} can't be read: {e.reason}" }
+  }
+
+  content.sha256
+}
+
+// The csv library would also quote a cell that starts with a byte-order mark.
+fn quoted_if_needed(cell: Str) -> Text {
+  if cell.bytes.any(byte => byte is ',' | '"' | '\r' | '\n') {
+    "\"{cell.replace("\"", "\"\"")}\""
+  } else {
+    cell
+  }
+}
