@@ -1,0 +1,53 @@
+// An order is a proposal that reviewers have signed. It can only narrow what the records allow.
+import csv
+import unicode
+import ./sheet
+import ./wording { shown }
+
+// What stands for the SHA-256 of a file that isn't there.
+pub const no_file = "missing"
+
+// A row that someone has signed.
+pub data Approval { id: Text, path: Text, sha256: Text, approver: Text }
+
+// The approvals are in the file's order, by the `name_key` of their ids.
+pub type Order { pub readonly name: Text, pub readonly approvals: Map<Text, Approval> }
+
+data Row { id: Text, path: Text, sha256: Text, approver: Text }
+Row is csv.Csv
+
+// An order is known by its file's name, without folders.
+pub fn name_of(file: Path) -> Text {
+  path = file.display()
+  path.cut_last('/').1 else path
+}
+
+pub fn Order.parse(name: Str, text: Str) -> Order {
+  var approvals = Map<Text, Approval>(), seen = Set<Text>()
+  rows = sheet.rows<Row>(text)
+  for (line, row) in rows {
+    key = unicode.name_key(row.id)
+    approver = unicode.trim(row.approver)
+    if key.is_empty() and approver.is_empty() { continue }
+    if not seen.add(key) {
+      fail sheet.mistake(line, "id {shown(row.id)} is listed twice")
+    }
+
+    if approver.is_empty() { continue }
+    approvals[key] = Approval {
+      id: unicode.trim(row.id),
+      path: row.path,
+      sha256: row.sha256,
+      approver,
+    }
+  }
+
+  Order { name, approvals }
+}
+
+pub fn Order.approval_of(self, id: Str) -> read Approval? { @approvals.get(unicode.name_key(id)) }
+
+// Returns true if someone has signed for this document, with this very file.
+pub fn Order.approves(self, id: Str, path: Str, sha256: Str) -> Bool {
+  @approval_of(id) is some(approval) and approval.path == path and approval.sha256 == sha256
+}
