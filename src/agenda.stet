@@ -1,7 +1,8 @@
-// Sets the plan beside the disk and the ledger, to say what a run does with each family.
+// Sets the plan beside the disk, the ledger and any order, to say what a run does with each family.
 import io
 import ./account { Ledger }
 import ./catalog { Document }
+import ./orders { Order }
 import ./plan { Objection, Plan }
 import ./store { Found }
 import ./wording { shown }
@@ -12,12 +13,13 @@ pub data Member { document: Document, file: io.Stat? }
 pub type Course =
   | destroy(List<Member>)
   | keep(Objection)
+  | unapproved          // It's due, but the order has none of it.
   | blocked(why: Text)  // It's due, but someone has to look at it first.
 
 pub data Family { name: Text, course: Course, size: Size, destroyed_before: Size }
 
 // Leaves out the families that earlier runs have finished with.
-pub fn draw_up(plan: Plan, found: [Found], ledger: Ledger) -> List<Family> {
+pub fn draw_up(plan: Plan, found: [Found], ledger: Ledger, order: Order?) -> List<Family> {
   // Only the catalog's own documents are on the agenda, and none that the plan keeps.
   claim every family in result {
     every member in due_in(family.course) {
@@ -39,15 +41,39 @@ pub fn draw_up(plan: Plan, found: [Found], ledger: Ledger) -> List<Family> {
   }
 
   documents = plan.records.catalog.documents
-  plan.families().filter_map(members => Family {
+  var families = plan.families().filter_map(members => Family {
     name: documents[members[0]].id,
-    course: try course_of(plan, found, ledger, members),
+    course: try course_of(plan, found, ledger, order, members),
     size: members.size,
     destroyed_before: members.count(at => ledger.was_destroyed(documents[at].id)),
   })
+
+  if order is some(signed) { families.append(strays(plan, ledger, signed)) }
+  families
 }
 
-fn course_of(plan: Plan, found: [Found], ledger: Ledger, members: [Size]) -> Course? {
+// An approved id that we don't know counts as a family of its own.
+fn strays(plan: Plan, ledger: Ledger, order: Order) -> List<Family> {
+  order.approvals.values()
+    .filter(
+      approval => plan.records.catalog.position_of(approval.id) is none
+        and ledger.entry(approval.id) is none
+    )
+    .map(approval => Family {
+      name: approval.id,
+      course: :blocked("it's approved, but isn't in the catalog"),
+      size: 1,
+      destroyed_before: 0,
+    })
+}
+
+fn course_of(
+  plan: Plan,
+  found: [Found],
+  ledger: Ledger,
+  order: Order?,
+  members: [Size],
+) -> Course? {
   // A family is only destroyed or finished with if it's due, and then no member is left out.
   claim if result is none | some(:destroy(_)) { plan.objection(members[0]) is none }
   claim if result is none | some(:destroy(_)) {
@@ -79,7 +105,17 @@ fn course_of(plan: Plan, found: [Found], ledger: Ledger, members: [Size]) -> Cou
     }
   }
 
-  if due.is_empty() { none } else { :destroy(due) }
+  if due.is_empty() { return none }
+  if order is some(signed) { course_under(signed, due) } else { :destroy(due) }
+}
+
+fn course_under(order: Order, take due: List<Member>) -> Course {
+  if due.all(member => order.approval_of(member.document.id) is none) { return :unapproved }
+  if due.first_where(member => order.approval_of(member.document.id) is none) is some(member) {
+    return :blocked("{shown(member.document.id)} isn't approved")
+  }
+
+  :destroy(due)
 }
 
 fn is_accounted_for(ledger: Ledger, document: Document) -> Bool {

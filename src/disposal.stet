@@ -80,7 +80,7 @@ fn Session.plan_and_dispose(edit self, root: io.Folder, path: Path, source: Sour
   store.check_is_mounted(path, reading.plan.records.catalog.documents, found, @history.ledger)
   reading.warn_of_unmatched()
   aside = prepare(root)
-  families = agenda.draw_up(reading.plan, found, @history.ledger)
+  families = agenda.draw_up(reading.plan, found, @history.ledger, reading.order)
   var next: Size = 0
   while gather(families, edit next, @history.closed_count + 1) is some(work) {
     if not reading.is_current() { fail RecordsChanged {} }

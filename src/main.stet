@@ -61,6 +61,7 @@ type Command =
   | certificate(store: cli.File)  // list what was destroyed, and what was already missing
 
 data PlanOptions {
+  order: cli.File?,             // plan for only what this signed proposal approves
   on: Date?,                    // plan for this day instead of today
   allow_unmatched_holds: Bool,  // go on even if a hold matches nothing in the catalog
 }
@@ -75,7 +76,7 @@ data RunOptions {
 }
 
 Options is cli.Cli { command as "COMMAND" }
-PlanOptions is cli.Cli { on as "--on DATE" }
+PlanOptions is cli.Cli { order as "--order FILE", on as "--on DATE" }
 ProposeOptions is cli.Cli { on as "--on DATE" }
 RunOptions is cli.Cli
 
@@ -103,7 +104,7 @@ fn look_ahead(root: io.Folder, path: Path, source: Source) -> (Reading, List<Fam
   reading = source.read()
   found = store.survey(path, reading.plan.records.catalog.documents)
   store.check_is_mounted(path, reading.plan.records.catalog.documents, found, history.ledger)
-  families = agenda.draw_up(reading.plan, found, history.ledger)
+  families = agenda.draw_up(reading.plan, found, history.ledger, reading.order)
   (reading, families)
 }
 
@@ -113,7 +114,8 @@ fn show_plan(path: Path, source: Source) -> u8 {
   check_apart(path, source)
   root = io.Folder.open_to_read(path)
   lock = store.lock(root, is_shared: true)
-  (reading, families) = look_ahead(root, path, source)
+  var (reading, families) = look_ahead(root, path, source)
+  if reading.order is some(order) { proposal.block_changed(root, order, edit families) }
   _ = take lock  // Someone who leaves the output open in a pager mustn't hold up a run.
 
   reading.warn_of_unmatched()
@@ -170,9 +172,10 @@ fn show_certificate(path: Path) -> u8 {
 fn perform(command: Command) -> u8 {
   today = time.date(Clock.now())
   match command {
-    :plan(root, records, PlanOptions { on, allow_unmatched_holds }) => {
+    :plan(root, records, PlanOptions { order, on, allow_unmatched_holds }) => {
       show_plan(root.path(), Source {
         folder: records.path(),
+        order: order?.path(),
         today: on else today,
         allow_unmatched_holds,
       })
@@ -180,12 +183,13 @@ fn perform(command: Command) -> u8 {
     :propose(root, records, ProposeOptions { on, allow_unmatched_holds }) => {
       propose(root.path(), Source {
         folder: records.path(),
+        order: none,
         today: on else today,
         allow_unmatched_holds,
       })
     }
     :run(root, records, RunOptions { allow_unmatched_holds }) => {
-      run(root.path(), Source { folder: records.path(), today, allow_unmatched_holds })
+      run(root.path(), Source { folder: records.path(), order: none, today, allow_unmatched_holds })
     }
     :recover(root) => recover(root.path())
     :certificate(root) => show_certificate(root.path())

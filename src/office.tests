@@ -51,6 +51,19 @@ pub fn set_records(catalog: [Str], holds: [Str], files: [Str]) {
   for path in files { write_file("store/{path}", path) }
 }
 
+pub const order_file = "orders/q1.csv"
+
+pub fn write_order(rows: [Str]) {
+  write_file(order_file, "id,path,sha256,approver\n" + lines(rows))
+}
+
+// Signs every row of the proposal that these options give.
+pub fn sign_proposal(options: Str = "") {
+  proposed = run_command("propose store records {options}")
+  expect proposed.exit_code == 0
+  write_file(order_file, proposed.stdout.replace(",\n", ",Ann Lee\n"))
+}
+
 pub fn add_row(file: Str, row: Str) {
   path = "records/{file}"
   write_file(path, ((read_file(path) else panic("the office has that file")).bytes) + row + "\n")

@@ -45,6 +45,8 @@ pub fn Order.parse(name: Str, text: Str) -> Order {
   Order { name, approvals }
 }
 
+pub fn describe_change(id: Str) -> Text { "{shown(id)} has changed since it was approved" }
+
 pub fn Order.approval_of(self, id: Str) -> read Approval? { @approvals.get(unicode.name_key(id)) }
 
 // Returns true if someone has signed for this document, with this very file.

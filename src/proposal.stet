@@ -1,8 +1,10 @@
-// The list of due files that reviewers sign.
+// The list of due files that reviewers sign, and whether the files are still as they signed for
+// them.
 import io
 import time { Date }
 import ./agenda { Family, Member }
 import ./catalog { Document }
+import ./orders { Order, no_file }
 import ./plan { Plan }
 import ./store
 import ./wording { shown }
@@ -25,6 +27,24 @@ pub fn draft(root: io.Folder, plan: Plan, edit families: [Family]) -> List<Text>
   }
 
   lines
+}
+
+// Blocks each due family whose rows in the order aren't what we'd propose now.
+pub fn block_changed(root: io.Folder, order: Order, edit families: [Family]) {
+  for edit family in families {
+    :destroy(members) = family.course else continue
+    if first_change(root, order, members) is some(why) { family.course = :blocked(why) }
+  }
+}
+
+fn first_change(root: io.Folder, order: Order, members: [Member]) -> Text? {
+  for member in members {
+    Document { id, path, .. } = member.document
+    sha256 = sha256_of(root, member) catch e { return e.why }
+    if not order.approves(id, path, sha256) { return orders.describe_change(id) }
+  }
+
+  none
 }
 
 fn row_for(root: io.Folder, plan: Plan, family: Str, member: Member) -> Text {
@@ -53,7 +73,7 @@ fn retention_of(plan: Plan, document: Document) -> (Date, Date)? {
 }
 
 fn sha256_of(root: io.Folder, member: Member) -> Text {
-  if member.file is none { return "missing" }
+  if member.file is none { return no_file }
   path = member.document.path
   content = store.content_of(root.open(path)) catch e {
     fail Unreadable { why: "{shown(path)} can't be read: {e.reason}" }

@@ -1,18 +1,25 @@
-// Reads the department's three files from the records folder.
+// Reads the department's three files from the records folder, and the order if there is one.
 import io
 import time { Date }
 import ./catalog { Catalog }
 import ./holds { Holds, Listing }
+import ./orders { Order }
 import ./plan { Plan, Records }
 import ./retention { Schedule }
 import ./sheet
 import ./watched { Watched }
 import ./wording { Refusal, shown }
 
-pub data Source { folder: Path, today: Date, allow_unmatched_holds: Bool }
+pub data Source { folder: Path, order: Path?, today: Date, allow_unmatched_holds: Bool }
 
-// A plan, the files that it was made from, and the names in their holds that match nothing.
-pub type Reading { pub readonly plan: Plan, files: List<Watched>, unmatched: List<Listing> }
+// A plan and its order, the files that they were made from, and the names in the holds that match
+// nothing.
+pub type Reading {
+  pub readonly plan: Plan,
+  pub readonly order: Order?,
+  files: List<Watched>,
+  unmatched: List<Listing>,
+}
 
 // Keeps out an editor that takes the folder's flock, and waits for one that has it.
 pub fn Source.lock(self) -> io.Lock { io.Folder.open_to_read(@folder).lock(shared: true) }
@@ -24,6 +31,7 @@ pub fn Source.read(self) -> Reading {
   catalog = Watched.read("{@folder}/catalog.csv")
   schedule = Watched.read("{@folder}/retention.csv")
   holds = Watched.read("{@folder}/holds.csv")
+  signed = @order.map(file => (orders.name_of(file), Watched.read(file)))
   _ = take lock
 
   records = Records {
@@ -38,7 +46,13 @@ pub fn Source.read(self) -> Reading {
     fail Refusal { message: "{problem}. Correct it, or pass --allow-unmatched-holds" }
   }
 
-  Reading { plan: Plan.new(records, @today), files: [catalog, schedule, holds], unmatched }
+  var files: List<Watched> = [catalog, schedule, holds], order: Order? = none
+  if take signed is some((name, file)) {
+    order = Order.parse(name, file.text) catch e { fail mistake_in(shown(name), e) }
+    files.push(file)
+  }
+
+  Reading { plan: Plan.new(records, @today), order, files, unmatched }
 }
 
 pub fn Reading.warn_of_unmatched(self) {

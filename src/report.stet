@@ -78,6 +78,7 @@ pub fn describe(plan: Plan, family: Family) -> Text {
 
   match family.course {
     :keep(objection) => "keep {name}: {explain(plan, objection)}{loss}"
+    :unapproved => "keep {name}: not approved{loss}"
     :blocked(why) => "blocked {name}: {why}{loss}"
     :destroy(members) => {
       files = members.map(member => {
@@ -89,12 +90,13 @@ pub fn describe(plan: Plan, family: Family) -> Text {
   }
 }
 
-// A hold or a retention period is routine. Anything else that keeps a family needs a person.
+// A hold, a retention period or no approval at all is routine. Anything else that keeps a family
+// needs a person.
 pub fn needs_attention(family: Family) -> Bool {
   match family.course {
     :keep(objection) => objection.reason is :unscheduled
     :blocked(_) => true
-    :destroy(_) => false
+    :unapproved | :destroy(_) => false
   }
 }
 
