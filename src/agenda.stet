@@ -16,7 +16,13 @@ pub type Course =
   | unapproved          // It's due, but the order has none of it.
   | blocked(why: Text)  // It's due, but someone has to look at it first.
 
-pub data Family { name: Text, course: Course, size: Size, destroyed_before: Size }
+pub data Family {
+  name: Text,
+  course: Course,
+  size: Size,
+  destroyed_before: Size,
+  has_approved_member: Bool,
+}
 
 // Leaves out the families that earlier runs have finished with.
 pub fn draw_up(plan: Plan, found: [Found], ledger: Ledger, order: Order?) -> List<Family> {
@@ -46,6 +52,8 @@ pub fn draw_up(plan: Plan, found: [Found], ledger: Ledger, order: Order?) -> Lis
     course: try course_of(plan, found, ledger, order, members),
     size: members.size,
     destroyed_before: members.count(at => ledger.was_destroyed(documents[at].id)),
+    has_approved_member: order is some(signed)
+      and members.any(at => signed.approval_of(documents[at].id) is not none),
   })
 
   if order is some(signed) { families.append(strays(plan, ledger, signed)) }
@@ -64,6 +72,7 @@ fn strays(plan: Plan, ledger: Ledger, order: Order) -> List<Family> {
       course: :blocked("it's approved, but isn't in the catalog"),
       size: 1,
       destroyed_before: 0,
+      has_approved_member: true,
     })
 }
 

@@ -5,6 +5,8 @@ import ./account { Batch, Content, Destruction, Item }
 import ./agenda { Family, Member }
 import ./aside { Aside, Unfit, aside_folder }
 import ./journal { History }
+import ./orders { Order, no_file }
+import ./proposal
 import ./records { Reading, Source }
 import ./report { Tally }
 import ./store
@@ -80,7 +82,11 @@ fn Session.plan_and_dispose(edit self, root: io.Folder, path: Path, source: Sour
   store.check_is_mounted(path, reading.plan.records.catalog.documents, found, @history.ledger)
   reading.warn_of_unmatched()
   aside = prepare(root)
-  families = agenda.draw_up(reading.plan, found, @history.ledger, reading.order)
+  var families = agenda.draw_up(reading.plan, found, @history.ledger, reading.order)
+  if reading.order is some(order) {
+    proposal.block_changed(root, order, edit families, defers_hashing: true)
+  }
+
   var next: Size = 0
   while gather(families, edit next, @history.closed_count + 1) is some(work) {
     if not reading.is_current() { fail RecordsChanged {} }
@@ -256,7 +262,10 @@ fn Session.set_aside_and_destroy(
     invariant has_nothing_new_aside(work.batch, recorded)
 
     _lock = source.lock()
-    check_again(aside, work, family) catch e {
+    {
+      check_again(aside, work, family)
+      if reading.order is some(order) { check_approved(order, work.batch, family) }
+    } catch e {
       @tally.note_blocked(work.batch.items[family.start].family, e.why)
       spare(edit work.batch, family)
       continue
@@ -335,6 +344,17 @@ fn check_again(aside: Aside, work: Work, family: Span) {
       }
     } catch e {
       fail Unfit { why: "{shown(path)} {e.why}" }
+    }
+  }
+}
+
+// The hashes were taken aside, so they're of the very files that would be deleted.
+fn check_approved(order: Order, batch: Batch, family: Span) {
+  for at in family.start..family.end {
+    item = batch.items[at]
+    sha256: Str = if item.state is :aside(content) { content.sha256 } else { no_file }
+    if not order.approves(item.id, item.path, sha256) {
+      fail Unfit { why: orders.describe_change(item.id) }
     }
   }
 }

@@ -72,13 +72,14 @@ data ProposeOptions {
 }
 
 data RunOptions {
+  order: cli.File?,             // destroy only what this signed proposal approves
   allow_unmatched_holds: Bool,  // go on even if a hold matches nothing in the catalog
 }
 
 Options is cli.Cli { command as "COMMAND" }
 PlanOptions is cli.Cli { order as "--order FILE", on as "--on DATE" }
 ProposeOptions is cli.Cli { on as "--on DATE" }
-RunOptions is cli.Cli
+RunOptions is cli.Cli { order as "--order FILE" }
 
 // Reads the history, for a command that changes nothing and holds the store's lock.
 fn finished_history(root: io.Folder) -> History {
@@ -115,7 +116,10 @@ fn show_plan(path: Path, source: Source) -> u8 {
   root = io.Folder.open_to_read(path)
   lock = store.lock(root, is_shared: true)
   var (reading, families) = look_ahead(root, path, source)
-  if reading.order is some(order) { proposal.block_changed(root, order, edit families) }
+  if reading.order is some(order) {
+    proposal.block_changed(root, order, edit families, defers_hashing: false)
+  }
+
   _ = take lock  // Someone who leaves the output open in a pager mustn't hold up a run.
 
   reading.warn_of_unmatched()
@@ -188,8 +192,13 @@ fn perform(command: Command) -> u8 {
         allow_unmatched_holds,
       })
     }
-    :run(root, records, RunOptions { allow_unmatched_holds }) => {
-      run(root.path(), Source { folder: records.path(), order: none, today, allow_unmatched_holds })
+    :run(root, records, RunOptions { order, allow_unmatched_holds }) => {
+      run(root.path(), Source {
+        folder: records.path(),
+        order: order?.path(),
+        today,
+        allow_unmatched_holds,
+      })
     }
     :recover(root) => recover(root.path())
     :certificate(root) => show_certificate(root.path())

@@ -53,6 +53,8 @@ pub fn set_records(catalog: [Str], holds: [Str], files: [Str]) {
 
 pub const order_file = "orders/q1.csv"
 
+pub const run_by_order = "{run} --order {order_file}"
+
 pub fn write_order(rows: [Str]) {
   write_file(order_file, "id,path,sha256,approver\n" + lines(rows))
 }
@@ -62,6 +64,12 @@ pub fn sign_proposal(options: Str = "") {
   proposed = run_command("propose store records {options}")
   expect proposed.exit_code == 0
   write_file(order_file, proposed.stdout.replace(",\n", ",Ann Lee\n"))
+}
+
+pub fn edit_order(was: Str, now: Str) {
+  order = read_file(order_file) else panic("there's an order")
+  expect order.count(was) == 1
+  write_file(order_file, order.replace(was, now))
 }
 
 pub fn add_row(file: Str, row: Str) {
@@ -167,7 +175,11 @@ pub fn expect_untouched() {
 // is short, because `meanwhile` may wait for the run's lock, and a read that's paused for long
 // fails.
 pub fn interrupt_run<T>(operation: Int, meanwhile: concurrent fn(Int) -> T) -> T? {
-  (_, paused) = sim.pause_at_file_operation(operation, 1s, () => run_command(run), meanwhile)
+  interrupt(run, operation, meanwhile)
+}
+
+pub fn interrupt<T>(command: Str, operation: Int, meanwhile: concurrent fn(Int) -> T) -> T? {
+  (_, paused) = sim.pause_at_file_operation(operation, 1s, () => run_command(command), meanwhile)
   if operation == max_operations { expect paused is none }  // So no operation is left out.
   paused
 }

@@ -29,12 +29,20 @@ pub fn draft(root: io.Folder, plan: Plan, edit families: [Family]) -> List<Text>
   lines
 }
 
-// Blocks each due family whose rows in the order aren't what we'd propose now.
-pub fn block_changed(root: io.Folder, order: Order, edit families: [Family]) {
+// Blocks each due family whose rows in the order aren't what we'd propose now. A run hashes each
+// file once it's aside, so with `defers_hashing` this leaves a family that only a hash could block.
+pub fn block_changed(root: io.Folder, order: Order, edit families: [Family], defers_hashing: Bool) {
   for edit family in families {
     :destroy(members) = family.course else continue
+    if defers_hashing and members.all(member => looks_unchanged(order, member)) { continue }
     if first_change(root, order, members) is some(why) { family.course = :blocked(why) }
   }
+}
+
+fn looks_unchanged(order: Order, member: Member) -> Bool {
+  order.approval_of(member.document.id) is some(approval)
+    and approval.path == member.document.path
+    and (approval.sha256 == no_file) == (member.file is none)
 }
 
 fn first_change(root: io.Folder, order: Order, members: [Member]) -> Text? {

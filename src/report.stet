@@ -43,13 +43,14 @@ pub fn Tally.note_new_plan(edit self) {
 
 pub fn Tally.disposed(self) -> Int { @destroyed + @missing }
 
-// Says nothing of a family that just isn't due yet.
+// Says nothing of a family that isn't approved, or that isn't due yet and that nobody has signed
+// for.
 pub fn Tally.note_left(edit self, plan: Plan, family: Family) {
   if family.course is :keep(Objection { reason: :held(_), .. }) {
     @held += 1
   } else if needs_attention(family) {
     @needing_attention += 1
-  } else {
+  } else if not (family.course is :keep(_) and family.has_approved_member) {
     return
   }
 

@@ -1,8 +1,12 @@
 // Plans and runs under an order.
-import server/scenarios { CommandResult, run_command, write_file }
+import io
+import server/scenarios {
+  CommandResult, main_host, read_file, remove_file, start_command, wait, run_command, write_file,
+}
 import ./office {
-  add_row, hash, lines, make_link, make_unreadable, order_file, run, set_records, sign_proposal,
-  with_office, write_order,
+  Listed, all_files, certified, correct_catalog, edit_order, expect_exact_account, expect_untouched,
+  files_in, has_journal, interrupt, max_operations, run_by_order, survives, add_row, hash, lines,
+  make_link, make_unreadable, order_file, run, set_records, sign_proposal, with_office, write_order,
 }
 
 with scenarios
@@ -118,6 +122,192 @@ test "an order that's missing or has a mistake is refused by name" {
     )
 
     if text is some(written) { write_file(order_file, written) }
-    expect run_command(plan_by_order) == CommandResult { exit_code: 2, stderr: "dispose: {why}\n" }
+    expect run_command(each(plan_by_order, run_by_order))
+      == CommandResult { exit_code: 2, stderr: "dispose: {why}\n" }
+    expect_untouched()
+  })
+}
+
+test "a run under an order destroys just what's approved, and the next has nothing to do" {
+  with_office(() => {
+    set_records(
+      [
+        "M1,1.eml,mail,2015-03-01,Ann,",
+        "A1,lost.pdf,mail,2015-03-01,Ann,M1",
+        "M2,2.eml,mail,2015-03-01,Ann,",
+        "M3,3.eml,mail,2015-03-01,Ann,",
+        "M4,4.eml,mail,2090-03-01,Ann,",
+        "M5,5.eml,mail,2015-03-01,Cy,",
+        "M6,6.eml,mail,2015-03-01,Bo,",
+        "A6,6.pdf,mail,2015-03-01,Bo,M6",
+        "M7,7.eml,mail,2090-03-01,Bo,",
+      ],
+      holds: ["Smith,custodian,Cy"],
+      files: ["1.eml", "2.eml", "3.eml", "4.eml", "5.eml", "6.eml", "7.eml", "6.pdf"],
+    )
+
+    write_file(order_file, lines([
+      "approver,sha256,path,id,note",
+      "Ann Lee,{hash("6.eml")},6.eml,M6,",
+      "Bo,missing,lost.pdf,a1,seen",
+      "Ann Lee,{hash("1.eml")},1.eml,M1,",
+      " ,{hash("2.eml")},2.eml,M2,ask Bo",
+      "Ann Lee,{hash("4.eml")},4.eml,M4,",
+      "Ann Lee,{hash("5.eml")},5.eml,M5,",
+    ]))
+
+    left = lines([
+      "keep M4: M4 is retained through 2097-03-01",
+      "keep M5: hold Smith covers M5",
+      "blocked M6: A6 isn't approved",
+    ])
+
+    ending = "0 restored. Families: 1 on hold, 1 needing attention.\n"
+    expect run_command(run_by_order) == CommandResult {
+      exit_code: 1,
+      stdout: "destroyed 1.eml\nalready missing lost.pdf\n{left}Files: 1 destroyed, 1 already missing, {ending}",
+    }
+
+    expect run_command(run_by_order) == CommandResult {
+      exit_code: 1,
+      stdout: "{left}Files: 0 destroyed, 0 already missing, {ending}",
+    }
+  })
+}
+
+test "a run reports each approved family that isn't due, and then the ids that it doesn't know" {
+  with_office(() => {
+    add_row("catalog.csv", "U1,u,mail,,,M1\nP1,p,deed,1900-01-01,,M2")
+    write_order(["X9,x,missing,Bo", "A2,files/b.pdf,missing,Bo", "A1,old.pdf,missing,Bo"])
+    expect run_command(run_by_order) == CommandResult {
+      exit_code: 1,
+      stdout: lines([
+        "keep M1: U1 has no date",
+        "keep M2: P1 is retained forever",
+        "blocked X9: it's approved, but isn't in the catalog",
+        "Files: 0 destroyed, 0 already missing, 0 restored. Families: 0 on hold, 1 needing attention.",
+      ]),
+    }
+  })
+}
+
+test "a family whose contents have changed is restored, and the others go on" {
+  with_office(() => {
+    sign_proposal()
+    write_file("store/files/a.pdf", "ATTACHED")
+    expect run_command(run_by_order) == CommandResult {
+      exit_code: 1,
+      stdout: lines([
+        "blocked M1: A1 has changed since it was approved",
+        "restored mail/1.eml",
+        "restored files/a.pdf",
+        "destroyed mail/2.eml",
+        "already missing files/b.pdf",
+        "Files: 1 destroyed, 1 already missing, 2 restored. Families: 0 on hold, 1 needing attention.",
+      ]),
+    }
+
+    expect files_in("") == ["files/a.pdf", "mail/1.eml", "mail/3.eml"]
+  })
+}
+
+test "a family whose file has moved or gone isn't set aside, and its first change is named" {
+  with_office(() => {
+    sign_proposal()
+    remove_file("store/files/a.pdf")
+    if each(false, true) {
+      write_file("store/scans/a.pdf", "attached")
+      correct_catalog("files/a.pdf", "scans/a.pdf")
+    }
+
+    write_file("store/mail/2.eml", "TWO")
+    write_file("store/files/b.pdf", "found")
+    expect run_command(run_by_order).stdout == lines([
+      "blocked M1: A1 has changed since it was approved",
+      "blocked M2: M2 has changed since it was approved",
+      "Files: 0 destroyed, 0 already missing, 0 restored. Families: 0 on hold, 2 needing attention.",
+    ])
+  })
+}
+
+test "whenever a file is rewritten or turns up, what nobody approved survives" {
+  with_office(() => {
+    sign_proposal()
+    path = each("files/a.pdf", "files/b.pdf")
+    _ = interrupt(
+      run_by_order,
+      each(1..=max_operations),
+      _ => write_file("store/{path}", "ATTACHED"),
+    ) else return
+    expect read_file("store/{path}") == "ATTACHED"
+  })
+}
+
+test "whatever fails, a changed family is left whole, and running the order again does the rest" {
+  with_office(() => {
+    sign_proposal()
+    write_file("store/files/a.pdf", "ATTACHED")
+    _ = simulate(() => run_command(run_by_order))
+    expect run_command(run_by_order).exit_code == 1
+    expect files_in("") == ["files/a.pdf", "mail/1.eml", "mail/3.eml"] and survives("ATTACHED")
+    expect certified() == Listed { destroyed: ["mail/2.eml"], missing: ["files/b.pdf"] }
+  })
+}
+
+fn withdraw_a1() {
+  edit_order("{hash("attached")},Ann Lee", "{hash("attached")},       ")
+}
+
+fn count_of_m1() -> Int { ["one", "attached"].count(text => survives(text)) }
+
+// As with a hold, only a deletion whose check has just passed can still go ahead.
+test "whenever an approval is withdrawn or the order is deleted, at most one more file goes" {
+  with_office(() => {
+    sign_proposal()
+    is_deleted = each(false, true)
+    left = interrupt(run_by_order, each(1..=max_operations), _ => {
+      if is_deleted { remove_file(order_file) } else { withdraw_a1() }
+      count_of_m1()
+    })
+
+    expect count_of_m1() >= (left else return) - 1
+    if has_journal() { expect_exact_account() } else { expect_untouched() }
+  })
+}
+
+test "whenever an approval is withdrawn under the records' lock, its family is whole or gone" {
+  with_office(() => {
+    sign_proposal()
+    paused = interrupt(run_by_order, each(1..=max_operations), _ => {
+      _lock = main_host().run_function(() => io.lock("records/") catch e { panic("{e}") })
+      withdraw_a1()
+      count_of_m1()
+    })
+
+    left = paused else return
+    expect left is 0 | 2 and count_of_m1() == left and not survives("two")
+    expect_exact_account()
+  })
+}
+
+test "an order that's being written is waited for, for ten seconds" {
+  with_office(() => {
+    write_order(["M1,mail/1.eml,{hash("one")},Bo"])
+    writer =
+      main_host().run_function(() => io.open_to_write("orders/q1.csv") catch e { panic("{e}") })
+    process = start_command(run_by_order)
+    wait(5s)
+    expect process.exit_code() is none and files_in("") == all_files
+    if each(false, true) {
+      expect process.wait_for_exit(6s) == 2 and process.stderr().contains("q1.csv")
+      return expect_untouched()
+    }
+
+    main_host().run_function(() => writer.add("A1,files/a.pdf,{hash("attached")},Bo\n") catch e {
+      panic("{e}")
+    })
+
+    _ = take writer
+    expect process.wait_for_exit(1m) == 0 and files_in("") == ["mail/2.eml", "mail/3.eml"]
   })
 }
