@@ -16,7 +16,18 @@ pub type State =
   | missing(at: Moment)
   | kept  // It survived. If it's still aside, it has to go back.
 
-pub data Item { id: Text, family: Text, path: Text, class: Text, date: Date?, state: State }
+// Who allowed a file's disposal. It's saved with the intent, since the order may not last.
+pub data Signature { order: Text, approver: Text }
+
+pub data Item {
+  id: Text,
+  family: Text,
+  path: Text,
+  class: Text,
+  date: Date?,
+  state: State,
+  signature: Signature? = none,
+}
 
 // Whole families that go through the steps together, to share the syncs. While a batch is open,
 // its files may be aside.

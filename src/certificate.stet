@@ -1,8 +1,8 @@
-// The certificate of destruction, which covers every run on a store.
-import ./account { Destruction, Item, Ledger }
-import ./wording { shown }
+// The certificate of destruction, which covers every run on a store, or just those under one order.
+import ./account { Destruction, Item, Ledger, Signature }
+import ./wording { Refusal, shown }
 
-pub data Certificate { destroyed: List<Item>, missing: List<Item> }
+pub data Certificate { order: Text? = none, destroyed: List<Item>, missing: List<Item> }
 
 pub fn Certificate.of(ledger: Ledger) -> Certificate {
   claim every _, item in ledger.entries {
@@ -24,9 +24,20 @@ pub fn Certificate.of(ledger: Ledger) -> Certificate {
   }
 }
 
+// Keeps just the files that were disposed of under this order.
+pub fn Certificate.narrow_to(edit self, order: Str) {
+  @order = order
+  @destroyed.retain(item => item.signature?.order == order)
+  @missing.retain(item => item.signature?.order == order)
+  if @destroyed.is_empty() and @missing.is_empty() {
+    fail Refusal { message: "nothing is recorded under that order" }
+  }
+}
+
 pub fn Certificate.print(self, store: Str, now: Moment) {
   Console.print("CERTIFICATE OF DESTRUCTION")
   Console.print("Store: {shown(store)}")
+  if @order is some(order) { Console.print("Order: {shown(order)}") }
   Console.print("Issued: {to_the_second(now)}")
   print_section("Destroyed", @destroyed)
   print_section("Already missing, and not destroyed by this program", @missing)
@@ -48,8 +59,13 @@ fn line_for(item: Item) -> Text {
   }
 
   dated = if item.date is some(date) { " dated={date}" } else { "" }
+  signed = match item.signature {
+    some(Signature { order, approver }) => " order={shown(order)} approver={shown(approver)}"
+    none => ""
+  }
+
   "{shown(item.path)} id={shown(item.id)} family={shown(item.family)} class={shown(item.class)}"
-    + "{dated} {fate}"
+    + "{dated} {fate}{signed}"
 }
 
 fn to_the_second(moment: Moment) -> Text { "{Moment.from_seconds(moment.seconds())}" }

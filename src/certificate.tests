@@ -1,8 +1,10 @@
-import server/scenarios { move_clock, run_command, write_file }
+import sim
+import server/scenarios { CommandResult, remove_file, move_clock, run_command, write_file }
 import ./account { Content }
 import ./office {
-  Listed, add_row, catalog_header, certified, correct_catalog, hash, interrupt_run, lines,
-  max_operations, survives, with_office,
+  edit_order, expect_exact_account, run, interrupt, order_file, recover_if_begun, run_by_order,
+  sign_proposal, write_order, Listed, add_row, catalog_header, certified, correct_catalog, hash,
+  interrupt_run, lines, max_operations, survives, with_office,
 }
 
 with scenarios
@@ -174,5 +176,105 @@ test "under any ids, a path is listed once for each deletion, and as missing onl
       expect listed.destroyed.size == deletions
       expect listed.missing.size == if deletions == 0 { 1 } else { 0 }
     }
+  })
+}
+
+// Leaves out each line's time, but not what follows it.
+fn certificate_under(order: Str) -> List<Text> {
+  outcome = run_command("certificate store --order {order}")
+  expect outcome.exit_code == 0
+  outcome.stdout.lines().map(line => {
+    (start, rest) = line.cut_text("T09:00:")
+    "{start}{rest?.cut('Z').1 else ""}"
+  })
+}
+
+test "an order's certificate has just its own files, over all runs, each with its own approver" {
+  with_office(() => {
+    write_file("store/other", "other")
+    write_file("store/unsigned", "unsigned")
+    add_row("catalog.csv", "U1,unsigned,mail,2001-01-01,,")
+    add_row("holds.csv", "H1,custodian,Ann")
+    _ = run_command("run store records")
+    write_file("records/holds.csv", "hold,scope,value\n")
+    add_row("catalog.csv", "O1,other,mail,2001-01-01,,")
+    write_order(["M1,mail/1.eml,{hash("one")}, Ann Lee ", "a1,files/a.pdf,{hash("attached")},Bo"])
+    _ = run_command(run_by_order)
+    write_file("q 2.csv", "id,path,sha256,approver\nO1,other,{hash("other")},Cy\n")
+    _ = run_command("run store records --order 'q 2.csv'")
+    write_file("later/q1.csv", lines([
+      "id,path,sha256,approver",
+      "M2,mail/2.eml,{hash("two")},Bo",
+      "A2,files/b.pdf,missing,Di",
+    ]))
+    _ = run_command("run store records --order later/q1.csv")
+    expect certificate_under(each("q1.csv", "nowhere/q1.csv")) == [
+      "CERTIFICATE OF DESTRUCTION",
+      "Store: /here/store",
+      "Order: q1.csv",
+      "Issued: 2027-03-01",
+      "",
+      "Destroyed: 3 files",
+      "  mail/1.eml id=M1 family=M1 class=mail dated=2019-03-01 bytes=3 sha256={hash("one")} destroyed-at=2027-03-01 order=q1.csv approver=\"Ann Lee\"",
+      "  files/a.pdf id=A1 family=M1 class=mail dated=2019-03-01 bytes=8 sha256={hash("attached")} destroyed-at=2027-03-01 order=q1.csv approver=Bo",
+      "  mail/2.eml id=M2 family=M2 class=mail dated=2020-05-01 bytes=3 sha256={hash("two")} destroyed-at=2027-03-01 order=q1.csv approver=Bo",
+      "",
+      "Already missing, and not destroyed by this program: 1 file",
+      "  files/b.pdf id=A2 family=M2 class=mail dated=2020-05-01 found-missing-at=2027-03-01 order=q1.csv approver=Di",
+    ]
+
+    expect certificate_under("'q 2.csv'")[2] == `Order: "q 2.csv"`
+    whole = run_command("certificate store").stdout
+    expect whole.contains("Destroyed: 5 files") and not whole.contains("Order:")
+    expect whole.count(" order=") == 5 and whole.count(" order=\"q 2.csv\" approver=Cy\n") == 1
+  })
+}
+
+test "an order that has no file under it gets no certificate" {
+  with_office(() => {
+    sign_proposal()
+    (command, name) = each((run_by_order, "q2.csv"), (run_by_order, "Q1.csv"), (run, "q1.csv"))
+    _ = run_command(command)
+    expect run_command("certificate store --order {name}")
+      == CommandResult { exit_code: 2, stderr: "dispose: nothing is recorded under that order\n" }
+  })
+}
+
+test "wherever a run is killed, its files keep their approver, whatever becomes of the order" {
+  with_office(() => {
+    sign_proposal()
+    _ = interrupt(run_by_order, each(1..=max_operations), process => sim.kill(process)) else return
+    if each(false, true) {
+      remove_file(order_file)
+    } else {
+      edit_order("{hash("one")},Ann Lee", "{hash("one")},Eve")
+    }
+
+    if not recover_if_begun() { return }
+    expect_exact_account()
+    listed = certified()
+    expect run_command("certificate store").stdout.count(" order=q1.csv approver=\"Ann Lee\"\n")
+      == listed.destroyed.size + listed.missing.size
+  })
+}
+
+test "a journal from before there were orders gives the same lines" {
+  with_office(() => {
+    write_file(
+      "store/.dispose/journal/000001.json",
+      `{"number":1,"began":"2027-01-07T06:27:23.153548Z","is_open":false,"items":[`
+        + `{"id":"X1","family":"X1","path":"a","class":"mail","date":"2001-01-01","state":`
+        + `{"destroyed":{"content":{"size":2,"sha256":"abc"},`
+        + `"at":"2027-01-07T06:27:23.156307Z","is_inferred":false}}},`
+        + `{"id":"X2","family":"X1","path":"b","class":"mail","date":"2001-01-01","state":`
+        + `{"missing":"2027-01-07T06:27:23.156336Z"}}]}`,
+    )
+
+    sign_proposal()
+    expect run_command(each(run, run_by_order)).exit_code == 0
+    expect certificate_text().lines().filter(line => line.contains("family=X1")) == [
+      "  a id=X1 family=X1 class=mail dated=2001-01-01 bytes=2 sha256=abc destroyed-at=2027-01-07T06:27:23.000Z",
+      "  b id=X2 family=X1 class=mail dated=2001-01-01 found-missing-at=2027-01-07T06:27:23.000Z",
+    ]
   })
 }

@@ -88,7 +88,7 @@ fn Session.plan_and_dispose(edit self, root: io.Folder, path: Path, source: Sour
   }
 
   var next: Size = 0
-  while gather(families, edit next, @history.closed_count + 1) is some(work) {
+  while gather(families, reading.order, edit next, @history.closed_count + 1) is some(work) {
     if not reading.is_current() { fail RecordsChanged {} }
     @dispose_of(aside, work, source, edit reading)
   }
@@ -103,7 +103,7 @@ fn prepare(root: io.Folder) -> Aside {
 }
 
 // Makes a batch of the due families from `next` on, or returns none if there are no more.
-fn gather(families: [Family], edit next: Size, number: Size) -> Work? {
+fn gather(families: [Family], order: Order?, edit next: Size, number: Size) -> Work? {
   // Each due family that's passed goes in whole, and nothing else goes in.
   claim every at in old next..next {
     if families[at].course is :destroy(members) {
@@ -125,7 +125,7 @@ fn gather(families: [Family], edit next: Size, number: Size) -> Work? {
 
     family = families[next]
     next += 1
-    if family.course is :destroy(members) { work.add(family.name, members) }
+    if family.course is :destroy(members) { work.add(family.name, members, order) }
   }
 
   if work.families.is_empty() { none } else { work }
@@ -158,7 +158,7 @@ spec fn is_laid_out(work: Work, span: Span, members: [Member]) -> Bool {
     }
 }
 
-fn Work.add(edit self, family: Str, members: [Member]) {
+fn Work.add(edit self, family: Str, members: [Member], order: Order?) {
   @families.push(Span { start: @batch.items.size, end: @batch.items.size + members.size })
   for Member { document, file } in members {
     @surveyed.push(file)
@@ -169,6 +169,7 @@ fn Work.add(edit self, family: Str, members: [Member]) {
       class: document.class,
       date: document.date,
       state: :intended,
+      signature: order?.signature_for(document.id),
     })
   }
 }

@@ -8,6 +8,7 @@ import ./aside
 import ./certificate { Certificate }
 import ./disposal { Session }
 import ./journal { History }
+import ./orders
 import ./proposal
 import ./records { Reading, Source }
 import ./report
@@ -58,7 +59,8 @@ type Command =
   | propose(store: cli.File, records: cli.File, ProposeOptions)  // list the due files, for signing
   | run(store: cli.File, records: cli.File, RunOptions)  // destroy the families that are due
   | recover(store: cli.File)  // settle an interrupted run, and destroy nothing more
-  | certificate(store: cli.File)  // list what was destroyed, and what was already missing
+  // list what was destroyed, and what was already missing
+  | certificate(store: cli.File, CertificateOptions)
 
 data PlanOptions {
   order: cli.File?,             // plan for only what this signed proposal approves
@@ -76,10 +78,15 @@ data RunOptions {
   allow_unmatched_holds: Bool,  // go on even if a hold matches nothing in the catalog
 }
 
+data CertificateOptions {
+  order: cli.File?,  // list only the files under the order of this name
+}
+
 Options is cli.Cli { command as "COMMAND" }
 PlanOptions is cli.Cli { order as "--order FILE", on as "--on DATE" }
 ProposeOptions is cli.Cli { on as "--on DATE" }
 RunOptions is cli.Cli { order as "--order FILE" }
+CertificateOptions is cli.Cli { order as "--order NAME" }
 
 // Reads the history, for a command that changes nothing and holds the store's lock.
 fn finished_history(root: io.Folder) -> History {
@@ -161,7 +168,7 @@ fn recover(path: Path) -> u8 {
   0
 }
 
-fn show_certificate(path: Path) -> u8 {
+fn show_certificate(path: Path, order: Path?) -> u8 {
   claim never uses files except [files.read, io.Folder.lock]
 
   root = io.Folder.open_to_read(path)
@@ -169,7 +176,9 @@ fn show_certificate(path: Path) -> u8 {
   history = finished_history(root)
   journal.check_exists(root)
   _ = take lock
-  Certificate.of(history.ledger).print(io.real_path(path), Clock.now())
+  var certificate = Certificate.of(history.ledger)
+  if order is some(file) { certificate.narrow_to(orders.name_of(file)) }
+  certificate.print(io.real_path(path), Clock.now())
   0
 }
 
@@ -201,7 +210,7 @@ fn perform(command: Command) -> u8 {
       })
     }
     :recover(root) => recover(root.path())
-    :certificate(root) => show_certificate(root.path())
+    :certificate(root, CertificateOptions { order }) => show_certificate(root.path(), order?.path())
   }
 }
 

@@ -1,6 +1,7 @@
 // An order is a proposal that reviewers have signed. It can only narrow what the records allow.
 import csv
 import unicode
+import ./account { Signature }
 import ./sheet
 import ./wording { shown }
 
@@ -48,6 +49,10 @@ pub fn Order.parse(name: Str, text: Str) -> Order {
 pub fn describe_change(id: Str) -> Text { "{shown(id)} has changed since it was approved" }
 
 pub fn Order.approval_of(self, id: Str) -> read Approval? { @approvals.get(unicode.name_key(id)) }
+
+pub fn Order.signature_for(self, id: Str) -> Signature? {
+  Signature { order: @name, approver: (try @approval_of(id)).approver }
+}
 
 // Returns true if someone has signed for this document, with this very file.
 pub fn Order.approves(self, id: Str, path: Str, sha256: Str) -> Bool {
