@@ -55,8 +55,13 @@ pub fn State.settled(self, survives: Bool, now: Moment) -> State {
 }
 
 // The documents that were destroyed or found missing, by `key_of` their ids. One that gets a new id
-// is still known by its path and date, which `keys` leads from.
-pub type Ledger { pub readonly entries: Map<Text, Item>, keys: Map<(Text, Date?), Text> }
+// is still known by its path and date, which `keys` leads from. `has_had_order` stays true even if
+// the entry that made it so is replaced.
+pub type Ledger {
+  pub readonly entries: Map<Text, Item>,
+  keys: Map<(Text, Date?), Text>,
+  pub readonly has_had_order: Bool = false,
+}
   claim every key, item in @entries { key == key_of(item.id) }
 
 pub data DestroyedTwice { id: Text }
@@ -117,6 +122,7 @@ pub fn Ledger.enter(edit self, take item: Item) {
     copy key
   }
 
+  if item.signature is not none { @has_had_order = true }
   @keys[(item.path, item.date)] = key
   @entries[key] = item
   if replaced != key { @entries.swap_remove(replaced) }

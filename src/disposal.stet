@@ -50,6 +50,9 @@ pub fn Session.open(root: io.Folder) -> Session {
   session
 }
 
+// Once a store's files have gone under an order, a run without one is probably a mistake.
+pub fn Session.needs_order(self) -> Bool { @history.ledger.has_had_order }
+
 // When the records change, whatever is aside goes back and the run begins again.
 pub fn Session.run(edit self, root: io.Folder, path: Path, source: Source) {
   var stale_plans = 0

@@ -75,8 +75,9 @@ data ProposeOptions {
 
 data RunOptions {
   order: cli.File?,             // destroy only what this signed proposal approves
+  without_order: Bool,          // destroy whatever is due, even in a store that has had an order
   allow_unmatched_holds: Bool,  // go on even if a hold matches nothing in the catalog
-}
+} where order is none or not without_order, "--order and --without-order can't both be given"
 
 data CertificateOptions {
   order: cli.File?,  // list only the files under the order of this name
@@ -151,10 +152,14 @@ fn propose(path: Path, source: Source) -> u8 {
   if troubled.is_empty() { 0 } else { 1 }
 }
 
-fn run(path: Path, source: Source) -> u8 {
+fn run(path: Path, source: Source, without_order: Bool) -> u8 {
   check_apart(path, source)
   root = io.Folder.open_to_edit(path)
   var session = Session.open(root)
+  if session.needs_order() and source.order is none and not without_order {
+    fail Refusal { message: "this store needs an order. Pass --order FILE, or --without-order" }
+  }
+
   session.run(root, path, source)
   Console.print(session.tally.summary())
   if session.tally.needing_attention > 0 { 1 } else { 0 }
@@ -201,13 +206,9 @@ fn perform(command: Command) -> u8 {
         allow_unmatched_holds,
       })
     }
-    :run(root, records, RunOptions { order, allow_unmatched_holds }) => {
-      run(root.path(), Source {
-        folder: records.path(),
-        order: order?.path(),
-        today,
-        allow_unmatched_holds,
-      })
+    :run(root, records, RunOptions { order, without_order, allow_unmatched_holds }) => {
+      source = Source { folder: records.path(), order: order?.path(), today, allow_unmatched_holds }
+      run(root.path(), source, without_order)
     }
     :recover(root) => recover(root.path())
     :certificate(root, CertificateOptions { order }) => show_certificate(root.path(), order?.path())

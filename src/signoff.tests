@@ -1,5 +1,6 @@
 // Plans and runs under an order.
 import io
+import sim
 import server/scenarios {
   CommandResult, main_host, read_file, remove_file, start_command, wait, run_command, write_file,
 }
@@ -12,6 +13,13 @@ import ./office {
 with scenarios
 
 const plan_by_order = "plan store records --order {order_file}"
+
+fn needs_order() -> CommandResult {
+  CommandResult {
+    exit_code: 2,
+    stderr: "dispose: this store needs an order. Pass --order FILE, or --without-order\n",
+  }
+}
 
 test "a plan under an order gives the first rule that applies to each family" {
   with_office(() => {
@@ -128,7 +136,7 @@ test "an order that's missing or has a mistake is refused by name" {
   })
 }
 
-test "a run under an order destroys just what's approved, and the next has nothing to do" {
+test "a run under an order destroys just what's approved, and the rest can't go by mistake" {
   with_office(() => {
     set_records(
       [
@@ -172,6 +180,20 @@ test "a run under an order destroys just what's approved, and the next has nothi
       exit_code: 1,
       stdout: "{left}Files: 0 destroyed, 0 already missing, {ending}",
     }
+
+    expect run_command(run) == needs_order()
+    expect run_command("{run} --without-order") == CommandResult {
+      stdout: lines([
+        "destroyed 2.eml",
+        "destroyed 3.eml",
+        "destroyed 6.eml",
+        "destroyed 6.pdf",
+        "keep M5: hold Smith covers M5",
+        "Files: 4 destroyed, 0 already missing, 0 restored. Families: 1 on hold, 0 needing attention.",
+      ]),
+    }
+
+    expect run_command(run) == needs_order()
   })
 }
 
@@ -309,5 +331,45 @@ test "an order that's being written is waited for, for ten seconds" {
 
     _ = take writer
     expect process.wait_for_exit(1m) == 0 and files_in("") == ["mail/2.eml", "mail/3.eml"]
+  })
+}
+
+test "wherever an order's run is killed, a run without one recovers, and stops if any file has gone" {
+  with_office(() => {
+    sign_proposal()
+    _ = interrupt(run_by_order, each(1..=max_operations), process => sim.kill(process)) else return
+    (has_lost_one, left) = (not survives("one"), files_in("").size)
+    outcome = run_command(run)
+    if has_lost_one {
+      expect outcome.exit_code == 2 and outcome.stderr == needs_order().stderr
+      expect files_in("").size == left
+    } else {
+      expect outcome.exit_code == 0 and files_in("") == ["mail/3.eml"]
+    }
+
+    expect_exact_account()
+  })
+}
+
+test "a missing file is enough for a store to need an order, even once its line is replaced" {
+  with_office(() => {
+    add_row("catalog.csv", "L1,lost,mail,2001-01-01,,")
+    write_order(["L1,lost,missing,Bo"])
+    expect run_command(run_by_order).exit_code == 0 and run_command(run) == needs_order()
+    expect run_command("plan store records").exit_code == 0 and files_in("") == all_files
+    write_file("store/lost", "found")
+    expect run_command("{run} --without-order").exit_code == 0 and not survives("found")
+    expect run_command("certificate store --order q1.csv").exit_code == 2
+    expect run_command(run) == needs_order()
+  })
+}
+
+test "a run can't be both under an order and without one, and a proposal takes no order" {
+  with_office(() => {
+    sign_proposal()
+    command = each("{run_by_order} --without-order", "propose store records --order {order_file}")
+    outcome = run_command(command)
+    expect outcome.exit_code == 2 and outcome.stdout == "" and outcome.stderr.contains("--order")
+    expect_untouched()
   })
 }
