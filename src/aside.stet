@@ -1,7 +1,8 @@
 // The private folder where files wait to be deleted. It's inside the store, so moving a file there
 // is one rename. A file's name there is its slot. Nothing is durable until it's synced.
+import file_details
 import io
-import system
+import system { FileTime }
 import unix { FileControl }
 import ./account { Content }
 import ./catalog { own_folder, parent_of }
@@ -53,6 +54,16 @@ pub fn Aside.check_unchanged(self, slot: Str, surveyed: io.Stat) {
     :obstacle(why) => fail Unfit { why }
     :file(_) | :nothing => fail Unfit { why: "changed during the run" }
   }
+}
+
+// Unlike a file's time of modification, this can't be put back after an edit.
+pub fn Aside.changed_at(self, slot: Str) -> FileTime? {
+  file_details.metadata_in(@folder, slot)?.changed
+}
+
+// Only reads the file again if something has touched it since it was found to have this content.
+pub fn Aside.still_has(self, slot: Str, content: Content, changed_at: FileTime?) -> Bool {
+  @changed_at(slot) == changed_at or store.content_of(@folder.open(slot)) == content
 }
 
 pub fn Aside.check_missing(self, path: Str) {

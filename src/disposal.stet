@@ -1,6 +1,7 @@
 // Takes each batch through its steps: record the intent, set the files aside, record that, delete
 // them, and record the outcome.
 import io
+import system { FileTime }
 import ./account { Batch, Content, Destruction, Item }
 import ./agenda { Family, Member }
 import ./aside { Aside, Unfit, aside_folder }
@@ -26,8 +27,16 @@ pub type Session { history: History, lock: io.Lock, pub readonly tally: Tally }
 // The positions in a batch of one family's items.
 data Span { start: Size, end: Size }
 
-// A batch, and what the survey saw of each of its items.
-data Work { batch: Batch, families: List<Span>, surveyed: List<io.Stat?> }
+// A batch, what the survey saw of each of its items, and when each had last changed as it was
+// hashed.
+data Work {
+  batch: Batch,
+  families: List<Span>,
+  surveyed: List<io.Stat?>,
+  changed_at: Map<Size, FileTime> = Map(),
+}
+
+data Examined { content: Content, changed_at: FileTime? }
 
 // Recovers first. Recovery destroys nothing: it puts back whatever survived, so that the run that
 // follows decides afresh, with the holds as they are now. It starts no journal, since this may be
@@ -268,7 +277,7 @@ fn Session.set_aside_and_destroy(
     _lock = source.lock()
     {
       check_again(aside, work, family)
-      if reading.order is some(order) { check_approved(order, work.batch, family) }
+      if reading.order is some(order) { check_approved(aside, order, work, family) }
     } catch e {
       @tally.note_blocked(work.batch.items[family.start].family, e.why)
       spare(edit work.batch, family)
@@ -305,18 +314,20 @@ fn set_aside(aside: Aside, edit work: Work, family: Span) {
     if was.state is :aside(_) { work.batch.items[at].state is :aside(_) }
   }
 
-  contents = List.filled_by(family.end - family.start, offset => {
+  examined = List.filled_by(family.end - family.start, offset => {
     at = family.start + offset
     move_and_examine(aside, work.batch.items[at].path, slot_of(work.batch, at), work.surveyed[at])
   })
 
-  for offset, content in contents {
-    if content is some(seen) { work.batch.items[family.start + offset].state = :aside(seen) }
+  for offset, file in examined {
+    seen = file else continue
+    work.batch.items[family.start + offset].state = :aside(seen.content)
+    if seen.changed_at is some(time) { work.changed_at[family.start + offset] = time }
   }
 }
 
 // Returns none if the file is missing, as the survey found.
-fn move_and_examine(aside: Aside, path: Str, slot: Str, surveyed: io.Stat?) -> Content? {
+fn move_and_examine(aside: Aside, path: Str, slot: Str, surveyed: io.Stat?) -> Examined? {
   claim if succeeds { (result is none) == (surveyed is none) }
 
   {
@@ -326,7 +337,8 @@ fn move_and_examine(aside: Aside, path: Str, slot: Str, surveyed: io.Stat?) -> C
     }
 
     aside.move_in(path, slot)
-    aside.examine(slot, stat)
+    changed_at = aside.changed_at(slot)
+    Examined { content: aside.examine(slot, stat), changed_at }
   } catch e {
     why = match e {
       Unfit(unfit) => unfit.why
@@ -353,13 +365,18 @@ fn check_again(aside: Aside, work: Work, family: Span) {
 }
 
 // The hashes were taken aside, so they're of the very files that would be deleted.
-fn check_approved(order: Order, batch: Batch, family: Span) {
+fn check_approved(aside: Aside, order: Order, work: Work, family: Span) {
   for at in family.start..family.end {
-    item = batch.items[at]
-    sha256: Str = if item.state is :aside(content) { content.sha256 } else { no_file }
-    if not order.approves(item.id, item.path, sha256) {
-      fail Unfit { why: orders.describe_change(item.id) }
+    item = work.batch.items[at]
+    is_approved = match item.state {
+      :aside(content) => order.approves(item.id, item.path, content.sha256)
+        and aside.still_has(slot_of(work.batch, at), content, work.changed_at.get(at))
+      else => order.approves(item.id, item.path, no_file)
+    } catch e {
+      fail Unfit { why: "{shown(item.path)} can't be read: {e.reason}" }
     }
+
+    if not is_approved { fail Unfit { why: orders.describe_change(item.id) } }
   }
 }
 

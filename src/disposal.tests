@@ -7,7 +7,7 @@ import server/scenarios {
 }
 import ./office {
   Listed, add_row, all_files, catalog_header, catalog_rows, certified, files_in, interrupt_run,
-  lines, max_operations, run, survives, with_office,
+  lines, max_operations, run, run_by_order, sign_proposal, survives, with_office,
 }
 
 with scenarios
@@ -147,8 +147,8 @@ test "a file in a destroyed attachment's place blocks the members that came befo
 
 // Makes the change once everything is aside and hashed, while the run waits for the records' lock.
 // Returns what the run prints.
-fn run_with_late_change(change: fn() fails io.Error) -> Text {
-  process = start_command(run)
+fn run_with_late_change(change: fn() fails io.Error, command: Str = run) -> Text {
+  process = start_command(command)
   while not has_saved_intent() { wait(1ms) }
   lock = main_host().run_function(() => io.lock("records/") catch e { panic("{e}") })
   wait(1m)
@@ -188,6 +188,24 @@ test "a family is left whole, whatever happens to either of its files while it w
     expect files_in("") == all_files.filter(
       path => path != "mail/2.eml" and (path != home or change is not :taken_away)
     )
+    expect certified() == Listed { destroyed: ["mail/2.eml"], missing: ["files/b.pdf"] }
+  })
+}
+
+// M2's file is only touched, so it's still what was approved.
+test "under an order, an edit while a file waits aside is noticed even if it keeps its size and time" {
+  with_office(() => {
+    sign_proposal()
+    slot: Path = "store/.dispose/aside/1-1"
+    printed = run_with_late_change(() => {
+      stat = io.stat(slot) else panic("it's aside")
+      io.open_to_write(slot).write_at(0, "ATTACHED")
+      file_details.set_times(slot, stat.modified, stat.modified)
+      file_details.chmod("store/.dispose/aside/1-2", 0o400)
+    }, run_by_order)
+
+    expect printed.starts_with("blocked M1: A1 has changed since it was approved\n")
+    expect read_file("store/files/a.pdf") == "ATTACHED"
     expect certified() == Listed { destroyed: ["mail/2.eml"], missing: ["files/b.pdf"] }
   })
 }
