@@ -1,11 +1,9 @@
 // Years in the life of one store, against a model that's written from SPEC.md and NOTES.md.
-import codec
-import sha256
 import sim
 import server/scenarios { move_clock, read_file, remove_file, run_command, write_file }
 import ./office {
-  all_files, catalog_header, files_in, has_journal, interrupt_run, no_journal, not_mounted,
-  recover_if_begun, run, with_office,
+  all_files, catalog_header, files_in, has_journal, interrupt, run_by_order, hash, write_order,
+  no_journal, not_mounted, recover_if_begun, run, with_office,
 }
 
 with scenarios
@@ -31,6 +29,12 @@ type Step =
 
 type Steps = List<Step> where it.size <= 10
 
+type Review = sign(Doc) | withdraw(Doc) | other(Step)
+type Reviews = List<Review> where it.size <= 10
+
+// What a reviewer saw of a paper.
+data Signed { path: Text, contents: Text?, approver: Text }
+
 type Entry = unlisted | missing(path: Text) | destroyed(path: Text, contents: Text)
 
 data Paper {
@@ -39,9 +43,11 @@ data Paper {
   contents: Text?,
   is_held: Bool = false,
   entry: Entry = :unlisted,
+  signed: Signed? = none,
+  certified_approver: Text? = none,
 }
 
-data Model { papers: List<Paper>, years: Int = 0 }
+data Model { papers: List<Paper>, years: Int = 0, has_order: Bool }
 
 fn Model.family_of(self, paper: Paper) -> List<Paper> {
   @papers.filter(member => member.doc.family == paper.doc.family)
@@ -57,11 +63,38 @@ fn Model.is_blocked(self, paper: Paper) -> Bool {
       .any(member => member.entry is :destroyed(_, _) and member.contents is not none)
 }
 
+// Says whether the paper would be on its family's `destroy` line.
+fn Paper.is_outstanding(self) -> Bool {
+  @contents is not none or @entry is :unlisted or (@entry is :missing(path) and path != @path)
+}
+
+fn Model.is_approved(self, paper: Paper) -> Bool {
+  not @has_order or @family_of(paper).all(member => {
+    not member.is_outstanding()
+      or (member.signed is some(seen)
+        and seen.path == member.path
+        and seen.contents == member.contents)
+  })
+}
+
+fn Model.needs_attention(self, paper: Paper) -> Bool {
+  @is_blocked(paper)
+    or (@is_due(paper)
+      and paper.is_outstanding()
+      and paper.signed is not none
+      and not @is_approved(paper))
+}
+
+fn Model.command(self) -> Str {
+  if @has_order { run_by_order } else { run }
+}
+
 fn Model.looks_unmounted(self) -> Bool {
   @papers.all(paper => paper.entry is :unlisted and paper.contents is none)
 }
 
 fn Paper.dispose(edit self) {
+  if @is_outstanding() { @certified_approver = @signed?.approver }
   if @contents.take() is some(contents) {
     @entry = :destroyed(@path, contents)
   } else if @entry is not :destroyed(_, _) {
@@ -78,6 +111,18 @@ fn Model.write_records(self) {
 
   write_file("records/catalog.csv", catalog)
   write_file("records/holds.csv", holds)
+  if @has_order {
+    write_order(@papers.filter_map(paper => paper.order_row()).map(row => row[..]))
+  }
+}
+
+fn Paper.order_row(self) -> Text? {
+  Signed { path, contents, approver } = try @signed
+  "{@doc.name},{path},{contents.map(text => hash(text)) else "missing"},{approver}"
+}
+
+fn Paper.line_ending(self) -> Text {
+  if @certified_approver is some(name) { "Z order=q1.csv approver={name}" } else { "Z" }
 }
 
 // Returns how the certificate's line for this paper begins, if it should have one.
@@ -88,7 +133,7 @@ fn Paper.line(self) -> Text? {
     :unlisted => none
     :missing(path) => "  {path} {about} found-missing-at="
     :destroyed(path, contents) => {
-      "  {path} {about} bytes={contents.size} sha256={codec.hex(sha256.sha256(contents))} destroyed-"
+      "  {path} {about} bytes={contents.size} sha256={hash(contents)} destroyed-"
     }
   }
 }
@@ -106,6 +151,7 @@ fn Model.follow_run(edit self, is_whole: Bool) {
   listed = certificate_lines()
   for edit paper in @papers {
     if before.looks_unmounted() or not before.is_due(paper) or before.is_blocked(paper) { continue }
+    if not before.is_approved(paper) { continue }
     is_done = if paper.contents is none {
       listed.any(line => line.starts_with("  {paper.path} "))
     } else {
@@ -117,7 +163,10 @@ fn Model.follow_run(edit self, is_whole: Bool) {
 
   wanted = @papers.filter_map(paper => paper.line())
   expect listed.size == wanted.size
-  for start in wanted { expect listed.any(line => line.starts_with(start)) }
+  for paper in @papers {
+    start = paper.line() else continue
+    expect listed.any(line => line.starts_with(start) and line.ends_with(paper.line_ending()))
+  }
 
   // The office's own files aren't in this catalog, so they're never touched.
   present = @papers.filter(paper => paper.contents is not none).map(paper => paper.path)
@@ -155,28 +204,34 @@ fn Model.take_step(edit self, step: Step, number: Int) {
       @years += 1
     }
     :whole_run => {
-      outcome = run_command(run)
+      outcome = run_command(@command())
       if @looks_unmounted() {
         expect outcome == not_mounted()
       } else {
-        expect outcome.exit_code == if @papers.any(paper => @is_blocked(paper)) { 1 } else { 0 }
+        expect outcome.exit_code
+          == if @papers.any(paper => @needs_attention(paper)) { 1 } else { 0 }
         expect has_journal()
       }
 
       @follow_run(is_whole: true)
     }
     :killed_run(operation) => {
-      killed = interrupt_run(operation, process => sim.kill(process))
+      killed = interrupt(@command(), operation, process => sim.kill(process))
       _ = recover_if_begun()
       @follow_run(is_whole: killed is none)
     }
   }
 }
 
+fn Model.new(has_order: Bool) -> Model {
+  var papers = Doc.all.map(doc => Paper { doc, path: doc.name, contents: none })
+  for edit paper in papers { paper.set_file("the {paper.doc.name}") }
+  Model { papers, has_order }
+}
+
 fn follow_history(steps: List<Step>) {
   with_office(() => {
-    var model = Model { papers: Doc.all.map(doc => Paper { doc, path: doc.name, contents: none }) }
-    for edit paper in model.papers { paper.set_file("the {paper.doc.name}") }
+    var model = Model.new(has_order: false)
     for number, step in steps + [Step.whole_run] { model.take_step(step, number) }
   })
 }
@@ -188,4 +243,22 @@ test "the store and the certificate agree with a simple model" (steps: Steps) {
 test "they agree when every file is lost, before the first run or after it" {
   first: List<Step> = each([], [:killed_run(1)], [:whole_run])
   follow_history(first + Doc.all.map(doc => Step.correct_path(doc, moves_file: false)))
+}
+
+fn Paper.sign(edit self, approver: Str) {
+  @signed = Signed { path: @path, contents: @contents, approver }
+}
+
+test "they agree under an order, as its rows are signed and withdrawn" (reviews: Reviews) {
+  with_office(() => {
+    var model = Model.new(has_order: true)
+    for edit paper in model.papers { paper.sign("first-{paper.doc.name}") }
+    for number, review in reviews + [Review.other(:whole_run)] {
+      match review {
+        :sign(doc) => model.papers[Int(doc)].sign("reviewer-{number}")
+        :withdraw(doc) => model.papers[Int(doc)].signed = none
+        :other(step) => model.take_step(step, number)
+      }
+    }
+  })
 }
