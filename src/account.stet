@@ -63,6 +63,7 @@ pub type Ledger {
   pub readonly has_had_order: Bool = false,
 }
   claim every key, item in @entries { key == key_of(item.id) }
+  claim every _, item in @entries { item.signature is none or @has_had_order }
 
 pub data DestroyedTwice { id: Text }
 

@@ -46,6 +46,13 @@ pub fn draw_up(plan: Plan, found: [Found], ledger: Ledger, order: Order?) -> Lis
     }
   }
 
+  // Under an order, someone has signed for every member that's to go.
+  claim if order is some(signed) {
+    every family in result {
+      every member in due_in(family.course) { signed.approval_of(member.document.id) is not none }
+    }
+  }
+
   documents = plan.records.catalog.documents
   var families = plan.families().filter_map(members => Family {
     name: documents[members[0]].id,
@@ -94,6 +101,10 @@ fn course_of(
 
   claim every member in due_in(result) {
     any at in members { member.document == plan.records.catalog.documents[at] }
+  }
+
+  claim if order is some(signed) {
+    every member in due_in(result) { signed.approval_of(member.document.id) is not none }
   }
 
   // Nothing is disposed of twice.

@@ -26,6 +26,10 @@ pub fn Certificate.of(ledger: Ledger) -> Certificate {
 
 // Keeps just the files that were disposed of under this order.
 pub fn Certificate.narrow_to(edit self, order: Str) {
+  claim @destroyed == (old @destroyed).filter(item => item.signature?.order == order)
+  claim @missing == (old @missing).filter(item => item.signature?.order == order)
+  claim fails == (@destroyed.is_empty() and @missing.is_empty())
+
   @order = order
   @destroyed.retain(item => item.signature?.order == order)
   @missing.retain(item => item.signature?.order == order)

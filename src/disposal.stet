@@ -60,7 +60,11 @@ pub fn Session.open(root: io.Folder) -> Session {
 }
 
 // Once a store's files have gone under an order, a run without one is probably a mistake.
-pub fn Session.needs_order(self) -> Bool { @history.ledger.has_had_order }
+pub fn Session.needs_order(self) -> Bool {
+  claim if (any _, item in @history.ledger.entries { item.signature is not none }) { result }
+
+  @history.ledger.has_had_order
+}
 
 // When the records change, whatever is aside goes back and the run begins again.
 pub fn Session.run(edit self, root: io.Folder, path: Path, source: Source) {
@@ -126,11 +130,14 @@ fn gather(families: [Family], order: Order?, edit next: Size, number: Size) -> W
   claim if result is some(work) { is_drawn_from(work, families) }
   claim if result is none { next >= families.size }
 
+  // Each file is recorded with the order's name and its own row's approver.
+  claim if result is some(work) { is_signed_by(order, work.batch) }
+
   batch = Batch { number, began: Clock.now(), is_open: true, items: [] }
   var work = Work { batch, families: [], surveyed: [] }
   while next < families.size and work.batch.items.size < batch_size {
     invariant work.surveyed.size == work.batch.items.size and old next <= next
-    invariant is_drawn_from(work, families)
+    invariant is_drawn_from(work, families) and is_signed_by(order, work.batch)
     invariant every at in old next..next {
       if families[at].course is :destroy(members) { has_whole(work, members) }
     }
@@ -141,6 +148,13 @@ fn gather(families: [Family], order: Order?, edit next: Size, number: Size) -> W
   }
 
   if work.families.is_empty() { none } else { work }
+}
+
+spec fn is_signed_by(order: Order?, batch: Batch) -> Bool {
+  every item in batch.items {
+    item.signature?.approver == order?.approval_of(item.id)?.approver
+      and (item.signature is none or item.signature?.order == order?.name)
+  }
 }
 
 spec fn has_whole(work: Work, members: [Member]) -> Bool {
@@ -252,6 +266,11 @@ fn Session.set_aside_and_destroy(
       and after Source.lock returned _ { check_again(family: family) returned _ }
   }
 
+  // Under an order, no family is begun on unless all of it is approved, as it was hashed aside.
+  claim before destroy(_, batch, family, _) {
+    if (old reading).order is some(order) { is_all_approved(order, batch, family) }
+  }
+
   var ready = List<Span>()
   for family in copy work.families {
     invariant work.surveyed == old work.surveyed
@@ -297,6 +316,18 @@ spec fn is_all_aside(batch: Batch, surveyed: [io.Stat?], family: Span) -> Bool {
   }
 }
 
+spec fn is_all_approved(order: Order, batch: Batch, family: Span) -> Bool {
+  every at in family.start..family.end {
+    at < batch.items.size
+      and order.approval_of(batch.items[at].id) is some(approval)
+      and approval.path == batch.items[at].path
+      and match batch.items[at].state {
+        :aside(content) => approval.sha256 == content.sha256
+        else => approval.sha256 == "missing"
+      }
+  }
+}
+
 spec fn has_nothing_new_aside(batch: Batch, earlier: Batch) -> Bool {
   batch.number == earlier.number
     and batch.items.size == earlier.items.size
@@ -319,7 +350,19 @@ fn set_aside(aside: Aside, edit work: Work, family: Span) {
     move_and_examine(aside, work.batch.items[at].path, slot_of(work.batch, at), work.surveyed[at])
   })
 
+  prove every at in family.start..family.end {
+    at < work.batch.items.size
+      and at < work.surveyed.size
+      and (examined[at - family.start] is none) == (work.surveyed[at] is none)
+  }
+
   for offset, file in examined {
+    invariant work.batch.items.size == old work.batch.items.size
+      and work.surveyed == old work.surveyed
+    invariant every done in 0..offset {
+      examined[done] is none or work.batch.items[family.start + done].state is :aside(_)
+    }
+
     seen = file else continue
     work.batch.items[family.start + offset].state = :aside(seen.content)
     if seen.changed_at is some(time) { work.changed_at[family.start + offset] = time }
@@ -366,6 +409,8 @@ fn check_again(aside: Aside, work: Work, family: Span) {
 
 // The hashes were taken aside, so they're of the very files that would be deleted.
 fn check_approved(aside: Aside, order: Order, work: Work, family: Span) {
+  claim if succeeds { is_all_approved(order, work.batch, family) }
+
   for at in family.start..family.end {
     item = work.batch.items[at]
     is_approved = match item.state {

@@ -153,6 +153,11 @@ fn propose(path: Path, source: Source) -> u8 {
 }
 
 fn run(path: Path, source: Source, without_order: Bool) -> u8 {
+  // An order can't be forgotten. The session has recovered by then, so its last batch counts too.
+  claim before Session.run(session, _, _, _) {
+    source.order is not none or without_order or not session.needs_order()
+  }
+
   check_apart(path, source)
   root = io.Folder.open_to_edit(path)
   var session = Session.open(root)

@@ -24,9 +24,29 @@ pub fn name_of(file: Path) -> Text {
 }
 
 pub fn Order.parse(name: Str, text: Str) -> Order {
+  // Just the rows that have an approver are approvals, each of its own id, path and hash.
+  claim if succeeds {
+    any sheet.rows<Row>(_) returned rows {
+      (every key, approval in result.approvals {
+        any (_, row) in rows { is_read_from(key, approval, row) }
+      })
+        and every (_, row) in rows {
+          if is_signed(row) { result.approvals.has(unicode.name_key(row.id)) }
+        }
+    }
+  }
+
   var approvals = Map<Text, Approval>(), seen = Set<Text>()
   rows = sheet.rows<Row>(text)
-  for (line, row) in rows {
+  for at, (line, row) in rows {
+    invariant every key, approval in approvals {
+      any (_, done) in rows { is_read_from(key, approval, done) }
+    }
+
+    invariant every (_, done) in rows[..at] {
+      if is_signed(done) { approvals.has(unicode.name_key(done.id)) }
+    }
+
     key = unicode.name_key(row.id)
     approver = unicode.trim(row.approver)
     if key.is_empty() and approver.is_empty() { continue }
@@ -46,6 +66,16 @@ pub fn Order.parse(name: Str, text: Str) -> Order {
   Order { name, approvals }
 }
 
+spec fn is_signed(row: Row) -> Bool { not unicode.trim(row.approver).is_empty() }
+
+spec fn is_read_from(key: Str, approval: Approval, row: Row) -> Bool {
+  is_signed(row)
+    and key == unicode.name_key(row.id)
+    and approval.path == row.path
+    and approval.sha256 == row.sha256
+    and approval.approver == unicode.trim(row.approver)
+}
+
 pub fn describe_change(id: Str) -> Text { "{shown(id)} has changed since it was approved" }
 
 pub fn Order.approval_of(self, id: Str) -> read Approval? { @approvals.get(unicode.name_key(id)) }
@@ -56,5 +86,9 @@ pub fn Order.signature_for(self, id: Str) -> Signature? {
 
 // Returns true if someone has signed for this document, with this very file.
 pub fn Order.approves(self, id: Str, path: Str, sha256: Str) -> Bool {
+  claim result == any key, approval in @approvals {
+    key == unicode.name_key(id) and approval.path == path and approval.sha256 == sha256
+  }
+
   @approval_of(id) is some(approval) and approval.path == path and approval.sha256 == sha256
 }

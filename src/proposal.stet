@@ -32,6 +32,12 @@ pub fn draft(root: io.Folder, plan: Plan, edit families: [Family]) -> List<Text>
 // Blocks each due family whose rows in the order aren't what we'd propose now. A run hashes each
 // file once it's aside, so with `defers_hashing` this leaves a family that only a hash could block.
 pub fn block_changed(root: io.Folder, order: Order, edit families: [Family], defers_hashing: Bool) {
+  // It only ever blocks, so it adds nothing to what's to be destroyed.
+  claim families.size == old families.size
+  claim every at, family in families {
+    family == (old families)[at] or family.course is :blocked(_)
+  }
+
   for edit family in families {
     :destroy(members) = family.course else continue
     if defers_hashing and members.all(member => looks_unchanged(order, member)) { continue }

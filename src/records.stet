@@ -27,6 +27,12 @@ pub fn Source.lock(self) -> io.Lock { io.Folder.open_to_read(@folder).lock(share
 pub fn Source.read(self) -> Reading {
   claim if succeeds { result.plan.today == @today }
 
+  // An order that was given is never passed over, and it's watched with the other three files.
+  claim if succeeds {
+    (result.order is none) == (@order is none)
+      and result.files.size == if @order is none { 3 } else { 4 }
+  }
+
   lock = @lock()
   catalog = Watched.read("{@folder}/catalog.csv")
   schedule = Watched.read("{@folder}/retention.csv")
