@@ -79,8 +79,9 @@ None.
   matters. `certificate --order` drops any folders too, and doesn't need the file.
 - A member that's already on the certificate needs no approval for the rest of its family to go.
 - An approved family is blocked if one of its files can't be read, and the line says so.
-- A run finds that a file's contents have changed once its family is aside. It doesn't move a family
-  that has a changed path, or a file that has gone missing or turned up.
+- A run finds that a file's contents have changed once its family is aside, so it reports that at once,
+  and counts the files as restored. It doesn't move a family in which a path has changed, or a file has
+  gone missing or turned up.
 - Under an order, a family that has no date or is kept forever counts as not due yet.
 - If an approval is withdrawn when part of its family is already destroyed, the survivors are put back,
   as for a hold. If none of them is still approved, only `plan` reports the family as partly destroyed.

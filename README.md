@@ -4,10 +4,11 @@ Destroys expired documents on Linux, keeps every family that's under a legal hol
 account of each deletion, even if it's killed or the power fails. A family is a document with its
 attachments, and it's destroyed only when all of its members have expired and none is on hold.
 
-    dispose plan STORE RECORDS    # show what a run would do. --on DATE looks ahead
-    dispose run STORE RECORDS     # recover if need be, and destroy the families that are due
-    dispose recover STORE         # settle an interrupted run, and destroy nothing more
-    dispose certificate STORE     # list what was destroyed, and what was already missing
+    dispose plan STORE RECORDS     # show what a run would do. --on DATE looks ahead
+    dispose propose STORE RECORDS  # list the due files as CSV, for reviewers to sign
+    dispose run STORE RECORDS      # recover if need be, and destroy the families that are due
+    dispose recover STORE          # settle an interrupted run, and destroy nothing more
+    dispose certificate STORE      # list what was destroyed, and what was already missing
 
 It exits with 0 when it's done, 1 when it's done but some family needs a person, and 2 if it had to stop.
 Lost output gives 101, or 141 for a closed pipe, which stops a run as a kill does.
@@ -44,6 +45,51 @@ The certificate covers every run on the store, and gives each destroyed file's s
 `destroyed-by` in place of `destroyed-at` marks a deletion that a run didn't live to record, and gives
 the time when recovery found it.
 
+## Destroying only what was signed off
+An order is a proposal that reviewers have signed. To try the whole job, make the store and the records
+above in a new folder, and go on like this in place of the last two commands:
+
+```sh
+dispose propose store records > proposal.csv
+sed 's/,$/,Ann Lee/' proposal.csv > q1.csv  # Reviewers do this, in the approver column.
+dispose plan store records --order q1.csv
+dispose run store records --order q1.csv
+dispose certificate store --order q1.csv
+```
+
+**Propose.** `propose` has the options, refusals and exit codes of `plan`, apart from `--order`, and
+changes nothing. It prints a row for each file on the plan's `destroy` lines, with the columns `family`,
+`id`, `path`, `class`, `date`, `custodian`, `through` (its last day of retention), `sha256` (or `missing`)
+and a blank `approver`. A file that can't be read blocks its family. The lines of families that need
+attention go to standard error.
+
+**Sign.** Reviewers put their names in `approver`, and may sort or delete rows. Only `id`, `path`,
+`sha256` and `approver` are read, and a row with a blank approver approves nothing. A missing file, a
+missing column or a repeated id stops the command.
+
+**Carry it out.** Holds, periods and the other blocks come first. Then the first of these applies to the
+files that a due family has left:
+
+| If | The family gets |
+|-|-|
+| None is approved | `keep M1: not approved`, which only `plan` prints |
+| Some aren't | `blocked M1: A1 isn't approved` |
+| A row's path or sha256 isn't what `propose` would print now | `blocked M1: A1 has changed since it was approved`. A run may find this once the family is aside, and then restores it |
+| Otherwise | It's destroyed |
+
+A run also prints the `keep` line of a family that has an approved member and isn't due yet. An approved
+id that's in neither the catalog nor the certificate gives `blocked X9: it's approved, but isn't in the
+catalog`. Running an order again does what's left. **You can withdraw an approval during a run:** the
+order is waited for, watched and read again as the records are, and the lock to edit it under is the
+records folder's, wherever the order is (see below).
+
+Once the certificate has a file under an order, `run` without one recovers and then stops with
+`this store needs an order`, unless you pass `--without-order`.
+
+**Certify.** The line of a file that went under an order ends like `order=q1.csv approver="Ann Lee"`,
+whatever becomes of the order afterward. `certificate --order q1.csv` lists just those files, over all
+runs, and stops if there are none.
+
 ## The records
 All three files are required, and a mistake in any of them stops the run. Other columns are ignored.
 Ids, classes and custodians are matched whatever their case. When a hold is matched, each run of white
@@ -57,8 +103,8 @@ space also counts as one space, tabs and no-break spaces included. A comma separ
 | holds.csv | `hold`, its name; `scope`, which is `document`, `custodian` or `class`; `value`, one name or several with `;` between them. To release a hold, remove its row |
 
 A name in a hold that matches nothing in the catalog may be a typing mistake, so it stops the run unless
-you pass `--allow-unmatched-holds`. Then `plan` and `run` print a line on standard error for each such
-name, with its hold, and go on.
+you pass `--allow-unmatched-holds`. Then `plan`, `propose` and `run` print a line on standard error for
+each such name, with its hold, and go on.
 
 A row's path may be a folder, which is never destroyed. A due family is blocked, and needs a person, if
 one of its files is inside another row's folder, at any depth and whether or not that row is held:
@@ -82,11 +128,19 @@ and so does one on a file server whose clock is behind, since a new file looks o
 
 ## The wrong folder
 If the certificate has no file yet, and the catalog has rows but nothing is at any of their paths,
-`plan` and `run` stop with `none of the catalog's files is in that store. Is it mounted?` `recover` and
-`certificate` refuse a folder that has no journal. These refusals create nothing there, and nor does a
-run that refuses its records at the start.
+`plan`, `propose` and `run` stop with `none of the catalog's files is in that store. Is it mounted?`
+`recover` and `certificate` refuse a folder that has no journal. These refusals create nothing there,
+and nor does a run that refuses its records or its order at the start.
 
 ## Limits
+- An approver's name isn't authenticated. Anyone who can write the order can put any name in it.
+- An order is known by its file name alone, so orders with the same file name count as one.
+- A store only needs an order once a file has gone under one. Until then, a run without one destroys
+  whatever is due.
+- A proposal's cells are printed as they are, so import it into a spreadsheet as text. Otherwise that may
+  change an id such as `007`, or run a cell that starts with `=`.
+- A family's files are last looked at just before its first deletion. An edit inside .dispose/aside after
+  that isn't noticed.
 - A wrong folder can still pass, if it has anything at even one of the catalog's paths. So can a store
   that has lost all of .dispose, and what we destroyed there is then certified as already missing.
 - If a held document is a link that the program isn't allowed to follow, the hold doesn't protect what
@@ -98,16 +152,18 @@ run that refuses its records at the start.
 
 ## How it works
 Families go in batches of about 1,000 files, and each step is synced before the next:
-1. The intent is saved in STORE/.dispose/journal, and the batch is marked in STORE/.dispose/begun.
+1. The intent is saved in STORE/.dispose/journal, with any order's name and approvers, and the batch is
+   marked in STORE/.dispose/begun.
 2. The files are renamed into STORE/.dispose/aside, and checked and hashed there.
 3. The journal records that they're aside. From here on, one that's gone from there was deleted.
-4. The files are deleted, and the journal records the outcome.
+4. Each family is compared with any order, its files are deleted, and the journal records the outcome.
 
 Recovery certifies what's gone and puts back everything else. The run then reads the holds afresh and
 goes on. Back up .dispose, and change nothing in it: the journal isn't signed.
 
 Deleting a file unlinks it. That doesn't overwrite its blocks, or reach snapshots and backups.
-Destroying 600,000 small files took one to two minutes and 750 MB of memory.
+Destroying 600,000 small files took one to two minutes and 780 MB of memory, or 1 GB under an order.
+Proposing them took 12 seconds.
 
 ## What's proved, and what isn't
 The numbers are those of the rules in NOTES.md. Each step is proved by itself, and that one step's
@@ -153,7 +209,8 @@ result is what the next is given is mostly only tested.
 
 **Which files are touched (6)**
 - Proved: a batch only has paths that the catalog names, in families that are due. Only the journal and
-  the aside folder's own steps can change a file, and `plan` and `certificate` only read and take locks.
+  the aside folder's own steps can change a file, and `plan`, `propose` and `certificate` only read and
+  take locks.
 - Proved: a disk error in following a link stops the search for files that two documents share.
 - Only tested: the rest of that search, and that no path or link leads out of the store.
 
@@ -162,15 +219,31 @@ result is what the next is given is mostly only tested.
   a journal, or that has passed the check that it's mounted. With an empty certificate and a catalog
   that has rows, that check never passes if every path was found empty. It always passes if one of the
   files was found, or the certificate has one.
-- Only tested: what counts as something at a path, that `plan` makes the check, that `recover` and
-  `certificate` refuse a folder with no journal, and that a refused folder is left just as it was.
+- Only tested: what counts as something at a path, that `plan` and `propose` make the check, that
+  `recover` and `certificate` refuse a folder with no journal, and that a refused folder is left just as
+  it was.
+
+**Orders (9, 10)**
+- Proved: an order's approvals are just its rows that have an approver, each with its own path and hash.
+  An order that's given is never dropped in reading the records. Under one, no family is begun on unless
+  every file of it in the batch has an approval with its path, and with the hash that it's recorded as
+  aside with, or with `missing` if it isn't aside. What's proved above of holds, periods and whole
+  families holds under any order.
+- Proved: a batch is made with the order's name and each file's own approver. An order's certificate has
+  just the whole certificate's files that have its name, and is only refused if there are none. While
+  the ledger has a file under an order, no run begins without an order or `--without-order`.
+- Only tested: the proposal's rows, that the recorded hash is that of the file which is deleted, that a
+  withdrawn approval is noticed, refusing a repeated id, which line a family gets, and that an approver
+  gets from the batch to the certificate's line.
 
 **The program as a whole is only tested,** and so is that whatever is due does get destroyed.
 - On a simulated disk, a run meets a kill, a new hold, a new day or a changed store at each of its file
   operations, and power cuts, disk errors and a second run. The faults are also tried on a disk that
   renames as NFS does. A real NFS mount hasn't been tried.
+- Under an order, a run meets a kill, a withdrawn approval or a rewritten file at each of them too.
 - Generated histories of holds, lost files, corrected paths, passing years and killed runs are compared
-  with a simple model.
+  with a simple model, both without an order and with approvals that come and go.
 - The built program is killed at each rename, write, unlink and sync, if the machine has strace. It takes
   a hold under `flock` in a store of 15,000 files, and its hash of a 50 MB file is compared with Python's.
-  With strace it also meets a half-written holds.csv that Linux won't answer for.
+  With strace it also meets a half-written holds.csv that Linux won't answer for. An order for 9,000 files
+  is signed with Python's csv, and loses an approval partway through its run.
