@@ -1,7 +1,11 @@
 # Notes
 
 ## Open questions
-None.
+- What should `--custodian` say of a family that has both chosen documents and other people's? It can't
+  go, since a family goes whole (rule 3) and only what's chosen may go (rule 11). The ticket gives the
+  chosen documents their usual lines, but other people's families none. For now it gets its usual line,
+  and where that would be `destroy` it's blocked, with exit 1, as a partly approved family is. Silence
+  would suggest that all of the person's due documents had gone.
 
 ## Rules that must always hold
 1. Nothing is destroyed while any member of its family is under a hold, even a hold that arrives
@@ -19,6 +23,7 @@ None.
 9. Under an order, nothing is destroyed unless it's the very content that was approved, and all that
    goes with it was approved too.
 10. An approval never overrides a hold or a retention period.
+11. With `--custodian`, no document that wasn't chosen is destroyed, or certified as missing.
 
 ## Other rules
 - A document is kept through the day on which its period ends, and is due the next day, in UTC. If that
@@ -28,8 +33,8 @@ None.
   put back. The certificate lists the files that went, and the family is reported as partly destroyed.
   If it's a longer period that arrives, only `plan` reports that.
 - While a name in a hold matches nothing, nothing is destroyed, unless the operator allows it.
-- Only holds ignore how a name is spaced. Two ids that differ in that are two documents, and a hold on
-  either covers both. A class has to be spaced as it is in retention.csv to get its period.
+- Only holds and `--custodian` ignore how a name is spaced. Two ids that differ in that are two documents,
+  and a hold on either covers both. A class has to be spaced as it is in retention.csv to get its period.
 - A class with no retention period keeps its family, and needs attention. A catalog row has one class,
   so that goes for one such as `mail;deed` too.
 - The catalog is refused if it repeats an id or a path, names a parent that it doesn't have, or has a
@@ -87,3 +92,11 @@ None.
   as for a hold. If none of them is still approved, only `plan` reports the family as partly destroyed.
 - A store goes on needing an order even if its only line under one is replaced, as when a missing file
   turns up and is destroyed by `--without-order`. `plan` and `recover` never need one.
+- With `--custodian`, a member that's already on the certificate needn't be chosen for the rest of its
+  family to go. If all that's left of a family is other people's, it gets no line.
+- Under an order, a partly chosen family is reported for a missing approval first, then for the member
+  that isn't chosen, and only then for a change since it was approved.
+- A hold's name that matches nothing stops a command, or is reported, whoever is chosen.
+- The custodians' names are checked after recovery, and each time that a run reads the records. So a run
+  stops partway if a name leaves the catalog. A row that's already on the certificate still has its name.
+- A run's lines and file counts include what its recovery did, whoever's files those were.
