@@ -57,7 +57,7 @@ spec fn is_in_force(by_target: Map<Target, Text>, row: Row) -> Bool {
 }
 
 // Case doesn't matter, and each run of white space counts as one space.
-fn target(scope: Scope, name: Str) -> Target {
+pub fn target(scope: Scope, name: Str) -> Target {
   key = unicode.name_key(name)
   Target { scope, name: unicode.words(key).join(" ") }
 }
