@@ -1,7 +1,9 @@
-// Sets the plan beside the disk, the ledger and any order, to say what a run does with each family.
+// Sets the plan beside the disk, the ledger, any order and any choice of custodians, to say what a
+// run does with each family.
 import io
 import ./account { Ledger }
 import ./catalog { Document }
+import ./choice { Choice }
 import ./orders { Order }
 import ./plan { Objection, Plan }
 import ./store { Found }
@@ -24,8 +26,14 @@ pub data Family {
   has_approved_member: Bool,
 }
 
-// Leaves out the families that earlier runs have finished with.
-pub fn draw_up(plan: Plan, found: [Found], ledger: Ledger, order: Order?) -> List<Family> {
+// Leaves out the families that earlier runs have finished with, and those that aren't chosen.
+pub fn draw_up(
+  plan: Plan,
+  found: [Found],
+  ledger: Ledger,
+  order: Order?,
+  choice: Choice?,
+) -> List<Family> {
   // Only the catalog's own documents are on the agenda, and none that the plan keeps.
   claim every family in result {
     every member in due_in(family.course) {
@@ -54,9 +62,14 @@ pub fn draw_up(plan: Plan, found: [Found], ledger: Ledger, order: Order?) -> Lis
   }
 
   documents = plan.records.catalog.documents
-  var families = plan.families().filter_map(members => Family {
+  var candidates = plan.families()
+  if choice is some(chosen) {
+    candidates.retain(members => has_chosen_member(documents, found, ledger, chosen, members))
+  }
+
+  var families = candidates.filter_map(members => Family {
     name: documents[members[0]].id,
-    course: try course_of(plan, found, ledger, order, members),
+    course: try course_of(plan, found, ledger, order, choice, members),
     size: members.size,
     destroyed_before: members.count(at => ledger.was_destroyed(documents[at].id)),
     has_approved_member: order is some(signed)
@@ -65,6 +78,20 @@ pub fn draw_up(plan: Plan, found: [Found], ledger: Ledger, order: Order?) -> Lis
 
   if order is some(signed) { families.append(strays(plan, ledger, signed)) }
   families
+}
+
+// Goes by the members that are left, if any are, so that a family whose chosen members have all
+// gone is someone else's.
+fn has_chosen_member(
+  documents: [Document],
+  found: [Found],
+  ledger: Ledger,
+  choice: Choice,
+  members: [Size],
+) -> Bool {
+  left =
+    members.filter(at => not (found[at] is :nothing and is_accounted_for(ledger, documents[at])))
+  (if left.is_empty() { members } else { left[..] }).any(at => choice.includes(documents[at]))
 }
 
 // An approved id that we don't know counts as a family of its own.
@@ -88,6 +115,7 @@ fn course_of(
   found: [Found],
   ledger: Ledger,
   order: Order?,
+  choice: Choice?,
   members: [Size],
 ) -> Course? {
   // A family is only destroyed or finished with if it's due, and then no member is left out.
@@ -126,16 +154,25 @@ fn course_of(
   }
 
   if due.is_empty() { return none }
-  if order is some(signed) { course_under(signed, due) } else { :destroy(due) }
+  if order is some(signed) and course_unless_approved(signed, due) is some(course) { return course }
+
+  // A family goes whole or not at all, so one member that isn't chosen keeps the others too.
+  if choice is some(chosen)
+      and due.first_where(member => not chosen.includes(member.document)) is some(member) {
+    return :blocked("{shown(member.document.id)} isn't chosen by --custodian")
+  }
+
+  :destroy(due)
 }
 
-fn course_under(order: Order, take due: List<Member>) -> Course {
+// Returns none if every member is approved.
+fn course_unless_approved(order: Order, due: [Member]) -> Course? {
   if due.all(member => order.approval_of(member.document.id) is none) { return :unapproved }
   if due.first_where(member => order.approval_of(member.document.id) is none) is some(member) {
     return :blocked("{shown(member.document.id)} isn't approved")
   }
 
-  :destroy(due)
+  none
 }
 
 fn is_accounted_for(ledger: Ledger, document: Document) -> Bool {

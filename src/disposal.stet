@@ -98,7 +98,7 @@ fn Session.plan_and_dispose(edit self, root: io.Folder, path: Path, source: Sour
   store.check_is_mounted(path, reading.plan.records.catalog.documents, found, @history.ledger)
   reading.warn_of_unmatched()
   aside = prepare(root)
-  var families = agenda.draw_up(reading.plan, found, @history.ledger, reading.order)
+  var families = agenda.draw_up(reading.plan, found, @history.ledger, reading.order, source.choice)
   if reading.order is some(order) {
     proposal.block_changed(root, order, edit families, defers_hashing: true)
   }

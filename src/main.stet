@@ -5,7 +5,9 @@ import system
 import time { Date }
 import ./agenda { Family }
 import ./aside
+import ./catalog { names_in }
 import ./certificate { Certificate }
+import ./choice { Choice }
 import ./disposal { Session }
 import ./journal { History }
 import ./orders
@@ -62,13 +64,17 @@ type Command =
   // list what was destroyed, and what was already missing
   | certificate(store: cli.File, CertificateOptions)
 
+type Names = Text where not names_in(it).is_empty(), "needs at least one name"
+
 data PlanOptions {
   order: cli.File?,             // plan for only what this signed proposal approves
+  custodian: Names?,            // plan for only these people's documents, with ; between names
   on: Date?,                    // plan for this day instead of today
   allow_unmatched_holds: Bool,  // go on even if a hold matches nothing in the catalog
 }
 
 data ProposeOptions {
+  custodian: Names?,            // propose only these people's documents, with ; between names
   on: Date?,                    // propose for this day instead of today
   allow_unmatched_holds: Bool,  // go on even if a hold matches nothing in the catalog
 }
@@ -84,8 +90,12 @@ data CertificateOptions {
 }
 
 Options is cli.Cli { command as "COMMAND" }
-PlanOptions is cli.Cli { order as "--order FILE", on as "--on DATE" }
-ProposeOptions is cli.Cli { on as "--on DATE" }
+
+PlanOptions is cli.Cli {
+  order as "--order FILE", custodian as "--custodian NAMES", on as "--on DATE"
+}
+
+ProposeOptions is cli.Cli { custodian as "--custodian NAMES", on as "--on DATE" }
 RunOptions is cli.Cli { order as "--order FILE" }
 CertificateOptions is cli.Cli { order as "--order NAME" }
 
@@ -113,7 +123,7 @@ fn look_ahead(root: io.Folder, path: Path, source: Source) -> (Reading, List<Fam
   reading = source.read()
   found = store.survey(path, reading.plan.records.catalog.documents)
   store.check_is_mounted(path, reading.plan.records.catalog.documents, found, history.ledger)
-  families = agenda.draw_up(reading.plan, found, history.ledger, reading.order)
+  families = agenda.draw_up(reading.plan, found, history.ledger, reading.order, source.choice)
   (reading, families)
 }
 
@@ -195,24 +205,33 @@ fn show_certificate(path: Path, order: Path?) -> u8 {
 fn perform(command: Command) -> u8 {
   today = time.date(Clock.now())
   match command {
-    :plan(root, records, PlanOptions { order, on, allow_unmatched_holds }) => {
+    :plan(root, records, PlanOptions { order, custodian, on, allow_unmatched_holds }) => {
       show_plan(root.path(), Source {
         folder: records.path(),
         order: order?.path(),
+        choice: custodian.map(names => Choice.of(names)),
         today: on else today,
         allow_unmatched_holds,
       })
     }
-    :propose(root, records, ProposeOptions { on, allow_unmatched_holds }) => {
+    :propose(root, records, ProposeOptions { custodian, on, allow_unmatched_holds }) => {
       propose(root.path(), Source {
         folder: records.path(),
         order: none,
+        choice: custodian.map(names => Choice.of(names)),
         today: on else today,
         allow_unmatched_holds,
       })
     }
     :run(root, records, RunOptions { order, without_order, allow_unmatched_holds }) => {
-      source = Source { folder: records.path(), order: order?.path(), today, allow_unmatched_holds }
+      source = Source {
+        folder: records.path(),
+        order: order?.path(),
+        choice: none,
+        today,
+        allow_unmatched_holds,
+      }
+
       run(root.path(), source, without_order)
     }
     :recover(root) => recover(root.path())

@@ -2,6 +2,7 @@
 import io
 import time { Date }
 import ./catalog { Catalog }
+import ./choice { Choice }
 import ./holds { Holds, Listing }
 import ./orders { Order }
 import ./plan { Plan, Records }
@@ -10,7 +11,13 @@ import ./sheet
 import ./watched { Watched }
 import ./wording { Refusal, shown }
 
-pub data Source { folder: Path, order: Path?, today: Date, allow_unmatched_holds: Bool }
+pub data Source {
+  folder: Path,
+  order: Path?,
+  choice: Choice?,
+  today: Date,
+  allow_unmatched_holds: Bool,
+}
 
 // A plan and its order, the files that they were made from, and the names in the holds that match
 // nothing.
@@ -44,6 +51,10 @@ pub fn Source.read(self) -> Reading {
     catalog: Catalog.parse(catalog.text) catch e { fail mistake_in("catalog.csv", e) },
     schedule: Schedule.parse(schedule.text) catch e { fail mistake_in("retention.csv", e) },
     holds: Holds.parse(holds.text) catch e { fail mistake_in("holds.csv", e) },
+  }
+
+  if @choice?.first_unknown(records.catalog) is some(name) {
+    fail Refusal { message: "no document has the custodian {shown(name)}" }
   }
 
   unmatched = records.holds.unmatched(records.catalog)

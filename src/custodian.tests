@@ -1,0 +1,178 @@
+// Plans, proposals and runs for some custodians' documents.
+import server/scenarios { CommandResult, run_command, write_file }
+import ./office {
+  add_row, correct_catalog, expect_untouched, hash, lines, make_link, order_file, run, set_records,
+  with_office, write_order,
+}
+
+with scenarios
+
+const plan = "plan store records"
+const propose = "propose store records"
+const proposal_header = "family,id,path,class,date,custodian,through,sha256,approver"
+
+// Each family here has the same custodians throughout.
+fn with_staff(scene: fn()) {
+  with_office(() => {
+    set_records(
+      [
+        "M1,ann/offer.eml,mail,2015-03-01,Ann Lee,",
+        "A1,ann/terms.pdf,mail,2015-03-01,Ann Lee,M1",
+        "A2,ann/lost.pdf,mail,2015-03-01,Ann Lee,M1",
+        "M2,bo/claim.eml,mail,2016-07-09,Bo,",
+        "M3,ann/suit.eml,mail,2014-01-31,Ann Lee,",
+        "M4,bo/odd.txt,memo,2010-01-01,Bo,",
+        "M5,ann/deed.pdf,deed,2001-05-05,Ann Lee,",
+        "M6,shared/minutes.txt,mail,2012-02-29,Cy;Ann Lee,",
+        "M7,shared/nobody.txt,mail,2011-01-01,,",
+        "M8,cy/gone.eml,mail,2013-06-30,Cy,",
+        "M9,bo/held.eml,mail,2013-06-30,Bo,",
+      ],
+      holds: ["Smith,document,M3;M9"],
+      files: [],
+    )
+
+    write_file("records/retention.csv", "class,keep\nmail,7 years\ndeed,forever\n")
+    for path in [
+      "ann/offer.eml", "ann/terms.pdf", "ann/suit.eml", "ann/deed.pdf", "bo/claim.eml",
+      "bo/odd.txt", "bo/held.eml", "shared/minutes.txt", "shared/nobody.txt",
+    ] {
+      write_file("store/{path}", "{path}\n")
+    }
+
+    scene()
+  })
+}
+
+fn hash_of(path: Str) -> Text { hash("{path}\n") }
+
+test "a plan has just the custodian's families, though another's needs attention" {
+  with_staff(() => {
+    expect run_command("{plan} --custodian 'Ann Lee'") == CommandResult {
+      stdout: lines([
+        "destroy M1: ann/offer.eml, ann/terms.pdf, ann/lost.pdf (already missing)",
+        "keep M3: hold Smith covers M3",
+        "keep M5: M5 is retained forever",
+        "destroy M6: shared/minutes.txt",
+      ]),
+    }
+  })
+}
+
+test "a proposal for several custodians is in the catalog's order" {
+  with_staff(() => {
+    minutes = hash_of("shared/minutes.txt")
+    expect run_command("{propose} --custodian 'CY; bo'") == CommandResult {
+      exit_code: 1,
+      stdout: lines([
+        proposal_header,
+        "M2,M2,bo/claim.eml,mail,2016-07-09,Bo,2023-07-09,{hash_of("bo/claim.eml")},",
+        "M6,M6,shared/minutes.txt,mail,2012-02-29,Cy;Ann Lee,2019-02-28,{minutes},",
+        "M8,M8,cy/gone.eml,mail,2013-06-30,Cy,2020-06-30,missing,",
+      ]),
+      stderr: "keep M4: M4 is of class memo, which has no retention period\n",
+    }
+  })
+}
+
+test "the first name that no document has stops the command" {
+  with_office(() => {
+    command = "{each(plan, propose)} {each("", "--allow-unmatched-holds")}"
+    expect run_command("{command} --custodian 'Ann;Zed;Al'")
+      == CommandResult { exit_code: 2, stderr: "dispose: no document has the custodian Zed\n" }
+    expect_untouched()
+  })
+}
+
+test "a value with no name in it is refused" {
+  with_office(() => {
+    outcome = run_command("{each(plan, propose)} --custodian '{each("", " ", ";", " ;\u{a0}; ")}'")
+    expect outcome.exit_code == 2 and outcome.stdout == ""
+    expect outcome.stderr.contains("--custodian") and outcome.stderr.contains("at least one name")
+    expect_untouched()
+  })
+}
+
+// In the office, Ann's M1 has Bo's A1 attached.
+test "a due family that's only partly chosen is blocked, and isn't proposed" {
+  with_office(() => {
+    if each(false, true) { correct_catalog("Bo,M1", ",M1") }
+    blocked = "blocked M1: A1 isn't chosen by --custodian"
+    expect run_command("{plan} --custodian Ann") == CommandResult {
+      exit_code: 1,
+      stdout: lines([blocked, "destroy M2: mail/2.eml, files/b.pdf (already missing)"]),
+    }
+
+    proposed = run_command("{propose} --custodian Ann")
+    expect proposed.exit_code == 1 and proposed.stderr == lines([blocked])
+    expect not proposed.stdout.contains("M1")
+  })
+}
+
+test "a member that isn't chosen still keeps its family by a hold or a period" {
+  with_office(() => {
+    add_row("holds.csv", "H1,custodian,Bo")
+    add_row("catalog.csv", "A3,files/c.pdf,mail,2026-01-01,Cy,M2")
+    expect run_command("{plan} --custodian Ann") == CommandResult {
+      stdout: lines(["keep M1: hold H1 covers A1", "keep M2: A3 is retained through 2029-01-01"]),
+    }
+  })
+}
+
+test "someone else's row still protects a file that it links to, or has in its folder" {
+  with_office(() => {
+    make_link("files", "store/exhibits")
+    add_row("catalog.csv", "X1,exhibits/a.pdf,mail,1990-01-01,Cy,\nF1,mail,mail,1990-01-01,Cy,")
+    correct_catalog("M1,mail/1.eml", "M1,lost.eml")
+    expect run_command("{plan} --custodian 'Ann;Bo'").stdout == lines([
+      "blocked M1: files/a.pdf is also the file of X1",
+      "blocked M2: mail/2.eml is inside the folder of F1",
+    ])
+  })
+}
+
+test "the holds and the mount are checked against the whole catalog" {
+  with_office(() => {
+    add_row("catalog.csv", "L1,lost,mail,2001-01-01,Di,")
+    add_row("holds.csv", "H1,custodian,Cy")
+    expect run_command("{plan} --custodian Di")
+      == CommandResult { stdout: "destroy L1: lost (already missing)\n" }
+    add_row("holds.csv", "H2,custodian,Dee")
+    refused = run_command("{plan} --custodian Di")
+    expect refused.exit_code == 2 and refused.stderr.contains("hold H2 names custodian dee")
+  })
+}
+
+test "a family goes by the members that it has left" {
+  with_office(() => {
+    expect run_command(run).exit_code == 0
+    write_file("store/late.pdf", "late")
+    class = each("mail", "memo")
+    add_row("catalog.csv", "A3,late.pdf,{class},2001-01-01,Di,M1")
+    expect run_command("{plan} --custodian Ann") == CommandResult {}
+    expect run_command("{plan} --custodian Di").stdout
+      .starts_with(if class == "mail" { "destroy M1: late.pdf\n" } else { "keep M1: A3 " })
+  })
+}
+
+test "a hold on a custodian's family that has all gone is reported as usual" {
+  with_office(() => {
+    expect run_command(run).exit_code == 0
+    add_row("holds.csv", "H1,document,M2")
+    expect run_command("{plan} --custodian Ann").stdout
+      == "keep M2: hold H1 covers M2 (1 of 2 files already destroyed)\n"
+  })
+}
+
+test "under an order, a partly chosen family's approvals come first, and its hashes last" {
+  with_office(() => {
+    (m1, a1, line) = each(
+      ("", "", "keep M1: not approved"),
+      ("Dee", "", "blocked M1: A1 isn't approved"),
+      ("Dee", "Dee", "blocked M1: M1 isn't chosen by --custodian"),
+    )
+
+    write_order(["M1,mail/1.eml,{hash("one")},{m1}", "A1,files/a.pdf,{hash("other")},{a1}"])
+    expect run_command("{plan} --order {order_file} --custodian Bo").stdout == lines([line])
+  })
+}
