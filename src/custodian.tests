@@ -1,8 +1,10 @@
 // Plans, proposals and runs for some custodians' documents.
-import server/scenarios { CommandResult, run_command, write_file }
+import io
+import server/scenarios { CommandResult, main_host, run_command, write_file }
 import ./office {
-  add_row, correct_catalog, expect_untouched, hash, lines, make_link, order_file, run, set_records,
-  with_office, write_order,
+  Listed, all_files, certified, expect_exact_account, files_in, has_journal, interrupt,
+  kill_run_when, max_operations, run_by_order, survives, add_row, correct_catalog, expect_untouched,
+  hash, lines, make_link, order_file, run, set_records, with_office, write_order,
 }
 
 with scenarios
@@ -77,7 +79,7 @@ test "a proposal for several custodians is in the catalog's order" {
 
 test "the first name that no document has stops the command" {
   with_office(() => {
-    command = "{each(plan, propose)} {each("", "--allow-unmatched-holds")}"
+    command = "{each(plan, propose, run)} {each("", "--allow-unmatched-holds")}"
     expect run_command("{command} --custodian 'Ann;Zed;Al'")
       == CommandResult { exit_code: 2, stderr: "dispose: no document has the custodian Zed\n" }
     expect_untouched()
@@ -86,7 +88,8 @@ test "the first name that no document has stops the command" {
 
 test "a value with no name in it is refused" {
   with_office(() => {
-    outcome = run_command("{each(plan, propose)} --custodian '{each("", " ", ";", " ;\u{a0}; ")}'")
+    outcome =
+      run_command("{each(plan, propose, run)} --custodian '{each("", " ", ";", " ;\u{a0}; ")}'")
     expect outcome.exit_code == 2 and outcome.stdout == ""
     expect outcome.stderr.contains("--custodian") and outcome.stderr.contains("at least one name")
     expect_untouched()
@@ -174,5 +177,151 @@ test "under an order, a partly chosen family's approvals come first, and its has
 
     write_order(["M1,mail/1.eml,{hash("one")},{m1}", "A1,files/a.pdf,{hash("other")},{a1}"])
     expect run_command("{plan} --order {order_file} --custodian Bo").stdout == lines([line])
+  })
+}
+
+test "a run destroys the custodian's documents, and leaves the rest for later" {
+  with_staff(() => {
+    expect run_command("{run} --custodian 'Ann Lee;Zed' --allow-unmatched-holds")
+      == CommandResult { exit_code: 2, stderr: "dispose: no document has the custodian Zed\n" }
+    expect run_command("{run} --custodian 'ann  lee'") == CommandResult {
+      stdout: lines([
+        "destroyed ann/offer.eml",
+        "destroyed ann/terms.pdf",
+        "already missing ann/lost.pdf",
+        "destroyed shared/minutes.txt",
+        "keep M3: hold Smith covers M3",
+        "Files: 3 destroyed, 1 already missing, 0 restored. Families: 1 on hold, 0 needing attention.",
+      ]),
+    }
+
+    expect run_command(plan) == CommandResult {
+      exit_code: 1,
+      stdout: lines([
+        "destroy M2: bo/claim.eml",
+        "keep M3: hold Smith covers M3",
+        "keep M4: M4 is of class memo, which has no retention period",
+        "keep M5: M5 is retained forever",
+        "destroy M7: shared/nobody.txt",
+        "destroy M8: cy/gone.eml (already missing)",
+        "keep M9: hold Smith covers M9",
+      ]),
+    }
+  })
+}
+
+test "an order can be run for one custodian, and the rest of it later, but not left out" {
+  with_staff(() => {
+    write_order([
+      "M1,ann/offer.eml,{hash_of("ann/offer.eml")},Dee",
+      "A1,ann/terms.pdf,{hash_of("ann/terms.pdf")},Dee",
+      "A2,ann/lost.pdf,missing,Dee",
+      "M2,bo/claim.eml,{hash_of("bo/claim.eml")},Dee",
+      "M8,cy/gone.eml,missing,Dee",
+    ])
+
+    expect run_command("{run_by_order} --custodian 'Ann Lee'") == CommandResult {
+      stdout: lines([
+        "destroyed ann/offer.eml",
+        "destroyed ann/terms.pdf",
+        "already missing ann/lost.pdf",
+        "keep M3: hold Smith covers M3",
+        "Files: 2 destroyed, 1 already missing, 0 restored. Families: 1 on hold, 0 needing attention.",
+      ]),
+    }
+
+    expect run_command("{run} --custodian Bo") == CommandResult {
+      exit_code: 2,
+      stderr: "dispose: this store needs an order. Pass --order FILE, or --without-order\n",
+    }
+
+    expect run_command(run_by_order) == CommandResult {
+      exit_code: 1,
+      stdout: lines([
+        "destroyed bo/claim.eml",
+        "already missing cy/gone.eml",
+        "keep M3: hold Smith covers M3",
+        "keep M4: M4 is of class memo, which has no retention period",
+        "keep M9: hold Smith covers M9",
+        "Files: 1 destroyed, 1 already missing, 0 restored. Families: 2 on hold, 1 needing attention.",
+      ]),
+    }
+  })
+}
+
+test "an approved id that isn't in the catalog is reported, but not other people's approvals" {
+  with_staff(() => {
+    write_order(["M2,bo/claim.eml,missing,Dee", "M5,ann/deed.pdf,missing,Dee", "X9,x,missing,Dee"])
+    expect run_command("{run_by_order} --custodian Cy") == CommandResult {
+      exit_code: 1,
+      stdout: lines([
+        "blocked X9: it's approved, but isn't in the catalog",
+        "Files: 0 destroyed, 0 already missing, 0 restored. Families: 0 on hold, 1 needing attention.",
+      ]),
+    }
+  })
+}
+
+test "a family stays whole until all of it is chosen, even a member that's missing" {
+  with_office(() => {
+    correct_catalog("Ann,M2", "Bo,M2")
+    expect run_command("{run} --custodian Ann") == CommandResult {
+      exit_code: 1,
+      stdout: lines([
+        "blocked M1: A1 isn't chosen by --custodian",
+        "blocked M2: A2 isn't chosen by --custodian",
+        "Files: 0 destroyed, 0 already missing, 0 restored. Families: 0 on hold, 2 needing attention.",
+      ]),
+    }
+
+    expect run_command("{run} --custodian Bo").exit_code == 1
+    expect files_in("") == all_files and certified() == Listed { destroyed: [], missing: [] }
+    expect run_command("{run} --custodian 'Ann;Bo'").exit_code == 0
+    expect files_in("") == ["mail/3.eml"]
+    expect_exact_account()
+  })
+}
+
+test "recovery restores and certifies other people's files, even if a name is then refused" {
+  with_office(() => {
+    kill_run_when(() => not survives("one"))
+    (name, exit_code) = each(("Cy", 0), ("Zed", 2))
+    outcome = run_command("{run} --custodian {name}")
+    expect outcome.exit_code == exit_code and outcome.stdout.starts_with(lines([
+      "restored files/a.pdf",
+      "restored mail/2.eml",
+      "destroyed mail/1.eml",
+    ]))
+
+    expect certified() == Listed { destroyed: ["mail/1.eml"], missing: [] }
+    expect_exact_account()
+  })
+}
+
+test "whatever fails, other people's files stay, and running again does the rest" {
+  with_office(() => {
+    _ = simulate(() => run_command("{run} --custodian Ann"))
+    expect run_command("{run} --custodian Ann").exit_code == 1
+    expect certified() == Listed { destroyed: ["mail/2.eml"], missing: ["files/b.pdf"] }
+    expect_exact_account()
+  })
+}
+
+// Bo's name leaves the catalog, so a run that names him stops, and one for Ann and Di goes on.
+test "whenever a document passes to someone else under the records' lock, its family is whole or gone" {
+  with_office(() => {
+    name = each("Bo", "Di")
+    correct_catalog("Bo,M1", "Bo;Di,M1")
+    add_row("catalog.csv", "M4,mail/4.eml,mail,2026-01-01,Di,")
+    paused = interrupt("{run} --custodian 'Ann;{name}'", each(1..=max_operations), _ => {
+      _lock = main_host().run_function(() => io.lock("records/") catch e { panic("{e}") })
+      correct_catalog("Bo;Di,M1", "Cy,M1")
+      ["one", "attached"].count(text => survives(text))
+    })
+
+    left = paused else return
+    expect left is 0 | 2 and ["one", "attached"].count(text => survives(text)) == left
+    if name == "Di" { expect not survives("two") } else if left == 2 { expect survives("two") }
+    if has_journal() { expect_exact_account() } else { expect_untouched() }
   })
 }

@@ -81,6 +81,7 @@ data ProposeOptions {
 
 data RunOptions {
   order: cli.File?,             // destroy only what this signed proposal approves
+  custodian: Names?,            // destroy only these people's documents, with ; between names
   without_order: Bool,          // destroy whatever is due, even in a store that has had an order
   allow_unmatched_holds: Bool,  // go on even if a hold matches nothing in the catalog
 } where order is none or not without_order, "--order and --without-order can't both be given"
@@ -96,7 +97,7 @@ PlanOptions is cli.Cli {
 }
 
 ProposeOptions is cli.Cli { custodian as "--custodian NAMES", on as "--on DATE" }
-RunOptions is cli.Cli { order as "--order FILE" }
+RunOptions is cli.Cli { order as "--order FILE", custodian as "--custodian NAMES" }
 CertificateOptions is cli.Cli { order as "--order NAME" }
 
 // Reads the history, for a command that changes nothing and holds the store's lock.
@@ -223,11 +224,11 @@ fn perform(command: Command) -> u8 {
         allow_unmatched_holds,
       })
     }
-    :run(root, records, RunOptions { order, without_order, allow_unmatched_holds }) => {
+    :run(root, records, RunOptions { order, custodian, without_order, allow_unmatched_holds }) => {
       source = Source {
         folder: records.path(),
         order: order?.path(),
-        choice: none,
+        choice: custodian.map(names => Choice.of(names)),
         today,
         allow_unmatched_holds,
       }
