@@ -9,12 +9,12 @@ import ./office {
 with scenarios
 
 // A mail is kept for three years, so `due_after` is the number of years that have to pass first.
-table Doc | family: Int | parent: Str | date: Str    | due_after: Int {
-  letter  | 1           | ""          | "2001-01-01" | 0
-  scan    | 1           | "letter"    | "2001-01-01" | 0
-  photo   | 1           | "scan"      | "2001-01-01" | 0
-  reply   | 2           | "memo"      | "2001-01-01" | 0
-  memo    | 2           | ""          | "2024-09-01" | 1
+table Doc | family: Int | parent: Str | date: Str    | due_after: Int | custodians: Str {
+  letter  | 1           | ""          | "2001-01-01" | 0              | "Ann"
+  scan    | 1           | "letter"    | "2001-01-01" | 0              | "Ann;Bo"
+  photo   | 1           | "scan"      | "2001-01-01" | 0              | "Bo"
+  reply   | 2           | "memo"      | "2001-01-01" | 0              | ""
+  memo    | 2           | ""          | "2024-09-01" | 1              | "Cy"
 }
 
 type Operation = Int where 1 <= it <= 200
@@ -32,6 +32,13 @@ type Steps = List<Step> where it.size <= 10
 type Review = sign(Doc) | withdraw(Doc) | other(Step)
 type Reviews = List<Review> where it.size <= 10
 
+type Person = ann | bo | cy
+type People = List<Person> where it.size <= 3
+
+// With nobody named, the runs don't get the option.
+data Turn { named: People, review: Review }
+type Turns = List<Turn> where it.size <= 10
+
 // What a reviewer saw of a paper.
 data Signed { path: Text, contents: Text?, approver: Text }
 
@@ -47,7 +54,7 @@ data Paper {
   certified_approver: Text? = none,
 }
 
-data Model { papers: List<Paper>, years: Int = 0, has_order: Bool }
+data Model { papers: List<Paper>, years: Int = 0, has_order: Bool, named: List<Person> = [] }
 
 fn Model.family_of(self, paper: Paper) -> List<Paper> {
   @papers.filter(member => member.doc.family == paper.doc.family)
@@ -77,16 +84,26 @@ fn Model.is_approved(self, paper: Paper) -> Bool {
   })
 }
 
-fn Model.needs_attention(self, paper: Paper) -> Bool {
-  @is_blocked(paper)
-    or (@is_due(paper)
-      and paper.is_outstanding()
-      and paper.signed is not none
-      and not @is_approved(paper))
+fn Model.is_chosen(self, paper: Paper) -> Bool {
+  custodians = paper.doc.custodians.lower_ascii()
+  @named.is_empty() or @named.any(person => custodians.split(';').has(person.name))
 }
 
-fn Model.command(self) -> Str {
-  if @has_order { run_by_order } else { run }
+fn Model.left_of_family(self, paper: Paper) -> List<Paper> {
+  @family_of(paper).filter(member => member.is_outstanding())
+}
+
+fn Model.needs_attention(self, paper: Paper) -> Bool {
+  if not @left_of_family(paper).any(member => @is_chosen(member)) { return false }
+  is_wanted =
+    @is_due(paper) and paper.is_outstanding() and (not @has_order or paper.signed is not none)
+  @is_blocked(paper) or (is_wanted and not (@is_approved(paper) and @is_chosen(paper)))
+}
+
+fn Model.command(self) -> Text {
+  command = if @has_order { run_by_order } else { run }
+  if @named.is_empty() { return command }
+  "{command} --custodian '{@named.map(person => person.name).join(";")}'"
 }
 
 fn Model.looks_unmounted(self) -> Bool {
@@ -105,7 +122,7 @@ fn Paper.dispose(edit self) {
 fn Model.write_records(self) {
   var catalog = copy catalog_header, holds = "hold,scope,value\n"
   for Paper { doc, path, is_held, .. } in @papers {
-    catalog.add("{doc.name},{path},mail,{doc.date},,{doc.parent}\n")
+    catalog.add("{doc.name},{path},mail,{doc.date},{doc.custodians},{doc.parent}\n")
     if is_held { holds.add("H1,document,{doc.name}\n") }
   }
 
@@ -152,6 +169,7 @@ fn Model.follow_run(edit self, is_whole: Bool) {
   for edit paper in @papers {
     if before.looks_unmounted() or not before.is_due(paper) or before.is_blocked(paper) { continue }
     if not before.is_approved(paper) { continue }
+    if not before.left_of_family(paper).all(member => before.is_chosen(member)) { continue }
     is_done = if paper.contents is none {
       listed.any(line => line.starts_with("  {paper.path} "))
     } else {
@@ -249,16 +267,33 @@ fn Paper.sign(edit self, approver: Str) {
   @signed = Signed { path: @path, contents: @contents, approver }
 }
 
+fn Model.take_review(edit self, review: Review, number: Int) {
+  match review {
+    :sign(doc) => @papers[Int(doc)].sign("reviewer-{number}")
+    :withdraw(doc) => @papers[Int(doc)].signed = none
+    :other(step) => @take_step(step, number)
+  }
+}
+
 test "they agree under an order, as its rows are signed and withdrawn" (reviews: Reviews) {
   with_office(() => {
     var model = Model.new(has_order: true)
     for edit paper in model.papers { paper.sign("first-{paper.doc.name}") }
-    for number, review in reviews + [Review.other(:whole_run)] {
-      match review {
-        :sign(doc) => model.papers[Int(doc)].sign("reviewer-{number}")
-        :withdraw(doc) => model.papers[Int(doc)].signed = none
-        :other(step) => model.take_step(step, number)
-      }
+    for number, review in reviews + [Review.other(:whole_run)] { model.take_review(review, number) }
+  })
+}
+
+test "they agree as runs name different custodians" (has_order: Bool, turns: Turns, last: People) {
+  with_office(() => {
+    var model = Model.new(has_order)
+    if has_order {
+      for edit paper in model.papers { paper.sign("first-{paper.doc.name}") }
+    }
+
+    for number, Turn { named, review } in turns
+        + [Turn { named: last, review: :other(:whole_run) }] {
+      model.named = named
+      if has_order or review is :other(_) { model.take_review(review, number) }
     }
   })
 }
