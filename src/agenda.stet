@@ -61,6 +61,13 @@ pub fn draw_up(
     }
   }
 
+  // Nobody else's document goes with the chosen ones.
+  claim if choice is some(chosen) {
+    every family in result {
+      every member in due_in(family.course) { chosen.includes(member.document) }
+    }
+  }
+
   documents = plan.records.catalog.documents
   var candidates = plan.families()
   if choice is some(chosen) {
@@ -133,6 +140,10 @@ fn course_of(
 
   claim if order is some(signed) {
     every member in due_in(result) { signed.approval_of(member.document.id) is not none }
+  }
+
+  claim if choice is some(chosen) {
+    every member in due_in(result) { chosen.includes(member.document) }
   }
 
   // Nothing is disposed of twice.

@@ -7,12 +7,33 @@ pub type Choice { names: Map<Target, Text> }
 
 // Reads names with semicolons between them.
 pub fn Choice.of(value: Str) -> Choice {
+  // It has every name that was given, and no other.
+  claim every name in names_in(value) { result.names.has(target(:custodian, name)) }
+  claim every key, _ in result.names {
+    any name in names_in(value) { key == target(:custodian, name) }
+  }
+
   var names = Map<Target, Text>()
-  for name in names_in(value) { _ = names.get_or_insert(target(:custodian, name), name) }
+  typed = names_in(value)
+  for at, name in typed {
+    invariant every key, _ in names {
+      any done in typed { key == target(:custodian, done) }
+    }
+
+    invariant every done in typed[..at] { names.has(target(:custodian, done)) }
+
+    _ = names.get_or_insert(target(:custodian, name), name)
+  }
+
   Choice { names }
 }
 
 pub fn Choice.includes(self, document: Document) -> Bool {
+  claim result == any name in document.custodians { @names.has(target(:custodian, name)) }
+
+  // No list of names reaches a document that's nobody's.
+  claim if document.custodians.is_empty() { not result }
+
   document.custodians.any(name => @names.has(target(:custodian, name)))
 }
 

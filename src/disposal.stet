@@ -93,6 +93,17 @@ fn Session.plan_and_dispose(edit self, root: io.Folder, path: Path, source: Sour
     }
   }
 
+  // Only a batch's items are destroyed or certified as missing, and each is a chosen document.
+  claim before Session.dispose_of(_, _, work, _, reading) {
+    if source.choice is some(chosen) {
+      every item in work.batch.items {
+        any document in reading.plan.records.catalog.documents {
+          item.id == document.id and item.path == document.path and chosen.includes(document)
+        }
+      }
+    }
+  }
+
   var reading = source.read()
   found = store.survey(path, reading.plan.records.catalog.documents)
   store.check_is_mounted(path, reading.plan.records.catalog.documents, found, @history.ledger)
@@ -169,7 +180,9 @@ spec fn is_drawn_from(work: Work, families: [Family]) -> Bool {
   })
     and every item in work.batch.items {
       any family in families {
-        any member in agenda.due_in(family.course) { item.path == member.document.path }
+        any member in agenda.due_in(family.course) {
+          item.id == member.document.id and item.path == member.document.path
+        }
       }
     }
 }
