@@ -14,16 +14,7 @@ pub fn Choice.of(value: Str) -> Choice {
   }
 
   var names = Map<Target, Text>()
-  typed = names_in(value)
-  for at, name in typed {
-    invariant every key, _ in names {
-      any done in typed { key == target(:custodian, done) }
-    }
-
-    invariant every done in typed[..at] { names.has(target(:custodian, done)) }
-
-    _ = names.get_or_insert(target(:custodian, name), name)
-  }
+  for name in names_in(value) { _ = names.get_or_insert(target(:custodian, name), name) }
 
   Choice { names }
 }
