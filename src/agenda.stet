@@ -69,18 +69,19 @@ pub fn draw_up(
   }
 
   documents = plan.records.catalog.documents
-  var candidates = plan.families()
-  if choice is some(chosen) {
-    candidates.retain(members => has_chosen_member(documents, found, ledger, chosen, members))
-  }
+  var families = plan.families().filter_map(members => {
+    if choice is some(chosen) and not has_chosen_member(documents, found, ledger, chosen, members) {
+      return none
+    }
 
-  var families = candidates.filter_map(members => Family {
-    name: documents[members[0]].id,
-    course: try course_of(plan, found, ledger, order, choice, members),
-    size: members.size,
-    destroyed_before: members.count(at => ledger.was_destroyed(documents[at].id)),
-    has_approved_member: order is some(signed)
-      and members.any(at => signed.approval_of(documents[at].id) is not none),
+    Family {
+      name: documents[members[0]].id,
+      course: try course_of(plan, found, ledger, order, choice, members),
+      size: members.size,
+      destroyed_before: members.count(at => ledger.was_destroyed(documents[at].id)),
+      has_approved_member: order is some(signed)
+        and members.any(at => signed.approval_of(documents[at].id) is not none),
+    }
   })
 
   if order is some(signed) { families.append(strays(plan, ledger, signed)) }
