@@ -100,3 +100,4 @@
 - The custodians' names are checked after recovery, and each time that a run reads the records. So a run
   stops partway if a name leaves the catalog. A row that's already on the certificate still has its name.
 - A run's lines and file counts include what its recovery did, whoever's files those were.
+- If `--custodian` is given twice, only the last counts.

@@ -90,6 +90,35 @@ Once the certificate has a file under an order, `run` without one recovers and t
 whatever becomes of the order afterward. `certificate --order q1.csv` lists just those files, over all
 runs, and stops if there are none.
 
+## One custodian's documents
+`plan`, `propose` and `run` take `--custodian NAMES`: one name, or several with `;` between them. Names
+match as they do in a hold. A document is chosen if any of its custodians is named, so one with no
+custodian never is. With a new copy of the store and the records from "Try it":
+
+```sh
+dispose plan store records --custodian Ann
+dispose propose store records --custodian 'Ann;Bo' > proposal.csv
+dispose run store records --custodian Ann
+```
+
+The run prints:
+
+    destroyed offer.eml
+    destroyed terms.pdf
+    already missing lost.pdf
+    Files: 2 destroyed, 1 already missing, 0 restored. Families: 0 on hold, 0 needing attention.
+
+Other people's families stay where they are. They get no line, aren't counted, and don't affect the exit
+code. Recovery still covers the whole store, and every hold still applies. A name that no document has
+stops the command with `no document has the custodian Zed`, even with `--allow-unmatched-holds`.
+
+**A family is never split.** If a due family has both chosen documents and others, all of it stays, with
+`blocked M2: A3 isn't chosen by --custodian` and exit 1. Name the other custodians too. If a member has
+no custodian, give it one in the catalog, or leave the option out.
+
+With `--order`, a document has to be both chosen and approved, and the rest of the order can be run later.
+An approved id that isn't in the catalog is still reported. A store that needs an order still needs one.
+
 ## The records
 All three files are required, and a mistake in any of them stops the run. Other columns are ignored.
 Ids, classes and custodians are matched whatever their case. When a hold is matched, each run of white
@@ -236,14 +265,25 @@ result is what the next is given is mostly only tested.
   withdrawn approval is noticed, refusing a repeated id, which line a family gets, and that an approver
   gets from the batch to the certificate's line.
 
+**Custodians (11)**
+- Proved: the choice has just the names that are read from the option's value, and a document is chosen
+  just if one of its custodians matches one of them. When a run is given a choice, each item of each batch
+  has the id and path of a chosen document, in the catalog as it was read for that batch. What's proved
+  above of holds, periods, whole families and orders holds under any choice.
+- Only tested: that the option reaches the run, splitting and matching the names, refusing an unknown name
+  or a value with none, and which families get a line.
+
 **The program as a whole is only tested,** and so is that whatever is due does get destroyed.
 - On a simulated disk, a run meets a kill, a new hold, a new day or a changed store at each of its file
   operations, and power cuts, disk errors and a second run. The faults are also tried on a disk that
   renames as NFS does. A real NFS mount hasn't been tried.
 - Under an order, a run meets a kill, a withdrawn approval or a rewritten file at each of them too.
+- With `--custodian`, a run meets the faults, and a change of custodian at each of its file operations.
 - Generated histories of holds, lost files, corrected paths, passing years and killed runs are compared
-  with a simple model, both without an order and with approvals that come and go.
+  with a simple model, both without an order and with approvals that come and go, and with runs that
+  name different custodians.
 - The built program is killed at each rename, write, unlink and sync, if the machine has strace. It takes
   a hold under `flock` in a store of 15,000 files, and its hash of a 50 MB file is compared with Python's.
   With strace it also meets a half-written holds.csv that Linux won't answer for. An order for 9,000 files
-  is signed with Python's csv, and loses an approval partway through its run.
+  is signed with Python's csv, and loses an approval partway through its run. A store of 12,000 files
+  is disposed of for one custodian, and then for two.
