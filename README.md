@@ -195,83 +195,86 @@ Destroying 600,000 small files took one to two minutes and 780 MB of memory, or 
 Proposing them took 12 seconds.
 
 ## What's proved, and what isn't
-The numbers are those of the rules in NOTES.md. Each step is proved by itself, and that one step's
-result is what the next is given is mostly only tested.
+Each step is proved by itself. That the steps fit together is mostly only tested: that an option such as
+`--order` or `--custodian` reaches the run, and that each step is given the last one's result. The numbers
+are those of the rules in NOTES.md.
 
 **Holds and retention (1, 2, 7)**
-- Proved: every row that's read from the records keeps its holds, its period, its date, its custodians
-  and its parents. An attachment and its parent share one fate. No document is due while a hold matches
-  it or its period is still running, and a family is only kept from being due by one of its own members.
-  The period's arithmetic is right for every date. No class with a `;` in its name has a period.
-- Proved: a family is only destroyed by a plan for a day that the clock has already shown, in UTC. Each
-  deletion is of a document that the plan has cleared, and follows a check of its own that found no
-  watched file changed. The clearance holds because it's checked on every deletion, which would
-  otherwise panic.
-- Only tested: reading the CSV files into rows, reading a period such as `7 years`, splitting a cell into
-  names, matching names whatever their case and spacing, reporting those that match nothing, finding the
-  files that are inside another row's folder, keeping unrelated documents in separate families, waiting
-  for a writer, and that an edit to any of the three files is noticed. The machine's clock is trusted.
+- Proved: no hold, period, date, custodian or parent is lost from a row once it's been read. No document
+  is due while a hold matches it or its period is still running. An attachment is due just when its parent
+  is, and only one of a family's own members can keep it from being due. Whether a period has ended is
+  worked out correctly for every date. No class with a `;` in its name has a period.
+- Proved: a run never destroys by a later date than the clock has shown, in UTC. Before each deletion, it
+  checks the records and any order, and only goes ahead if it finds no change.
+- Checked on every deletion: that the plan has the document as due. Otherwise the program would panic.
+- Only tested: **which names a hold matches,** whatever their case and spacing, and reporting those that
+  match nothing. So are reading the CSV files, a period such as `7 years` and a list of names, finding the
+  files inside another row's folder, keeping unrelated documents in separate families, waiting for a writer,
+  and that the check notices an edit. The machine's clock is trusted.
 
 **The order of the steps (3, 4)**
-- Proved: a batch has whole families. No file is moved before an intent is saved that names it and its
-  slot. None is deleted before the moves are synced and the journal has it as aside, with every other
-  file that was found of its family. The journal's saves and the aside folder's syncs ask the system to
-  make them durable. A batch is marked as begun after its intent is saved, and before any move.
-- Proved: recovery never takes the step that deletes a file that's aside. No file goes back while the
-  journal still records any as aside. Going back only removes a name if the same file was just seen at
-  its path.
+- Proved: a batch has whole families. No file is moved until the journal says where it's from and where
+  it's going, and its batch has then been marked as begun. None is deleted until the moves are synced, and
+  the journal has it as aside, with every other file of its family that was found. Each save of the journal,
+  and each sync of the aside folder, asks the system to write it to the disk.
+- Proved: recovery never takes the step that destroys a file. Before any file goes back, the journal stops
+  recording its batch's files as aside, so that it can't be taken for a deleted one. Putting a file back only
+  removes its name in the aside folder if the same file was seen at its own path.
 - Only tested: that the right folders of the store are synced, and that a file goes back to its path,
   unchanged, and replaces nothing.
 
 **The certificate (5)**
-- Proved: a size and a SHA-256 are taken of all of a file's bytes, if nothing changes it meanwhile.
-- Proved: when a family is to be destroyed or counts as finished, each member is either to be disposed
-  of, or has no file and is already in the ledger: as missing from the same path, or as destroyed, under
-  its id or with its path and date.
-- Proved: the step that deletes only marks a file as destroyed once the system has said that it removed it.
-- Proved: a file is settled as destroyed only if it was recorded as aside or destroyed, and wasn't found
-  to survive. The ledger never forgets or rewrites a destruction. The certificate's list of destroyed
-  files has each of the ledger's once, and nothing else, and its missing files are the ledger's too.
-- Only tested: that the hash which was taken is the one that's printed, noticing that a file has
-  changed, finding which files survive, listing a file once when its id changes, reading the journal
-  back, noticing a lost batch, and the certificate's text and times.
+
+The certificate is printed from the *ledger*, a list of destroyed and missing files that each command
+builds from the journal.
+- Proved: a file's size and SHA-256 cover all of its bytes, if nothing changes it meanwhile.
+- Proved: when a family is to be destroyed, or counts as finished, no member is overlooked. Each is either
+  to be disposed of, or has no file and is already in the ledger: as missing from the same path, or as
+  destroyed, under its id or with its path and date.
+- Proved: a run only marks a file as destroyed once the system has said that it's removed. After a kill or
+  a batch that's cut short, a file counts as destroyed just if it was recorded as aside or destroyed, and
+  wasn't found to survive.
+- Proved: adding a file to the ledger never removes or rewrites a destruction. The certificate lists each of
+  the ledger's destroyed files once, and no others, and has just the ledger's missing files.
+- Only tested: **that every deletion reaches the ledger,** which takes finding the files that survive,
+  reading the journal back and noticing a lost batch. So are that the hash which was taken is the one that's
+  printed, noticing that a file has changed, listing a file once when its id changes, and the certificate's
+  text and times.
 
 **Which files are touched (6)**
-- Proved: a batch only has paths that the catalog names, in families that are due. Only the journal and
-  the aside folder's own steps can change a file, and `plan`, `propose` and `certificate` only read and
-  take locks.
-- Proved: a disk error in following a link stops the search for files that two documents share.
+- Proved: a batch only has paths that the catalog names, in families that are due. Nothing changes a file
+  but the code that keeps the journal and the aside folder. `plan`, `propose` and `certificate` only read
+  and take locks.
+- Proved: the search for a file that two documents share stops if it meets a disk error in following a link.
 - Only tested: the rest of that search, and that no path or link leads out of the store.
 
 **The wrong folder (8)**
-- Proved: the steps that start a journal and an aside folder are only taken in a folder that already has
-  a journal, or that has passed the check that it's mounted. With an empty certificate and a catalog
-  that has rows, that check never passes if every path was found empty. It always passes if one of the
-  files was found, or the certificate has one.
+- Proved: a journal or an aside folder is only made once a journal has been found, or the check that the
+  store is mounted has passed. That check fails if the certificate is empty, the catalog has rows, and
+  nothing was found at any of their paths. It passes if one of the files was found, or the certificate has one.
 - Only tested: what counts as something at a path, that `plan` and `propose` make the check, that
   `recover` and `certificate` refuse a folder with no journal, and that a refused folder is left just as
   it was.
 
 **Orders (9, 10)**
-- Proved: an order's approvals are just its rows that have an approver, each with its own path and hash.
-  An order that's given is never dropped in reading the records. Under one, no family is begun on unless
-  every file of it in the batch has an approval with its path, and with the hash that it's recorded as
-  aside with, or with `missing` if it isn't aside. What's proved above of holds, periods and whole
-  families holds under any order.
-- Proved: a batch is made with the order's name and each file's own approver. An order's certificate has
-  just the whole certificate's files that have its name, and is only refused if there are none. While
-  the ledger has a file under an order, no run begins without an order or `--without-order`.
+- Proved: just an order's rows that have an approver are approvals, each of its own path and hash. Reading
+  the records never drops the order. Under one, none of a family is destroyed unless all that's to go has an
+  approval with its path, and with the hash that was recorded for it, or `missing` if it has no file.
+  What's proved above of holds, periods and whole families holds under any order.
+- Proved: each file enters its batch with the order's name and its own approver. An order's certificate has
+  just the files that have its name, and is only refused if there are none. While the ledger has a file
+  under an order, a run does no more than recover unless it has an order or `--without-order`.
 - Only tested: the proposal's rows, that the recorded hash is that of the file which is deleted, that a
   withdrawn approval is noticed, refusing a repeated id, which line a family gets, and that an approver
   gets from the batch to the certificate's line.
 
 **Custodians (11)**
-- Proved: the choice has just the names that are read from the option's value, and a document is chosen
-  just if one of its custodians matches one of them. When a run is given a choice, each item of each batch
-  has the id and path of a chosen document, in the catalog as it was read for that batch. What's proved
-  above of holds, periods, whole families and orders holds under any choice.
-- Only tested: that the option reaches the run, splitting and matching the names, refusing an unknown name
-  or a value with none, and which families get a line.
+- Proved: a document is chosen just if one of its custodians matches one of the names given. With
+  `--custodian`, a run only puts chosen documents in its batches, going by the catalog as it last read it.
+  Recovery isn't limited in that way. What's proved above of holds, periods, whole families and orders
+  holds whoever is chosen.
+- Only tested: splitting and matching the names, refusing an unknown name or a value with none, and which
+  families get a line.
 
 **The program as a whole is only tested,** and so is that whatever is due does get destroyed.
 - On a simulated disk, a run meets a kill, a new hold, a new day or a changed store at each of its file
