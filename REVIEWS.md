@@ -86,3 +86,96 @@ Smaller things:
 - `--custodian Ann --custodian Bo` leaves Ann's documents, with exit 0.*
 - A family that's split by a kill and then a hold is reported, but with exit 0 and `0 needing attention`.
 - A proposal prints a cell such as `=1+1` as it is, for a spreadsheet to run.*
+
+## 2027-01-07, a second review, of e2d533e
+The code is the same as above, so those three bugs stand. Tried on the built program, with no fault but
+those below:
+- About 7,400 runs with an error injected by strace into one of their file calls, such as EIO, ENOSPC or
+  ESTALE. 1,225 pairs of kills under an order, in a run and then in the next one.
+- Changes while a batch is aside: a document saved, the records' folder swapped, the store renamed. Changes
+  after a kill: a folder renamed, closed or replaced, the store copied, and empty folders tidied away.
+- 1,500 random webs of links from a held row, compared with where Linux says that they lead.
+- Each letter against its capital in a hold, which found only the Turkish one above. 14,592 characters in
+  ids, from proposal to certificate. Empty and mistyped options, and 13 ways to spell the two folders.
+- Leases, a mapped file, far-off file times, a 5 GiB file, a journal file of over 1 GiB, and catalogs of
+  200,000 rows in one chain, with one attachment between them, or with 100,000 holds. None was slow.
+
+NFS, a disk that ignores case and a real power cut still haven't been tried.
+
+### Bugs, worst first
+As above, each has `mail,7 years` in retention.csv, and headers are left out.
+
+**1. If the disk fails in reading a held link, the held contents are destroyed.** `t` is a file, and `l` is
+a symbolic link to it.
+
+    catalog.csv:  T,t,mail,2015-01-01,Ann,
+                  L,l,mail,2015-01-01,Bo,
+    holds.csv:    H,custodian,Bo
+    strace -f -o /dev/null -P store/l -e inject=readlinkat:error=EIO dispose run store records
+
+- Right: exit 2, with `t` still there. NOTES.md says "If a disk error hides where any catalog path leads,
+  the command stops", and **README.md lists that as proved.** Without the error, T is blocked.
+- Seen: `destroyed t`, `keep L: hold H covers L` and exit 0, with no warning. `l` now leads nowhere.
+  ESTALE, ETIMEDOUT and ENOTCONN, which a file server can give, do the same. If `l` leads to a folder, the
+  due files in that folder go. The error was injected, and wasn't from a real disk.
+
+**2. A document that's saved while its batch is aside doesn't block its family, and is certified as
+destroyed though it's at its path.** `video` has 2 GiB, which keeps the batch aside for about 2 seconds.
+
+    catalog.csv:  A,a,mail,2015-01-01,Ann,
+                  B,b,mail,2015-01-01,Ann,A
+                  V,video,mail,2015-01-01,Ann,
+    echo edited > store/a    # Once the run has moved a, and before it has deleted anything.
+
+- Right: `b` stays, and the run says that A needs a person. NOTES.md leaves a family whole if one of its
+  files "changes before its family's first deletion". A missing file that turns up at that moment does block.
+- Seen: `destroyed a`, `destroyed b`, `0 needing attention` and exit 0, with or without an order. The edited
+  `a` is there, and has lost its attachment. Only the next run says so. If an exact copy is put at the path,
+  as a sync tool would, the certificate lists `a` as destroyed with the SHA-256 of the file that's there.
+
+**3. If a folder is renamed after a kill, the files that the run restores are certified as already missing.**
+
+    catalog.csv:  A,m/a,mail,2015-01-01,Ann,
+                  B,m/b,mail,2015-01-01,Ann,A
+                  K,m/k,mail,2026-01-01,Ann,
+
+Kill a run at its first deletion. Then `mv store/m store/n`, correct `m/` to `n/` in the catalog, and run again.
+- Right: A is destroyed or blocked. Its files were never missing: the program had them, under those ids.
+- Seen: `restored m/a`, `restored m/b`, `already missing n/a`, `already missing n/b` and exit 0. The
+  certificate has both as missing. They survive in a new store/m, and the next run says nothing of them.
+
+**4. A store that's given as `store/.` is refused if any row names a folder.**
+
+    catalog.csv:  A,a,mail,2015-01-01,Ann,
+                  F,case,mail,2015-01-01,Bo,    # store/case is a folder.
+    holds.csv:    H,custodian,Bo
+
+- Right: `dispose run store/. records` destroys `a`, as it does with `store`, `store/` or `store/./`.
+- Seen: `plan` and `run` exit with 2 and `"(an invalid path, such as one with a name that's empty, …)": the
+  path or the operation is invalid`. Likewise `records/.` gives `access is denied` if holds.csv is a link out
+  of that folder. Nothing is lost.
+
+### For the owner to decide
+All of these were seen. Those marked * are already in README.md or NOTES.md.
+
+A document is destroyed that you may have meant to keep, with exit 0:
+- **A refusal in the approver column approves.** `NO - keep this` destroys the file, and is certified as
+  its approver. README.md says only that names aren't authenticated.
+- **Ditto marks in holds.csv lose a hold.** The rows `",custodian,Bo` and `",custodian,Cy` are, as CSV, one
+  row with a hold whose name has two lines. Cy's documents are kept and Bo's are destroyed.
+- A date that stands for "unknown", such as `0000-01-01` or `1899-12-30`, or a slip such as `0026-03-01`,
+  makes a document due at once.
+
+The store is held up, though nothing is lost:
+- If a run is killed while .dispose/aside is empty, `find store -type d -empty -delete` removes that folder.
+  `run` and `recover` then say only `no such file or folder`, and `certificate` says to recover, until it's
+  made again by hand. Runs leave emptied folders,* so an operator may well tidy up like that.
+- If a deleted file's folder is closed to us after a kill, `recover` fails, much as in the first review's bug 2.
+- `flock records dispose run store records`, as one might write for cron, waits for its own lock. It says
+  what it's waiting for, and was still waiting when it was stopped after 15 seconds.
+
+Smaller things:
+- `--order a.csv --order b.csv` carries out only b.csv, with exit 0.
+- `plan` says `destroy`, with exit 0, for a file that we may not read. The run blocks it.
+- Due files that can't be moved are written to the journal on every run. 30 runs over 50,000 files in a
+  read-only folder left 152 MB there, with nothing destroyed.
