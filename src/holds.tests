@@ -1,4 +1,4 @@
-import server/scenarios { CommandResult, run_command, start_command, wait }
+import server/scenarios { CommandResult, run_command, start_command, wait, write_file }
 import ./office { add_row, files_in, lines, run, set_records, with_office }
 
 with scenarios
@@ -110,6 +110,74 @@ test "a hold of any scope covers just the names with the same words" (ours: Gap,
   catalog = catalog_with(scope, spaced(listed, theirs))
   expect (holds.on(catalog.documents[0]) == "H1") == (held == listed)
   expect holds.unmatched(catalog).is_empty() == (held == listed)
+}
+
+test "a hold covers a name in capitals or without its accents, but --custodian doesn't" {
+  with_office(() => {
+    set_records(
+      [
+        "M1,m1.eml,mail,2015-01-01,Ayşe Yılmaz,",
+        "M2,m2.eml,mail,2015-01-01,AYŞE YILMAZ,",
+        "M3,m3.eml,mail,2015-01-01,İpek,",
+        "M4,m4.eml,mail,2015-01-01,Νίκος,",
+        "M5,m5.eml,mail,2015-01-01,José,",
+        "M6,m6.eml,mail,2015-01-01,Jose,",
+        "M7,m7.eml,mail,2015-01-01,Josef,",
+        "M8,m8.eml,mail,2015-01-01,Joël,",
+        "M9,m9.eml,mail,2015-01-01,Joel,",
+      ],
+      holds: ["H,custodian,AYŞE YILMAZ;ipek;ΝΙΚΟΣ;JOSE"],
+      files: [],
+    )
+
+    for number in 1..=9 { write_file("store/m{number}.eml", "mail") }
+    expect run_command("plan store records") == CommandResult {
+      stdout: lines([
+        "keep M1: hold H covers M1",
+        "keep M2: hold H covers M2",
+        "keep M3: hold H covers M3",
+        "keep M4: hold H covers M4",
+        "keep M5: hold H covers M5",
+        "keep M6: hold H covers M6",
+        "destroy M7: m7.eml",
+        "destroy M8: m8.eml",
+        "destroy M9: m9.eml",
+      ]),
+    }
+
+    expect run_command("{run} --custodian JOEL") == CommandResult {
+      stdout: lines([
+        "destroyed m9.eml",
+        "Files: 1 destroyed, 0 already missing, 0 restored. Families: 0 on hold, 0 needing attention.",
+      ]),
+    }
+  })
+}
+
+test "a hold on an id or a class ignores accents, though the catalog and the schedule don't" {
+  with_office(() => {
+    set_records(
+      [
+        "É1,a.eml,mail,2015-01-01,Ann,",
+        "E1,b.eml,mail,2015-01-01,Ann,",
+        "P1,c.pdf,Procès,2015-01-01,Ann,",
+        "E2,d.eml,mail,2015-01-01,Ann,",
+      ],
+      holds: ["H,document,é1", "J,class,PROCES"],
+      files: ["a.eml", "b.eml", "c.pdf", "d.eml"],
+    )
+
+    add_row("retention.csv", "Procès,7 years\nProces,forever")
+    expect run_command(run) == CommandResult {
+      stdout: lines([
+        "destroyed d.eml",
+        "keep É1: hold H covers É1",
+        "keep E1: hold H covers E1",
+        "keep P1: hold J covers P1",
+        "Files: 1 destroyed, 0 already missing, 0 restored. Families: 3 on hold, 0 needing attention.",
+      ]),
+    }
+  })
 }
 
 fn set_three_classes(holds: [Str]) {
