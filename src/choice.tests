@@ -14,6 +14,9 @@ test chooses {
   "ZOE\u{308}", "Zoë"            => true
   "Bo;;Ann", "Cy; Ann"           => true
   "Lee, Ann", "Lee, Ann"         => true
+  "Zoe", "Zoë"                   => false
+  "YILMAZ", "Yılmaz"             => false
+  "İpek", "ipek"                 => false
   "Ann", "Ann Lee"               => false
   "AnnLee", "Ann Lee"            => false
   "Ann", "Lee, Ann"              => false
@@ -30,4 +33,5 @@ test first_unknown_in {
   "Bo; Zed ;Al;zed" => "Zed"
   "Ann"             => "Ann"
   "M1"              => "M1"
+  "Bö"              => "Bö"
 }

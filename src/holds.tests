@@ -112,6 +112,74 @@ test "a hold of any scope covers just the names with the same words" (ours: Gap,
   expect holds.unmatched(catalog).is_empty() == (held == listed)
 }
 
+fn covers(scope: Scope, held: Str, listed: Str) -> Bool {
+  holds = Holds.parse(header + "H1,{scope.name},{held}")
+  catalog = catalog_with(scope, listed)
+  is_covered = holds.on(catalog.documents[0]) == "H1"
+  expect holds.unmatched(catalog).is_empty() == is_covered
+  is_covered
+}
+
+// Each row has the ways to write one letter. A stroke isn't an accent, and other scripts keep their
+// marks.
+const letters: List<Text> = [
+  "e E é È ệ e\u{301} E\u{323}\u{302} ẹ\u{301}",
+  "i I İ ı í Ï ı\u{301} I\u{307}",
+  "s S ş Ș ſ",
+  "o O ö Ő ơ",
+  "ø Ø ǿ",
+  "l L ľ",
+  "ł Ł",
+  "ο Ο ό Ὄ",
+  "σ Σ ς",
+  "ι Ι ί ΐ Ϊ",
+  "и И",
+  "й Й и\u{306}",
+  "か",
+  "が か\u{3099}",
+  "क",
+  "कु",
+  "1",
+  "1\u{301}",
+]
+
+// One letter of a hold's name, and of the catalog's, which is the same one unless there's `other`.
+data Place { letter: u8, ours: u8, theirs: u8, other: u8? }
+type Places = List<Place> where 1 <= it.size <= 4
+
+fn written(letter: u8, way: u8) -> Text {
+  ways = letters[Int(letter) % letters.size].words().list()
+  ways[Int(way) % ways.size]
+}
+
+test "a hold of any scope covers just the names with the same letters" (places: Places) {
+  held = places.map(place => written(place.letter, place.ours)).join("")
+  alike = places.map(place => written(place.letter, place.theirs)).join("")
+  other = places.map(place => written(place.other else place.letter, place.theirs)).join("")
+  is_same =
+    places.all(place => written(place.other else place.letter, 0) == written(place.letter, 0))
+  for scope in Scope.all {
+    expect covers(scope, held, alike) and covers(scope, held, other) == is_same
+  }
+}
+
+test "each of Unicode's letters is covered in either case, and a Latin or Greek one without accents" {
+  for code in 0..0x20000 {
+    letter = Char.of(u32(code)) else continue
+    if not unicode.is_letter(letter) { continue }
+    name = "{letter}"
+    bare = "{unicode.nfd(name).char_list()[0]}"
+    var held = [unicode.upper(name), unicode.lower(name)].filter(other => other != name)
+    if bare != name and unicode.script(letter) is :latin | :greek {
+      held.extend([bare, unicode.upper(bare)])
+    }
+
+    for other in held {
+      expect covers(:custodian, other, name) and covers(:custodian, name, other)
+    }
+  }
+}
+
 test "a hold covers a name in capitals or without its accents, but --custodian doesn't" {
   with_office(() => {
     set_records(
