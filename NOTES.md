@@ -9,8 +9,8 @@
 
 ## Rules that must always hold
 1. Nothing is destroyed while any member of its family is under a hold, even a hold that arrives
-   during a run or after a crash, and however its name is spaced or listed. Nor is anything that's
-   inside a held folder.
+   during a run or after a crash, and however its name is spaced or listed, whatever its case or accents.
+   Nor is anything that's inside a held folder.
 2. Nothing is destroyed until every member of its family is past its retention period.
 3. Nothing is moved until the intent is on the disk, and nothing is deleted until its whole family is
    aside and that is on the disk too.
@@ -35,6 +35,9 @@
 - While a name in a hold matches nothing, nothing is destroyed, unless the operator allows it.
 - Only holds and `--custodian` ignore how a name is spaced. Two ids that differ in that are two documents,
   and a hold on either covers both. A class has to be spaced as it is in retention.csv to get its period.
+- Only holds ignore accents, so `É1` and `E1` are two documents, and `Procès` and `Proces` two classes.
+- In a hold, the iota under a Greek `ᾳ` counts as an accent or as a letter, so that both `Α` and `ΑΙ`
+  cover it. If a name has several, they have to be written alike.
 - A class with no retention period keeps its family, and needs attention. A catalog row has one class,
   so that goes for one such as `mail;deed` too.
 - The catalog is refused if it repeats an id or a path, names a parent that it doesn't have, or has a

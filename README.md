@@ -91,9 +91,9 @@ whatever becomes of the order afterward. `certificate --order q1.csv` lists just
 runs, and stops if there are none.
 
 ## One custodian's documents
-`plan`, `propose` and `run` take `--custodian NAMES`: one name, or several with `;` between them. Names
-match as they do in a hold. A document is chosen if any of its custodians is named, so one with no
-custodian never is. With a new copy of the store and the records from "Try it":
+`plan`, `propose` and `run` take `--custodian NAMES`: one name, or several with `;` between them. Case and
+spacing don't matter, but accents do, unlike in a hold. A document is chosen if any of its custodians is
+named, so one with no custodian never is. With a new copy of the store and the records from "Try it":
 
 ```sh
 dispose plan store records --custodian Ann
@@ -124,6 +124,10 @@ All three files are required, and a mistake in any of them stops the run. Other 
 Ids, classes and custodians are matched whatever their case. When a hold is matched, each run of white
 space also counts as one space, tabs and no-break spaces included. A comma separates nothing, since
 `Lee, Ann` is one person, so a hold on `Ann Lee` doesn't cover `Ann Lee, Bo`.
+
+A hold also ignores accents on Latin and Greek letters, and takes `I`, `İ`, `ı` and `i` for one letter, so
+`JOSE` covers `José`. An accent is a mark that Unicode can separate from its letter. **Other spellings must
+each be listed,** such as `Søren;Soren`, `Müller;Mueller`, `O’Neil;O'Neil` or `Пётр;Петр`.
 
 | File | Columns |
 |-|-|
@@ -207,8 +211,8 @@ are those of the rules in NOTES.md.
 - Proved: a run never destroys by a later date than the clock has shown, in UTC. Before each deletion, it
   checks the records and any order, and only goes ahead if it finds no change.
 - Checked on every deletion: that the plan has the document as due. Otherwise the program would panic.
-- Only tested: **which names a hold matches,** whatever their case and spacing, and reporting those that
-  match nothing. So are reading the CSV files, a period such as `7 years` and a list of names, finding the
+- Only tested: **which names a hold matches,** whatever their case, accents and spacing, and reporting those
+  that match nothing. So are reading the CSV files, a period such as `7 years` and a list of names, finding the
   files inside another row's folder, keeping unrelated documents in separate families, waiting for a writer,
   and that the check notices an edit. The machine's clock is trusted.
 

@@ -3,11 +3,12 @@ import csv
 import unicode
 import ./catalog { Catalog, Document, names_in }
 import ./sheet
+import ./spelling
 
 // The part of a catalog row that a hold is matched against.
 pub type Scope = document | custodian | class
 
-// What a hold covers. The name is in the one form that `target` gives it.
+// What a hold covers. The name is in one of the forms that `targets` gives it.
 pub data Target { scope: Scope, name: Text }
 
 // One name in one hold, as it was typed.
@@ -39,9 +40,9 @@ pub fn Holds.parse(text: Str) -> Holds {
     spec earlier = by_target
     for count, name in names {
       invariant every held, _ in earlier { by_target.has(held) }
-      invariant every done in names[..count] { by_target.has(target(scope, done)) }
+      invariant every done in names[..count] { has_all(by_target, targets(scope, done)) }
 
-      _ = by_target.get_or_insert(target(scope, name), unicode.trim(row.hold))
+      add_new(edit by_target, targets(scope, name), unicode.trim(row.hold))
       listings.add(Listing { hold: unicode.trim(row.hold), scope, name })
     }
   }
@@ -49,46 +50,68 @@ pub fn Holds.parse(text: Str) -> Holds {
   Holds { by_target, listings }
 }
 
+fn add_new(edit by_target: Map<Target, Text>, added: [Target], hold: Str) {
+  claim has_all(by_target, added)
+  claim every held, _ in old by_target { by_target.has(held) }
+
+  for target in added { _ = by_target.get_or_insert(target, hold) }
+}
+
 spec fn is_in_force(by_target: Map<Target, Text>, row: Row) -> Bool {
   match Scope.from_name(unicode.name_key(row.scope)) {
     none => false
-    some(scope) => every name in names_in(row.value) { by_target.has(target(scope, name)) }
+    some(scope) => every name in names_in(row.value) { has_all(by_target, targets(scope, name)) }
   }
 }
 
-// Case doesn't matter, and each run of white space counts as one space.
-pub fn target(scope: Scope, name: Str) -> Target {
-  key = unicode.name_key(name)
-  Target { scope, name: unicode.words(key).join(" ") }
+spec fn has_all(by_target: Map<Target, Text>, wanted: [Target]) -> Bool {
+  every target in wanted { by_target.has(target) }
 }
 
-pub fn Listing.target(self) -> Target { target(@scope, @name) }
+// A hold's name covers a document's if they have a target in common.
+fn targets(scope: Scope, name: Str) -> List<Target> {
+  claim not result.is_empty()
+
+  spelling.loose_keys(name).map(key => Target { scope, name: key })
+}
 
 // Returns the name of a hold that covers this document itself, if there is one.
 pub fn Holds.on(self, document: Document) -> Text? {
   claim (result is not none)
-    == (@by_target.has(target(:document, document.id))
-      or @by_target.has(target(:class, document.class))
-      or any name in document.custodians { @by_target.has(target(:custodian, name)) })
+    == (@on_name(:document, document.id) is not none
+      or @on_name(:class, document.class) is not none
+      or any name in document.custodians { @on_name(:custodian, name) is not none })
 
-  if @by_target.get(target(:document, document.id)) is some(hold) { return hold }
+  if @on_name(:document, document.id) is some(hold) { return hold }
   for name in document.custodians {
-    if @by_target.get(target(:custodian, name)) is some(hold) { return hold }
+    if @on_name(:custodian, name) is some(hold) { return hold }
   }
 
-  @by_target.get(target(:class, document.class))
+  @on_name(:class, document.class)
+}
+
+fn Holds.on_name(self, scope: Scope, name: Str) -> Text? {
+  claim (result is not none) == any target in targets(scope, name) { @by_target.has(target) }
+
+  for target in targets(scope, name) {
+    if @by_target.get(target) is some(hold) { return hold }
+  }
+
+  none
 }
 
 // Returns the listings that no document matches, in the file's order.
 pub fn Holds.unmatched(self, catalog: Catalog) -> List<Listing> {
   var matched = Set<Target>()
   for document in catalog.documents {
-    targets = [target(:document, document.id), target(:class, document.class)]
-      + document.custodians.map(name => target(:custodian, name))
-    for found in targets {
+    own = targets(:document, document.id)
+      + targets(:class, document.class)
+      + document.custodians.flat_map(name => targets(:custodian, name))
+    for found in own {
       if @by_target.has(found) { matched.add(found) }
     }
   }
 
-  @listings.keys().filter(listing => not matched.has(listing.target()))
+  @listings.keys()
+    .filter(listing => not targets(listing.scope, listing.name).any(target => matched.has(target)))
 }

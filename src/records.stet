@@ -8,6 +8,7 @@ import ./orders { Order }
 import ./plan { Plan, Records }
 import ./retention { Schedule }
 import ./sheet
+import ./spelling
 import ./watched { Watched }
 import ./wording { Refusal, shown }
 
@@ -59,7 +60,7 @@ pub fn Source.read(self) -> Reading {
 
   unmatched = records.holds.unmatched(records.catalog)
   if not @allow_unmatched_holds and unmatched.first() is some(listing) {
-    problem = describe_unmatched(Listing { ..listing, name: listing.target().name })
+    problem = describe_unmatched(Listing { ..listing, name: spelling.key(listing.name) })
     fail Refusal { message: "{problem}. Correct it, or pass --allow-unmatched-holds" }
   }
 
