@@ -1,5 +1,5 @@
 import server/scenarios { CommandResult, run_command, start_command, wait, write_file }
-import ./office { add_row, files_in, lines, run, set_records, with_office }
+import ./office { add_row, expect_untouched, files_in, lines, run, set_records, with_office }
 
 with scenarios
 
@@ -338,5 +338,41 @@ test "a hold that matches nothing is reported if it arrives during a run" {
     expect process.wait_for_exit(1m) == 0
     expect process.stderr()
       == "dispose: holds.csv: hold H1 names document M11, which isn't in the catalog\n"
+  })
+}
+
+test "a slip that would lose a hold stops every command, whatever its options" {
+  with_office(() => {
+    (text, problem) = each(
+      (
+        "hold,scope,value,,\nG,document,M2,,\nH,custodian,Cy,Bo,\n",
+        "line 3: Bo is in a column with no heading",
+      ),
+      (
+        "hold,scope,value,noteH,Custodian,Bo,call\n",
+        "line 1: Custodian can't be a heading. Has a hold been added to this line?",
+      ),
+    )
+
+    write_file("records/holds.csv", text)
+    command = each("plan store records", "propose store records", run)
+    expect run_command(command + each("", " --allow-unmatched-holds", " --custodian Ann"))
+      == CommandResult { exit_code: 2, stderr: "dispose: holds.csv: {problem}\n" }
+    expect_untouched()
+  })
+}
+
+test "a note and empty spare columns are ignored" {
+  with_office(() => {
+    set_records(["A,a.eml,mail,2015-01-01,Ann,", "B,b.eml,mail,2015-01-01,Bo,"], holds: [], files: [
+      "a.eml", "b.eml",
+    ])
+
+    write_file(
+      "records/holds.csv",
+      "hold,scope,value,note,,\nH,custodian,Ann,{each("ask Bo", "Bo")}, ,\n",
+    )
+    expect run_command("plan store records")
+      == CommandResult { stdout: lines(["keep A: hold H covers A", "destroy B: b.eml"]) }
   })
 }
