@@ -376,3 +376,60 @@ test "a note and empty spare columns are ignored" {
       == CommandResult { stdout: lines(["keep A: hold H covers A", "destroy B: b.eml"]) }
   })
 }
+
+table Blank | text: Str {
+  empty     | ""
+  space     | " "
+  tab       | "\t"
+  no_break  | "\u{a0}"
+}
+
+// A column after `value`, and what's under it in the rows that leave it blank.
+data Spare { heading: Blank, is_named: Bool, cell: Blank }
+type Spares = List<Spare> where it.size <= 3
+
+// Each row holds two names. The second can slip into a spare column, and the row onto the line
+// above.
+data Typed { scope: Scope, is_in_capitals: Bool, spills_into: u8?, lacks_newline: Bool }
+type Typing = List<Typed> where 1 <= it.size <= 3
+
+fn Spare.heading_at(self, at: Size) -> Text {
+  if @is_named { "note{at}" } else { @heading.text.repeat(at + 1) }
+}
+
+test "holds.csv holds every name that was typed, unless it has a slip and is refused" (
+  spares: Spares,
+  rows: Typing,
+  blank_lines_first: Bool,
+) {
+  headings: List<Text> = ["hold", "scope", "value"]
+  var text = if blank_lines_first { "\n\n" } else { "" }, slips = List<Int>()
+  text.add((headings + List.filled_by(spares.size, at => spares[at].heading_at(at))).join(","))
+  for at, row in rows {
+    if not row.lacks_newline { text.add("\n") }
+    var cells = spares.map(spare => if spare.is_named { "call" } else { copy spare.cell.text })
+    unnamed =
+      List.filled_by(spares.size, column => column).filter(column => not spares[column].is_named)
+    spills = row.spills_into is not none and not unnamed.is_empty()
+    if spills and row.spills_into is some(choice) {
+      cells[unnamed[Int(choice) % unnamed.size]] = "b{at}"
+    }
+
+    if spills or row.lacks_newline { slips.push(text.count("\n") + 1) }
+    scope = if row.is_in_capitals { row.scope.name.upper_ascii() } else { copy row.scope.name }
+    first: List<Text> = ["H1", scope, if spills { "a{at}" } else { "a{at};b{at}" }]
+    text.add((first + cells).join(","))
+  }
+
+  holds = Holds.parse(text) catch e {
+    expect not slips.is_empty()
+    if rows.all(row => not row.lacks_newline) { expect e.message.starts_with("line {slips[0]}: ") }
+    return
+  }
+
+  for at, row in rows {
+    for name in ["a{at}", "b{at}"] {
+      expect holds.on(catalog_with(row.scope, name).documents[0]) == "H1"
+    }
+  }
+}
