@@ -135,6 +135,16 @@ each be listed,** such as `Søren;Soren`, `Müller;Mueller`, `O’Neil;O'Neil` o
 | retention.csv | `class`, which can't have a `;` in it; `keep`, such as `90 days`, `18 months`, `7 years` or `forever` |
 | holds.csv | `hold`, its name; `scope`, which is `document`, `custodian` or `class`; `value`, one name or several with `;` between them. To release a hold, remove its row |
 
+**A slip in holds.csv stops the command,** with exit 2 and the line's number, and no option overrides that:
+- A cell under a blank heading has to be blank, as white space alone is. So under `hold,scope,value,,`, the
+  row `H,custodian,Ann,Bo,` is refused. Write `Ann;Bo`.
+- No heading may be `document`, `custodian` or `class`, in any case. That's how a hold looks when it's
+  been appended to a header with no newline.
+
+Other named columns are still ignored, so **a name that slips into one isn't held:** under
+`hold,scope,value,note`, the row `H,custodian,Ann,Bo` holds only Ann. Nor is an appended hold noticed if
+`scope` is the first column, since it then runs into the last heading.
+
 A name in a hold that matches nothing in the catalog may be a typing mistake, so it stops the run unless
 you pass `--allow-unmatched-holds`. Then `plan`, `propose` and `run` print a line on standard error for
 each such name, with its hold, and go on.
@@ -212,7 +222,7 @@ are those of the rules in NOTES.md.
   checks the records and any order, and only goes ahead if it finds no change.
 - Checked on every deletion: that the plan has the document as due. Otherwise the program would panic.
 - Only tested: **which names a hold matches,** whatever their case, accents and spacing, and reporting those
-  that match nothing. So are reading the CSV files, a period such as `7 years` and a list of names, finding the
+  that match nothing. So are reading the CSV files, refusing a slip in holds.csv, a period such as `7 years` and a list of names, finding the
   files inside another row's folder, keeping unrelated documents in separate families, waiting for a writer,
   and that the check notices an edit. The machine's clock is trusted.
 

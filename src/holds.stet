@@ -28,12 +28,13 @@ pub fn Holds.parse(text: Str) -> Holds {
     }
   }
 
+  sheet.check_no_strays<Row>(text, heading => scope_named(heading) is not none)
   var by_target = Map<Target, Text>(), listings = Set<Listing>()
   rows = sheet.rows<Row>(text)
   for at, (line, row) in rows {
     invariant every (_, done) in rows[..at] { is_in_force(by_target, done) }
 
-    scope = Scope.from_name(unicode.name_key(row.scope))
+    scope = scope_named(row.scope)
       else fail sheet.mistake(line, "the scope should be document, custodian or class")
     names = names_in(row.value)
     if names.is_empty() { fail sheet.mistake(line, "the value is blank") }
@@ -49,6 +50,8 @@ pub fn Holds.parse(text: Str) -> Holds {
 
   Holds { by_target, listings }
 }
+
+fn scope_named(cell: Str) -> Scope? { Scope.from_name(unicode.name_key(cell)) }
 
 fn add_new(edit by_target: Map<Target, Text>, added: [Target], hold: Str) {
   claim has_all(by_target, added)

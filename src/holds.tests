@@ -350,7 +350,7 @@ test "a slip that would lose a hold stops every command, whatever its options" {
       ),
       (
         "hold,scope,value,noteH,Custodian,Bo,call\n",
-        "line 1: Custodian can't be a heading. Has a hold been added to this line?",
+        "line 1: Custodian can't be a heading. Is a newline missing?",
       ),
     )
 
