@@ -24,6 +24,7 @@
    goes with it was approved too.
 10. An approval never overrides a hold or a retention period.
 11. With `--custodian`, no document that wasn't chosen is destroyed, or certified as missing.
+12. A held document is never destroyed through another row's file, even after a disk error.
 
 ## Other rules
 - A document is kept through the day on which its period ends, and is due the next day, in UTC. If that
@@ -49,11 +50,14 @@
   link, has another hard link, is reached by another catalog path, is on another mount, is open for
   writing, or changes before its family's first deletion. The last three only show in a run, and not
   in a plan. A file that leaves the aside folder after that first deletion stops the run.
+- Two headings that are the same white space count as a repeated column, and the file is refused.
 - A row names a folder if its path leads there, even by a symbolic link or on a disk that ignores case.
   So a row that's a link to the store, or to a folder above it, blocks every due file. A file that's
   missing from such a folder blocks nothing.
-- A link that we aren't allowed to follow is taken to lead to no other document's file or folder.
+- A link that leads through a folder that we may not enter is taken to lead to no other document's file or
+  folder. One that we can see but can't read stops the command, unless it's in /proc.
 - If a disk error hides where any catalog path leads, the command stops, since it may lead to a due file.
+  It may also stop if a link changes just as it's being followed.
 - Linux only says whether a file is open for writing to its owner or to root, on a local disk.
 - A records file's age is the time since any change to it, even to its owner or its dates. One that's
   dated in the future counts as just changed. Each of the three files, and the order, has its own

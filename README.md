@@ -186,8 +186,8 @@ and nor does a run that refuses its records or its order at the start.
   that isn't noticed.
 - A wrong folder can still pass, if it has anything at even one of the catalog's paths. So can a store
   that has lost all of .dispose, and what we destroyed there is then certified as already missing.
-- If a held document is a link that the program isn't allowed to follow, the hold doesn't protect what
-  the link leads to. Hold that file's own row too.
+- If a held document is a link through a folder that the program may not enter, the hold doesn't protect
+  what the link leads to. Hold that file's own row too.
 - A file that someone takes out of .dispose/aside after a kill, or after its batch has been cut short,
   is certified as `destroyed-by`, unless it's back at its path unchanged.
 - An id belongs to one document for good. If it's used for another, that's taken for the first with a
@@ -255,12 +255,14 @@ builds from the journal.
   printed, noticing that a file has changed, listing a file once when its id changes, and the certificate's
   text and times.
 
-**Which files are touched (6)**
+**Which files are touched (6, 12)**
 - Proved: a batch only has paths that the catalog names, in families that are due. Nothing changes a file
   but the code that keeps the journal and the aside folder. `plan`, `propose` and `certificate` only read
   and take locks.
-- Proved: the search for a file that two documents share stops if it meets a disk error in following a link.
-- Only tested: the rest of that search, and that no path or link leads out of the store.
+- Proved: the search for a file that two documents share stops if Stet's library tells it that a link can't
+  be read, or that the disk failed on the way through one.
+- Only tested: **that a disk error can't cost a held link its contents,** since that also takes the library
+  reporting it. So are the rest of that search, and that no path or link leads out of the store.
 
 **The wrong folder (8)**
 - Proved: a journal or an aside folder is only made once a journal has been found, or the check that the
@@ -304,3 +306,5 @@ builds from the journal.
   With strace it also meets a half-written holds.csv that Linux won't answer for. An order for 9,000 files
   is signed with Python's csv, and loses an approval partway through its run. A store of 12,000 files
   is disposed of for one custodian, and then for two.
+- With strace, a run over a held link has an error in each call that opens or examines a file, or reads
+  a link.

@@ -1,6 +1,7 @@
 // Finds the catalog's rows that name a folder around a document's file.
 import io
 import ./catalog { Document, parent_of }
+import ./links
 
 // A device and an inode, which are the same however a path is spelled.
 pub type Identity = (Int, Int)
@@ -52,9 +53,9 @@ fn Folders.search(self, store: io.Folder, file: Str) -> Size? {
 
 // A row's link may lead to a folder that has the whole store in it.
 fn row_above(root: Path, by_identity: Map<Identity, Size>) -> Size? {
-  var path: Path = "{root}/..", seen = Set<Identity>()
+  var path = "..", seen = Set<Identity>()
   loop {
-    stat = try (io.stat(path) catch io.Error { reason: :denied, .. } { none })
+    :at(stat) = links.follow(root, path) else return none
     if by_identity.get(identity_of(stat)) is some(row) { return row }
     if not seen.add(identity_of(stat)) { return none }  // The top folder is its own parent.
     path = "{path}/.."

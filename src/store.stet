@@ -8,6 +8,7 @@ import unix { Metadata }
 import ./account { Content, Ledger }
 import ./catalog { Document }
 import ./folders { Folders, Identity, identity_of }
+import ./links { End }
 import ./wording { Refusal, shown }
 
 // What's at a document's path. An obstacle is a reason why we can't destroy it and say so truly.
@@ -22,9 +23,17 @@ pub fn lock(root: io.Folder, is_shared: Bool) -> io.Lock {
 
 // Looks at every document's file, whether or not it's due.
 pub fn survey(root: Path, documents: [Document]) -> List<Found> {
-  // A failing disk is never taken to say that a path leads nowhere.
+  // A disk error that's reported in following a link is never taken to say that it leads nowhere.
   claim if succeeds {
     every io.stat(_) failed error { error.reason is :denied | :invalid }
+  }
+
+  claim if succeeds {
+    every file_details.link_target(_) failed _ { false }
+  }
+
+  claim if succeeds {
+    every file_details.metadata(_, _) failed error { error.reason is :denied | :invalid }
   }
 
   folder = io.Folder.open_to_read(root)
@@ -37,7 +46,10 @@ pub fn survey(root: Path, documents: [Document]) -> List<Found> {
     stat = match found[at] {
       :file(stat) => stat
       :nothing => continue
-      :obstacle(_) => follow(root, document.path) else continue
+      :obstacle(_) => match follow(root, folder, document.path) {
+        :at(stat) => stat
+        :nowhere | :forbidden => continue
+      }
     }
 
     other = first_with.get_or_insert(identity_of(stat), at)
@@ -60,13 +72,11 @@ pub fn survey(root: Path, documents: [Document]) -> List<Found> {
 
 fn same_file_as(other: Document) -> Found { :obstacle("is also the file of {shown(other.id)}") }
 
-// This is the one place where links are followed, and only to see where they lead, since one may
-// leave the store and come back in.
-fn through_links(root: Path, path: Str) -> Path? { (try root.inside(path)).any_links() }
-
-// A loop of links, or one that we aren't allowed to follow, gives us no way to any file.
-fn follow(root: Path, path: Str) -> io.Stat? {
-  io.stat(try through_links(root, path)) catch io.Error { reason: :denied | :invalid, .. } { none }
+// Most obstacles have no link on their path, and one call settles those.
+fn follow(root: Path, folder: io.Folder, path: Str) -> End {
+  direct = folder.stat(path) catch io.Error { reason: :link | :denied | :invalid, .. } { none }
+  if direct is some(stat) and stat.kind is not :link { return :at(stat) }
+  links.follow(root, path)
 }
 
 // Until the certificate has a file, only the catalog's paths can show that this is its store.
@@ -82,24 +92,11 @@ pub fn check_is_mounted(root: Path, documents: [Document], found: [Found], ledge
   if not ledger.entries.is_empty() or documents.is_empty() { return }
   if found.any(place => place is :file(_)) { return }
   for at, document in documents {
-    if found[at] is :obstacle(_) and may_have_something(root, document.path) { return }
+    // An obstacle may be on the way to a path that has nothing, as a link to an unmounted disk is.
+    if found[at] is :obstacle(_) and links.may_have_something(root, document.path) { return }
   }
 
   fail Refusal { message: "none of the catalog's files is in that store. Is it mounted?" }
-}
-
-// An obstacle may be on the way to a path that has nothing, as a link to an unmounted disk is.
-fn may_have_something(root: Path, path: Str) -> Bool {
-  linked = through_links(root, path) else return false
-  metadata = file_details.metadata(linked, follow: false) catch e {
-    match e.reason {
-      :denied => return true
-      :invalid => return false
-      else => fail e
-    }
-  }
-
-  metadata is not none
 }
 
 pub fn look(folder: io.Folder, path: Str) -> Found {
@@ -112,13 +109,12 @@ pub fn look(folder: io.Folder, path: Str) -> Found {
 }
 
 fn classify(metadata: Metadata) -> Found {
-  Metadata { kind, size, modified, device, inode, links, .. } = metadata
-  if kind is not :file { return :obstacle("isn't a regular file") }
-  if links > 1 {
+  if metadata.kind is not :file { return :obstacle("isn't a regular file") }
+  if metadata.links > 1 {
     return :obstacle("has another hard link, which would keep its contents")
   }
 
-  :file(io.Stat { kind, size, modified, device, inode })
+  :file(links.stat_of(metadata))
 }
 
 pub fn content_of(file: io.File) -> Content {
