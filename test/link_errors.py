@@ -1,5 +1,5 @@
 #!/usr/bin/env python3
-"""Makes the disk fail as the real program follows a held document's link."""
+"""Makes the disk fail as the real program follows a held document's link, or its path into a file."""
 import os
 import pathlib
 import shutil
@@ -59,4 +59,6 @@ fail_each_call("t", {"l": "m", "m": os.path.abspath("store/t")})
 fail_each_call("case/t", {"l": "../store/case"})
 fail_each_call("case/t", {"l": "case"}, held="l/t")
 fail_each_call("case/t", {"l": "m/../t", "m": "case/old"})
+fail_each_call("case/t", {"l": "case/t/old/c.pdf"})
+fail_each_call("case/t", {}, held="case/t/old/c.pdf")
 fail_each_call("t", {"l": ".."}, store=SHORTCUT)
