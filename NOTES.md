@@ -54,6 +54,11 @@
 - A row names a folder if its path leads there, even by a symbolic link or on a disk that ignores case.
   So a row that's a link to the store, or to a folder above it, blocks every due file. A file that's
   missing from such a folder blocks nothing.
+- A row is inside an archive if its path leads there, even by a symbolic link or on a disk that ignores
+  case, and even if the row is already on the certificate. No archive is opened, and a file that has no row
+  isn't one. A file that's blocked for another reason too is reported for that one.
+- Archives are looked for when a plan is made, so one that turns up later in a run doesn't keep the rows
+  inside it from being certified as missing.
 - A link that leads through a folder that we may not enter is taken to lead to no other document's file or
   folder. One that we can see but can't read stops the command, unless it's in /proc.
 - If a disk error hides where any catalog path leads, the command stops, since it may lead to a due file.

@@ -153,6 +153,17 @@ A row's path may be a folder, which is never destroyed. A due family is blocked,
 one of its files is inside another row's folder, at any depth and whether or not that row is held:
 `blocked F2: case/a.txt is inside the folder of F1` names the nearest such row.
 
+**An archive and the rows inside it go together or not at all.** If one row's path is below another row's
+regular file, at any depth, and they're in different families, each family is blocked once it's due,
+whatever becomes of the other. Neither is proposed or certified:
+
+    blocked Z: box.zip contains C
+    blocked C: box.zip/c.pdf is inside the file of Z
+
+The first line names the first such row in the catalog. To let them go, make them one family by putting Z
+in C's `parent`. The archive is then destroyed, and C is certified as already missing. A missing archive
+blocks nothing.
+
 **You can add a hold during a run.** The records are checked before each deletion. If they've changed,
 what's aside goes back and the run plans again. One deletion whose check has just passed can still go
 ahead. To rule that out, edit under the folder's lock. Then a live run never splits a family, and once
@@ -223,7 +234,7 @@ are those of the rules in NOTES.md.
 - Checked on every deletion: that the plan has the document as due. Otherwise the program would panic.
 - Only tested: **which names a hold matches,** whatever their case, accents and spacing, and reporting those
   that match nothing. So are reading the CSV files, refusing a slip in holds.csv, a period such as `7 years` and a list of names, finding the
-  files inside another row's folder, keeping unrelated documents in separate families, waiting for a writer,
+  rows inside another row's folder or archive, keeping unrelated documents in separate families, waiting for a writer,
   and that the check notices an edit. The machine's clock is trusted.
 
 **The order of the steps (3, 4)**

@@ -105,7 +105,7 @@ fn Session.plan_and_dispose(edit self, root: io.Folder, path: Path, source: Sour
   }
 
   var reading = source.read()
-  found = store.survey(path, reading.plan.records.catalog.documents)
+  found = store.survey(path, reading.plan)
   store.check_is_mounted(path, reading.plan.records.catalog.documents, found, @history.ledger)
   reading.warn_of_unmatched()
   aside = prepare(root)

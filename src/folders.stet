@@ -1,4 +1,5 @@
-// Finds the catalog's rows that name a folder around a document's file.
+// Finds the catalog's rows that name a folder around a document's file, or an archive around its
+// path.
 import io
 import ./catalog { Document, parent_of }
 import ./links
@@ -15,6 +16,7 @@ pub type Folders {
   by_identity: Map<Identity, Size>,
   above_store: Size?,
   nearest_to: Map<Text, Size?>,
+  archive_of: Map<Text, Size?>,
 }
 
 // `by_identity` has the folders that the rows' paths lead to.
@@ -26,7 +28,7 @@ pub fn Folders.new(
   var by_path = Map<Text, Size>()
   for at, document in documents { by_path[document.path] = at }
   above_store = if by_identity.is_empty() { none } else { row_above(root, by_identity) }
-  Folders { by_path, by_identity, above_store, nearest_to: Map() }
+  Folders { by_path, by_identity, above_store, nearest_to: Map(), archive_of: Map() }
 }
 
 // Returns the row of the nearest folder that this file is inside.
@@ -49,6 +51,40 @@ fn Folders.search(self, store: io.Folder, file: Str) -> Size? {
   }
 
   @above_store
+}
+
+// Returns the row of the regular file that a path goes on below. The path has no link on it, and
+// nothing at its end. `rows` has all that the rows' paths lead to.
+pub fn Folders.archive_around(
+  edit self,
+  store: io.Folder,
+  path: Str,
+  rows: Map<Identity, Size>,
+) -> Size? {
+  parent = parent_of(path)
+  if @archive_of.get(parent) is some(known) { return known }
+  row = @search_for_archive(store, parent, rows)
+  @archive_of[parent] = row
+  row
+}
+
+fn Folders.search_for_archive(
+  self,
+  store: io.Folder,
+  from: Str,
+  rows: Map<Identity, Size>,
+) -> Size? {
+  var path = from
+  while not path.is_empty() {
+    if store.stat(path) is some(stat) {
+      if stat.kind is not :file { return none }
+      return @by_path.get(path) else rows.get(identity_of(stat))
+    }
+
+    path = parent_of(path)
+  }
+
+  none
 }
 
 // A row's link may lead to a folder that has the whole store in it.

@@ -16,8 +16,9 @@ const sticky_and_public = 0o1002
 
 pub type End =
   | at(io.Stat)
-  | nowhere    // Something on the way is missing, or the links form a loop.
-  | forbidden  // We aren't allowed to look.
+  | inside(file: io.Stat)  // The path goes on below a regular file, as into an archive.
+  | nowhere                // Something on the way is missing, or the links form a loop.
+  | forbidden              // We aren't allowed to look.
 
 data Trail { end: End, may_be_refused: Bool }
 
@@ -40,7 +41,8 @@ pub fn follow(root: Path, path: Str) -> End {
 
 // A dead link counts as something, though not one that's on the way.
 pub fn may_have_something(root: Path, path: Str) -> Bool {
-  walk("{root.display()}/{path}", follows_last: false)?.end is not some(:nowhere)
+  trail = walk("{root.display()}/{path}", follows_last: false) else return true
+  trail.end is :at(_) | :forbidden
 }
 
 fn ask_system(path: Str) -> End {
@@ -58,6 +60,7 @@ fn ask_system(path: Str) -> End {
 fn is_same(ours: End, theirs: End) -> Bool {
   match ours {
     :at(stat) => theirs is :at(other) and stat.is_same_file(other)
+    :inside(_) => theirs is :nowhere
     :nowhere | :forbidden => theirs is not :at(_)
   }
 }
@@ -91,6 +94,10 @@ fn walk(path: Str, follows_last: Bool) -> Trail? {
       here = next
       folder_mode = metadata.mode
       continue
+    }
+
+    if metadata.kind is :file {
+      return Trail { end: :inside(stat_of(metadata)), may_be_refused }
     }
 
     if metadata.kind is not :link or link_count == max_links { break }

@@ -26,7 +26,12 @@ test "a path through any web of links ends where the system says" (ways: [Way; 4
 
   for path in ["l", "m", "d/l", "l/f", "m/l", "l/d/f", "f/f", ".."] {
     stat = io.stat(system.any_path("store/{path}")) catch io.Error { reason: :invalid, .. } { none }
-    expect follow("store", path) == if stat is some(found) { End.at(found) } else { :nowhere }
+    match follow("store", path) {
+      :at(found) => expect found == stat
+      :inside(file) => expect stat is none and file.kind is :file
+      :nowhere => expect stat is none
+      :forbidden => panic("no folder is closed")
+    }
   }
 }
 

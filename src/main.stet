@@ -122,7 +122,7 @@ fn check_apart(path: Path, source: Source) {
 fn look_ahead(root: io.Folder, path: Path, source: Source) -> (Reading, List<Family>) {
   history = finished_history(root)
   reading = source.read()
-  found = store.survey(path, reading.plan.records.catalog.documents)
+  found = store.survey(path, reading.plan)
   store.check_is_mounted(path, reading.plan.records.catalog.documents, found, history.ledger)
   families = agenda.draw_up(reading.plan, found, history.ledger, reading.order, source.choice)
   (reading, families)

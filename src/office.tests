@@ -83,8 +83,16 @@ pub fn correct_catalog(wrong: Str, right: Str) {
   write_file("records/catalog.csv", catalog.replace(wrong, right))
 }
 
+// The link is synced, so that it outlasts a power cut as the office's files do.
 pub fn make_link(target: Path, at: Path) {
-  main_host().run_function(() => file_details.make_symlink(target, at) catch e { panic("{e}") })
+  main_host().run_function(() => {
+    {
+      file_details.make_symlink(target, at)
+      io.sync_parent(at)
+    } catch e {
+      panic("{e}")
+    }
+  })
 }
 
 pub fn make_unreadable(path: Path) {

@@ -133,6 +133,10 @@ pub fn Plan.families(self) -> List<List<Size>> {
   members.values()
 }
 
+pub fn Plan.are_one_family(self, one: Size, other: Size) -> Bool {
+  @family_of[one] == @family_of[other]
+}
+
 // Returns why this member's family has to be kept, or none if it's due to be destroyed.
 pub fn Plan.objection(self, member: Size) -> Objection? { @objections.get(@family_of[member]) }
 

@@ -9,6 +9,7 @@ import ./account { Content, Ledger }
 import ./catalog { Document }
 import ./folders { Folders, Identity, identity_of }
 import ./links { End }
+import ./plan { Plan }
 import ./wording { Refusal, shown }
 
 // What's at a document's path. An obstacle is a reason why we can't destroy it and say so truly.
@@ -22,7 +23,7 @@ pub fn lock(root: io.Folder, is_shared: Bool) -> io.Lock {
 }
 
 // Looks at every document's file, whether or not it's due.
-pub fn survey(root: Path, documents: [Document]) -> List<Found> {
+pub fn survey(root: Path, plan: Plan) -> List<Found> {
   // A disk error that's reported in following a link is never taken to say that it leads nowhere.
   claim if succeeds {
     every io.stat(_) failed error { error.reason is :denied | :invalid }
@@ -36,18 +37,24 @@ pub fn survey(root: Path, documents: [Document]) -> List<Found> {
     every file_details.metadata(_, _) failed error { error.reason is :denied | :invalid }
   }
 
+  documents = plan.records.catalog.documents
   folder = io.Folder.open_to_read(root)
   var found = documents.map(document => look(folder, document.path))
 
   // One file can have two paths through a symbolic link, or on a disk that ignores case. The other
   // document may be on hold, so neither is destroyed.
   var first_with = Map<Identity, Size>(), named_folders = Map<Identity, Size>()
+  var leads_into = Map<Size, Identity>()
   for at, document in documents {
     stat = match found[at] {
       :file(stat) => stat
       :nothing => continue
       :obstacle(_) => match follow(root, folder, document.path) {
         :at(stat) => stat
+        :inside(file) => {
+          leads_into[at] = identity_of(file)
+          continue
+        }
         :nowhere | :forbidden => continue
       }
     }
@@ -64,6 +71,23 @@ pub fn survey(root: Path, documents: [Document]) -> List<Found> {
   for at, document in documents {
     if found[at] is :file(_) and folders.row_around(folder, document.path) is some(row) {
       found[at] = :obstacle("is inside the folder of {shown(documents[row].id)}")
+    }
+  }
+
+  // A row's path may go on below another's file, which is then an archive. The row isn't missing,
+  // and would go with that file, so only a whole family can have both.
+  for at, document in documents {
+    around = if found[at] is :nothing {
+      folders.archive_around(folder, document.path, first_with)
+    } else {
+      first_with.get(leads_into.get(at) else continue)
+    }
+
+    archive = around else continue
+    if plan.are_one_family(at, archive) { continue }
+    if found[archive] is :file(_) { found[archive] = :obstacle("contains {shown(document.id)}") }
+    if found[at] is :nothing {
+      found[at] = :obstacle("is inside the file of {shown(documents[archive].id)}")
     }
   }
 
