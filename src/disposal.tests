@@ -2,8 +2,8 @@ import file_details
 import io
 import system
 import server/scenarios {
-  CommandResult, check_concurrent, main_host, read_file, run_command, start_command, wait,
-  write_file,
+  CommandResult, check_concurrent, main_host, read_file, remove_file, run_command, start_command,
+  wait, write_file,
 }
 import ./office {
   Listed, add_row, all_files, catalog_header, catalog_rows, certified, files_in, interrupt_run,
@@ -147,7 +147,11 @@ test "a file in a destroyed attachment's place blocks the members that came befo
 
 // Makes the change once everything is aside and hashed, while the run waits for the records' lock.
 // Returns what the run prints.
-fn run_with_late_change(change: fn() fails io.Error, command: Str = run) -> Text {
+fn run_with_late_change(
+  change: fn() fails io.Error,
+  command: Str = run,
+  exit_code: Int = 1,
+) -> Text {
   process = start_command(command)
   while not has_saved_intent() { wait(1ms) }
   lock = main_host().run_function(() => io.lock("records/") catch e { panic("{e}") })
@@ -155,7 +159,7 @@ fn run_with_late_change(change: fn() fails io.Error, command: Str = run) -> Text
   expect files_in(".dispose/aside/").size == 3
   main_host().run_function(() => change() catch e { panic("{e}") })
   _ = take lock
-  expect process.wait_for_exit(1m) == 1
+  expect process.wait_for_exit(1m) == exit_code
   process.stdout()
 }
 
@@ -206,6 +210,26 @@ test "under an order, an edit while a file waits aside is noticed even if it kee
 
     expect printed.starts_with("blocked M1: A1 has changed since it was approved\n")
     expect read_file("store/files/a.pdf") == "ATTACHED"
+    expect certified() == Listed { destroyed: ["mail/2.eml"], missing: ["files/b.pdf"] }
+  })
+}
+
+test "a document that's saved while its family waits aside keeps its attachment, and isn't certified" {
+  with_office(() => {
+    sign_proposal()
+    command = each(run, run_by_order)
+    printed =
+      run_with_late_change(() => io.save("store/mail/1.eml", "edited"), command, exit_code: 2)
+    expect printed == lines([
+      "blocked M1: mail/1.eml turned up during the run",
+      "can't restore mail/1.eml from .dispose/aside/1-0: it already exists",
+      "restored files/a.pdf",
+    ])
+
+    expect files_in("") == [".dispose/aside/1-0", "files/a.pdf", "mail/1.eml", "mail/3.eml"]
+    expect read_file("store/mail/1.eml") == "edited"
+    remove_file("store/mail/1.eml")
+    expect run_command("recover store").exit_code == 0 and read_file("store/mail/1.eml") == "one"
     expect certified() == Listed { destroyed: ["mail/2.eml"], missing: ["files/b.pdf"] }
   })
 }
