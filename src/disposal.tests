@@ -153,7 +153,7 @@ fn run_with_late_change(
   exit_code: Int = 1,
 ) -> Text {
   process = start_command(command)
-  while not has_saved_intent() { wait(1ms) }
+  while files_in(".dispose/aside/").is_empty() { wait(1ms) }
   lock = main_host().run_function(() => io.lock("records/") catch e { panic("{e}") })
   wait(1m)
   expect files_in(".dispose/aside/").size == 3
@@ -231,5 +231,59 @@ test "a document that's saved while its family waits aside keeps its attachment,
     remove_file("store/mail/1.eml")
     expect run_command("recover store").exit_code == 0 and read_file("store/mail/1.eml") == "one"
     expect certified() == Listed { destroyed: ["mail/2.eml"], missing: ["files/b.pdf"] }
+  })
+}
+
+type Newcomer = edited | exact_copy | empty | folder | dead_link
+
+fn arrive(newcomer: Newcomer, at: Path, original: Str) {
+  match newcomer {
+    :edited => io.save(at, "edited")
+    :exact_copy => io.save(at, original)
+    :empty => io.save(at, "")
+    :folder => io.make_folders(at)
+    :dead_link => file_details.make_symlink("nowhere", at)
+  }
+}
+
+// Gives M1's family a member that's missing, and two that are already on the certificate.
+fn add_absent_members() {
+  earlier = "D1,files/destroyed,mail,2001-01-01,,\nD2,files/lost,mail,2001-01-01,,\n"
+  write_file("store/files/destroyed", "destroyed")
+  write_file("records/catalog.csv", catalog_header + earlier)
+  expect run_command(run).exit_code == 0
+  write_file("records/catalog.csv", catalog_header + catalog_rows + earlier.replace(",\n", ",M1\n"))
+  add_row("catalog.csv", "D3,files/missing,mail,2001-01-01,,M1")
+}
+
+test "a family is left whole, whatever arrives at any of its paths while it waits aside" {
+  with_office(() => {
+    add_absent_members()
+    sign_proposal()
+    (path, original) = each(
+      ("mail/1.eml", "one"),
+      ("files/a.pdf", "attached"),
+      ("files/missing", ""),
+      ("files/lost", ""),
+      ("files/destroyed", ""),
+    )
+
+    (newcomer, place) = (each(Newcomer.all), system.any_path("store/{path}"))
+    printed = run_with_late_change(
+      () => arrive(newcomer, place, original),
+      each(run, run_by_order),
+      exit_code: if original.is_empty() { 1 } else { 2 },
+    )
+
+    expect printed.starts_with("blocked M1: {path} ")
+
+    // This fails if the run has removed the newcomer, or a later check does if it has replaced it.
+    main_host().run_function(() => io.rename(place, "newcomer") catch e { panic("{e}") })
+    expect run_command("recover store").exit_code == 0
+    expect read_file("store/mail/1.eml") == "one" and read_file("store/files/a.pdf") == "attached"
+    expect certified() == Listed {
+      destroyed: ["files/destroyed", "mail/2.eml"],
+      missing: ["files/b.pdf", "files/lost"],
+    }
   })
 }
