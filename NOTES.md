@@ -51,6 +51,9 @@
   writing, or changes before its family's first deletion. The last three only show in a run, and not
   in a plan. A file that leaves the aside folder after that first deletion stops the run.
 - Two headings that are the same white space count as a repeated column, and the file is refused.
+- A family is also blocked if anything is at one of its paths just before its first deletion, even the path
+  of a member that's already on the certificate. The batch's other families still go. If a file then has
+  to stay aside, the run exits with 2, and they're reported by the recovery that follows.
 - A row names a folder if its path leads there, even by a symbolic link or on a disk that ignores case.
   So a row that's a link to the store, or to a folder above it, blocks every due file. A file that's
   missing from such a folder blocks nothing.

@@ -175,6 +175,12 @@ flock records sh -c 'printf "\n%s\n" "Jones v. Acme,custodian,Bo" >> records/hol
 
 The first `\n` keeps the hold on a line of its own, even if the file's last line wasn't ended.
 
+**A document that's saved during a run keeps its family.** If anything is at one of a family's paths just
+before its first deletion, none of the family is destroyed or certified, and the run says
+`blocked A: a turned up during the run`. The new file is untouched, and the others go back. The old one
+stays in .dispose/aside, as any file does whose path is taken, and the run exits with 2. Move the new file
+out of the way, and use `dispose recover`. **A later save isn't noticed:** the family goes, with the old file.
+
 **A records file that's being written is waited for.** If Linux can't say whether it is, as when it's
 another user's or on NFS, it's used only once it has been unchanged for 5 seconds. After 10 seconds of
 either wait, the command stops. A writer that pauses for longer than 5 seconds needs the folder's lock,
@@ -194,7 +200,7 @@ and nor does a run that refuses its records or its order at the start.
 - A proposal's cells are printed as they are, so import it into a spreadsheet as text. Otherwise that may
   change an id such as `007`, or run a cell that starts with `=`.
 - A family's files are last looked at just before its first deletion. An edit inside .dispose/aside after
-  that isn't noticed.
+  that isn't noticed, and nor is a save at one of its paths.
 - A wrong folder can still pass, if it has anything at even one of the catalog's paths. So can a store
   that has lost all of .dispose, and what we destroyed there is then certified as already missing.
 - If a held document is a link through a folder that the program may not enter, the hold doesn't protect
@@ -245,8 +251,10 @@ are those of the rules in NOTES.md.
 - Proved: recovery never takes the step that destroys a file. Before any file goes back, the journal stops
   recording its batch's files as aside, so that it can't be taken for a deleted one. Putting a file back only
   removes its name in the aside folder if the same file was seen at its own path.
-- Only tested: that the right folders of the store are synced, and that a file goes back to its path,
-  unchanged, and replaces nothing.
+- Proved: before a family's first deletion, and after any hashing or wait for the records' lock, each path
+  that's listed for it is found to have nothing at it.
+- Only tested: that the list has all of the family's paths, that the right folders of the store are synced,
+  and that a file goes back to its path, unchanged, and replaces nothing.
 
 **The certificate (5)**
 

@@ -21,7 +21,7 @@ pub type Course =
 pub data Family {
   name: Text,
   course: Course,
-  size: Size,
+  rows: List<Size>,  // the positions in the catalog of all its members, even those that have gone
   destroyed_before: Size,
   has_approved_member: Bool,
 }
@@ -77,7 +77,7 @@ pub fn draw_up(
     Family {
       name: documents[members[0]].id,
       course: try course_of(plan, found, ledger, order, choice, members),
-      size: members.size,
+      rows: members,
       destroyed_before: members.count(at => ledger.was_destroyed(documents[at].id)),
       has_approved_member: order is some(signed)
         and members.any(at => signed.approval_of(documents[at].id) is not none),
@@ -112,7 +112,7 @@ fn strays(plan: Plan, ledger: Ledger, order: Order) -> List<Family> {
     .map(approval => Family {
       name: approval.id,
       course: :blocked("it's approved, but isn't in the catalog"),
-      size: 1,
+      rows: [],
       destroyed_before: 0,
       has_approved_member: true,
     })

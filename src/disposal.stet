@@ -5,6 +5,7 @@ import system { FileTime }
 import ./account { Batch, Content, Destruction, Item }
 import ./agenda { Family, Member }
 import ./aside { Aside, Unfit, aside_folder }
+import ./catalog { Document }
 import ./journal { History }
 import ./orders { Order, no_file }
 import ./proposal
@@ -24,8 +25,9 @@ data RecordsChanged {}
 // The right to change one store, which other runs don't get until this is dropped.
 pub type Session { history: History, lock: io.Lock, pub readonly tally: Tally }
 
-// The positions in a batch of one family's items.
-data Span { start: Size, end: Size }
+// The positions in a batch of one family's items, and in the catalog of all its members. Those that
+// are already on the certificate have no item.
+data Span { start: Size, end: Size, rows: List<Size> }
 
 // A batch, what the survey saw of each of its items, and when each had last changed as it was
 // hashed.
@@ -155,7 +157,7 @@ fn gather(families: [Family], order: Order?, edit next: Size, number: Size) -> W
 
     family = families[next]
     next += 1
-    if family.course is :destroy(members) { work.add(family.name, members, order) }
+    if family.course is :destroy(members) { work.add(family, members, order) }
   }
 
   if work.families.is_empty() { none } else { work }
@@ -197,13 +199,18 @@ spec fn is_laid_out(work: Work, span: Span, members: [Member]) -> Bool {
     }
 }
 
-fn Work.add(edit self, family: Str, members: [Member], order: Order?) {
-  @families.push(Span { start: @batch.items.size, end: @batch.items.size + members.size })
+fn Work.add(edit self, family: Family, members: [Member], order: Order?) {
+  @families.push(Span {
+    start: @batch.items.size,
+    end: @batch.items.size + members.size,
+    rows: family.rows,
+  })
+
   for Member { document, file } in members {
     @surveyed.push(file)
     @batch.items.push(Item {
       id: document.id,
-      family,
+      family: family.name,
       path: document.path,
       class: document.class,
       date: document.date,
@@ -279,10 +286,22 @@ fn Session.set_aside_and_destroy(
       and after Source.lock returned _ { check_again(family: family) returned _ }
   }
 
+  // Its paths are found to be clear after that, and after any hashing, which may be slow too.
+  claim before destroy(_, _, family, _) {
+    last check_paths_are_clear(_, _, checked) returned _
+      and checked == family
+      and after Source.lock returned _ { check_paths_are_clear returned _ }
+      and after check_approved returned _ { check_paths_are_clear returned _ }
+  }
+
   // Under an order, no family is begun on unless all of it is approved, as it was hashed aside.
   claim before destroy(_, batch, family, _) {
     if (old reading).order is some(order) { is_all_approved(order, batch, family) }
   }
+
+  // Every family goes by the plan that the batch was made from.
+  claim before destroy(_, _, _, current) { identical(current.plan, old reading.plan) }
+  claim identical(reading.plan, old reading.plan)
 
   var ready = List<Span>()
   for family in copy work.families {
@@ -310,6 +329,7 @@ fn Session.set_aside_and_destroy(
     {
       check_again(aside, work, family)
       if reading.order is some(order) { check_approved(aside, order, work, family) }
+      check_paths_are_clear(aside, reading.plan.records.catalog.documents, family)
     } catch e {
       @tally.note_blocked(work.batch.items[family.start].family, e.why)
       spare(edit work.batch, family)
@@ -408,15 +428,26 @@ fn move_and_examine(aside: Aside, path: Str, slot: Str, surveyed: io.Stat?) -> E
 // A family may have waited aside for long, behind the rest of its batch or the records' lock.
 fn check_again(aside: Aside, work: Work, family: Span) {
   for at in family.start..family.end {
-    path = work.batch.items[at].path
-    {
-      match work.surveyed[at] {
-        some(stat) => aside.check_unchanged(slot_of(work.batch, at), stat)
-        none => aside.check_missing(path)
-      }
-    } catch e {
-      fail Unfit { why: "{shown(path)} {e.why}" }
+    stat = work.surveyed[at] else continue
+    aside.check_unchanged(slot_of(work.batch, at), stat) catch e {
+      fail Unfit { why: "{shown(work.batch.items[at].path)} {e.why}" }
     }
+  }
+}
+
+// Whatever has arrived at one of a family's paths may be its document, which needs the rest.
+fn check_paths_are_clear(aside: Aside, documents: [Document], family: Span) {
+  claim if succeeds {
+    every row in family.rows {
+      any store.look(_, path) returned :nothing {
+        row < documents.size and path == documents[row].path
+      }
+    }
+  }
+
+  for row in family.rows {
+    path = documents[row].path
+    aside.check_missing(path) catch e { fail Unfit { why: "{shown(path)} {e.why}" } }
   }
 }
 

@@ -74,7 +74,7 @@ pub fn describe(plan: Plan, family: Family) -> Text {
   loss = if family.destroyed_before == 0 {
     ""
   } else {
-    " ({family.destroyed_before} of {family.size.with_noun("file", "files")} already destroyed)"
+    " ({family.destroyed_before} of {family.rows.size.with_noun("file", "files")} already destroyed)"
   }
 
   match family.course {
