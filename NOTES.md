@@ -1,11 +1,11 @@
 # Notes
 
 ## Open questions
-- What should `--custodian` say of a family that has both chosen documents and other people's? It can't
-  go, since a family goes whole (rule 3) and only what's chosen may go (rule 11). The ticket gives the
-  chosen documents their usual lines, but other people's families none. For now it gets its usual line,
-  and where that would be `destroy` it's blocked, with exit 1, as a partly approved family is. Silence
-  would suggest that all of the person's due documents had gone.
+- How far should rule 12 reach? Two held things still don't protect a due file that has a row of its own: a
+  link inside a held folder, if the link has no row, and a link through a folder that we may not enter.
+  Covering the first means searching every held folder, and the second means stopping the whole store.
+- Should catalog.csv also be refused for a cell under a blank heading? A custodian or a parent that slips
+  into one is lost, and a hold may then miss the document. The ticket only names holds.csv.
 
 ## Rules that must always hold
 1. Nothing is destroyed while any member of its family is under a hold, even a hold that arrives
@@ -23,7 +23,8 @@
 9. Under an order, nothing is destroyed unless it's the very content that was approved, and all that
    goes with it was approved too.
 10. An approval never overrides a hold or a retention period.
-11. With `--custodian`, no document that wasn't chosen is destroyed, or certified as missing.
+11. With `--custodian`, no document that wasn't chosen is destroyed, or certified as missing. A family
+    that's only partly chosen stays whole, and is blocked once it's due.
 12. A held document is never destroyed through another row's file, even after a disk error.
 
 ## Other rules
@@ -107,6 +108,7 @@
   as for a hold. If none of them is still approved, only `plan` reports the family as partly destroyed.
 - A store goes on needing an order even if its only line under one is replaced, as when a missing file
   turns up and is destroyed by `--without-order`. `plan` and `recover` never need one.
+- A partly chosen family gets its usual line, and where that would be `destroy` it's blocked.
 - With `--custodian`, a member that's already on the certificate needn't be chosen for the rest of its
   family to go. If all that's left of a family is other people's, it gets no line.
 - Under an order, a partly chosen family is reported for a missing approval first, then for the member

@@ -204,7 +204,8 @@ and nor does a run that refuses its records or its order at the start.
 - A wrong folder can still pass, if it has anything at even one of the catalog's paths. So can a store
   that has lost all of .dispose, and what we destroyed there is then certified as already missing.
 - If a held document is a link through a folder that the program may not enter, the hold doesn't protect
-  what the link leads to. Hold that file's own row too.
+  what the link leads to. Nor does a held folder protect what the links inside it lead to. Hold that
+  file's own row too.
 - A file that someone takes out of .dispose/aside after a kill, or after its batch has been cut short,
   is certified as `destroyed-by`, unless it's back at its path unchanged.
 - An id belongs to one document for good. If it's used for another, that's taken for the first with a
