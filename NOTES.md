@@ -45,13 +45,13 @@
 - The catalog is refused if it repeats an id or a path, names a parent that it doesn't have, or has a
   path that's absolute, has `.` or `..` in it, or is in .dispose. An attachment that's stored once for
   several messages is one row with several parents, which makes them one family.
+- Two headings that are the same white space count as a repeated column, and the file is refused.
 - The records are never written, so destroyed documents can stay in the catalog. Emptied folders stay too.
 - A family is named after its first row in the catalog.
 - A due family is blocked, and left whole, if one of its files isn't a regular file, is behind a symbolic
   link, has another hard link, is reached by another catalog path, is on another mount, is open for
   writing, or changes before its family's first deletion. The last three only show in a run, and not
   in a plan. A file that leaves the aside folder after that first deletion stops the run.
-- Two headings that are the same white space count as a repeated column, and the file is refused.
 - A family is also blocked if anything is at one of its paths just before its first deletion, even the path
   of a member that's already on the certificate. The batch's other families still go. If a file then has
   to stay aside, the run exits with 2, and they're reported by the recovery that follows.

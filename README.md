@@ -179,7 +179,8 @@ The first `\n` keeps the hold on a line of its own, even if the file's last line
 before its first deletion, none of the family is destroyed or certified, and the run says
 `blocked A: a turned up during the run`. The new file is untouched, and the others go back. The old one
 stays in .dispose/aside, as any file does whose path is taken, and the run exits with 2. Move the new file
-out of the way, and use `dispose recover`. **A later save isn't noticed:** the family goes, with the old file.
+out of the way, and use `dispose recover`. The family is then due again, unless you change its records.
+**A later save isn't noticed:** the new file stays, but the old one and the rest of its family go.
 
 **A records file that's being written is waited for.** If Linux can't say whether it is, as when it's
 another user's or on NFS, it's used only once it has been unchanged for 5 seconds. After 10 seconds of
