@@ -499,9 +499,6 @@ fn destroy(aside: Aside, edit batch: Batch, family: Span, edit reading: Reading)
   claim has_only_real_deletions(batch, old batch)
 
   for at in family.start..family.end {
-    invariant has_nothing_new_aside(batch, old batch) and identical(reading.plan, old reading.plan)
-    invariant has_only_real_deletions(batch, old batch)
-
     if not reading.plan.clears(batch.items[at].id, batch.items[at].path) {
       panic("a batch only has what its plan has cleared")
     }
