@@ -257,6 +257,7 @@ fn add_absent_members() {
 }
 
 test "a family is left whole, whatever arrives at any of its paths while it waits aside" {
+  set_time_limit(120s)
   with_office(() => {
     add_absent_members()
     sign_proposal()
