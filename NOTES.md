@@ -1,12 +1,5 @@
 # Notes
 
-## Open questions
-- How far should rule 12 reach? Two held things still don't protect a due file that has a row of its own: a
-  link inside a held folder, if the link has no row, and a link through a folder that we may not enter.
-  Covering the first means searching every held folder, and the second means stopping the whole store.
-- Should catalog.csv also be refused for a cell under a blank heading? A custodian or a parent that slips
-  into one is lost, and a hold may then miss the document. The ticket only names holds.csv.
-
 ## Rules that must always hold
 1. Nothing is destroyed while any member of its family is under a hold, even a hold that arrives
    during a run or after a crash, and however its name is spaced or listed, whatever its case or accents.
@@ -25,7 +18,8 @@
 10. An approval never overrides a hold or a retention period.
 11. With `--custodian`, no document that wasn't chosen is destroyed, or certified as missing. A family
     that's only partly chosen stays whole, and is blocked once it's due.
-12. A held document is never destroyed through another row's file, even after a disk error.
+12. A held document is never destroyed through another row's file, even after a disk error. A held folder's
+    uncatalogued links, and a link through a folder that we may not enter, protect nothing else.
 
 ## Other rules
 - A document is kept through the day on which its period ends, and is due the next day, in UTC. If that

@@ -207,6 +207,8 @@ and nor does a run that refuses its records or its order at the start.
 - If a held document is a link through a folder that the program may not enter, the hold doesn't protect
   what the link leads to. Nor does a held folder protect what the links inside it lead to. Hold that
   file's own row too.
+- A cell under a blank heading in catalog.csv is ignored, so a hold may miss a document whose custodian or
+  parent has slipped into one.
 - A file that someone takes out of .dispose/aside after a kill, or after its batch has been cut short,
   is certified as `destroyed-by`, unless it's back at its path unchanged.
 - An id belongs to one document for good. If it's used for another, that's taken for the first with a
