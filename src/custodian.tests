@@ -325,3 +325,81 @@ test "whenever a document passes to someone else under the records' lock, its fa
     if has_journal() { expect_exact_account() } else { expect_untouched() }
   })
 }
+
+test "--without-order lets a run go on in a store that has had an order, but only for the custodian" {
+  with_office(() => {
+    set_records(
+      [
+        "M1,1.eml,mail,2015-03-01,Ann,",
+        "A1,1.pdf,mail,2015-03-01,Ann,M1",
+        "M2,2.eml,mail,2015-03-01,Ann,",
+        "A2,lost.pdf,mail,2015-03-01,Ann,M2",
+        "M3,3.eml,mail,2015-03-01,Bo,",
+        "M4,4.eml,mail,2015-03-01,Cy,",
+      ],
+      holds: [],
+      files: ["1.eml", "1.pdf", "2.eml", "3.eml", "4.eml"],
+    )
+
+    write_order([
+      "M1,1.eml,{hash("1.eml")},Dee",
+      "A1,1.pdf,{hash("an earlier draft")},Dee",
+      "M2,2.eml,{hash("2.eml")},Dee",
+      "A2,lost.pdf,missing,Dee",
+    ])
+
+    expect run_command(run_by_order) == CommandResult {
+      exit_code: 1,
+      stdout: lines([
+        "blocked M1: A1 has changed since it was approved",
+        "restored 1.eml",
+        "restored 1.pdf",
+        "destroyed 2.eml",
+        "already missing lost.pdf",
+        "Files: 1 destroyed, 1 already missing, 2 restored. Families: 0 on hold, 1 needing attention.",
+      ]),
+    }
+
+    expect run_command("{run} --without-order --custodian Bo") == CommandResult {
+      stdout: lines([
+        "destroyed 3.eml",
+        "Files: 1 destroyed, 0 already missing, 0 restored. Families: 0 on hold, 0 needing attention.",
+      ]),
+    }
+
+    expect run_command("recover store")
+      == CommandResult { stdout: "Files: 0 destroyed, 0 already missing, 0 restored.\n" }
+    expect run_command(plan)
+      == CommandResult { stdout: lines(["destroy M1: 1.eml, 1.pdf", "destroy M4: 4.eml"]) }
+    expect files_in("") == ["1.eml", "1.pdf", "4.eml"] + all_files
+  })
+}
+
+test "a run takes a document that the custodian shares, but not a family that's partly another's" {
+  with_office(() => {
+    set_records(
+      [
+        "M1,1.eml,mail,2015-03-01,Ann,",
+        "A1,1.pdf,mail,2015-03-01,Bo,M1",
+        "M2,2.eml,mail,2015-03-01,Ann,",
+        "A2,2.pdf,mail,2015-03-01,,M2",
+        "M3,3.eml,mail,2015-03-01,Bo;Ann,",
+        "M4,4.eml,mail,2015-03-01,Ann,",
+        "A4,4.pdf,mail,2015-03-01,Cy,M4",
+      ],
+      holds: ["H,custodian,Cy"],
+      files: ["1.eml", "1.pdf", "2.eml", "2.pdf", "3.eml", "4.eml", "4.pdf"],
+    )
+
+    expect run_command("{run} --custodian Ann") == CommandResult {
+      exit_code: 1,
+      stdout: lines([
+        "destroyed 3.eml",
+        "blocked M1: A1 isn't chosen by --custodian",
+        "blocked M2: A2 isn't chosen by --custodian",
+        "keep M4: hold H covers A4",
+        "Files: 1 destroyed, 0 already missing, 0 restored. Families: 1 on hold, 2 needing attention.",
+      ]),
+    }
+  })
+}

@@ -4,7 +4,8 @@ import server/scenarios {
   CommandResult, main_host, move_clock, remove_file, run_command, start_command, write_file,
 }
 import ./office {
-  add_row, all_files, catalog_header, catalog_rows, files_in, lines, make_link, with_office,
+  add_row, all_files, catalog_header, catalog_rows, files_in, lines, make_link, set_records,
+  with_office,
 }
 
 with scenarios
@@ -203,6 +204,35 @@ test "a command that finds the store in use stops at once, unless both only read
     } else {
       expect process.wait_for_exit(1s) == 2
       expect process.stderr() == "dispose: another command is using the store\n"
+    }
+  })
+}
+
+test "a period may end with a short month, and an attachment joins the families of its parents" {
+  with_office(() => {
+    set_records(
+      [
+        "T1,t1,tax,2024-02-29,Ann,",
+        "T2,t2,tax,2024-02-27,Ann,",
+        "N1,n1,memo,2024-08-31,Ann,",
+        "M1,m1,mail,2025-01-28,Ann,",
+        "M2,m2,mail,2025-02-20,Ann,",
+        "M3,m3,mail,,Ann,",
+        "A1,a1,mail,2001-01-01,Ann,M2;M3",
+      ],
+      holds: [],
+      files: ["t1", "t2", "n1", "m1", "m2", "m3", "a1"],
+    )
+
+    write_file("records/retention.csv", "class,keep\ntax,1 year\nmemo,6 months\nmail,30 days\n")
+    expect run_command("plan store records --on 2025-02-28") == CommandResult {
+      stdout: lines([
+        "keep T1: T1 is retained through 2025-02-28",
+        "destroy T2: t2",
+        "keep N1: N1 is retained through 2025-02-28",
+        "destroy M1: m1",
+        "keep M2: M3 has no date",
+      ]),
     }
   })
 }

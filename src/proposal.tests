@@ -111,3 +111,19 @@ test quoted_if_needed {
 test "any cell is read back as it was" (cell: Text) {
   expect csv.rows("x,{quoted_if_needed(cell)},\n", ',') == [["x", cell, ""]]
 }
+
+test "a proposal is refused if just one of a hold's names matches nothing" {
+  with_office(() => {
+    set_records(
+      ["M1,1.eml,mail,2015-03-01,Ann,", "M2,2.eml,mail,2015-03-01,Bo,"],
+      holds: ["H,custodian,Ann;Dee"],
+      files: ["1.eml", "2.eml"],
+    )
+
+    expect run_command(propose) == CommandResult {
+      exit_code: 2,
+      stderr: "dispose: holds.csv: hold H names custodian dee, which isn't in the catalog. "
+        + "Correct it, or pass --allow-unmatched-holds\n",
+    }
+  })
+}

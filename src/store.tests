@@ -144,3 +144,30 @@ test "a file that's missing from another row's folder blocks nothing" {
     }
   })
 }
+
+test "an archive that's inside another row's folder is reported for the folder" {
+  with_office(() => {
+    set_records(
+      [
+        "F1,case,mail,2015-03-01,Ann,",
+        "F2,case/old,mail,2015-03-01,Bo,",
+        "Z1,case/old/box.zip,mail,2015-03-01,Ann,",
+        "C1,case/old/box.zip/c.pdf,mail,2015-03-01,Ann,",
+        "N1,case/gone.txt,mail,2015-03-01,Ann,",
+      ],
+      holds: ["H,custodian,Bo"],
+      files: ["case/old/box.zip"],
+    )
+
+    expect run_command("plan store records") == CommandResult {
+      exit_code: 1,
+      stdout: lines([
+        "blocked F1: case isn't a regular file",
+        "keep F2: hold H covers F2",
+        "blocked Z1: case/old/box.zip is inside the folder of F2",
+        "blocked C1: case/old/box.zip/c.pdf is inside the file of Z1",
+        "destroy N1: case/gone.txt (already missing)",
+      ]),
+    }
+  })
+}
