@@ -3,7 +3,7 @@ import file_details
 import system
 import server/scenarios { CommandResult, main_host, remove_file, run_command }
 import ./office {
-  Listed, add_row, certified, lines, make_link, run, set_records, survives, with_office,
+  Listed, add_row, certified, lines, make_link, on_machine, run, set_records, survives, with_office,
 }
 
 with scenarios
@@ -106,9 +106,7 @@ fn stock(archive: Archive, is_held: Bool, inners: [Inner], place: Size) {
   match archive {
     :present => {}
     :missing => remove_file("store/d/box.zip")
-    :hard_linked => main_host().run_function(() => {
-      file_details.make_hard_link("store/d/box.zip", "backup") catch e { panic("{e}") }
-    })
+    :hard_linked => on_machine(() => file_details.make_hard_link("store/d/box.zip", "backup"))
   }
 }
 

@@ -1,10 +1,10 @@
 import sim
-import server/scenarios { CommandResult, remove_file, move_clock, run_command, write_file }
+import server/scenarios { CommandResult, move_clock, remove_file, run_command, write_file }
 import ./account { Content }
 import ./office {
-  edit_order, expect_exact_account, run, interrupt, order_file, recover_if_begun, run_by_order,
-  sign_proposal, write_order, Listed, add_row, catalog_header, certified, correct_catalog, hash,
-  interrupt_run, lines, max_operations, survives, with_office,
+  Listed, add_row, catalog_header, certified, correct_catalog, edit_order, expect_exact_account,
+  hash, interrupt, interrupt_run, lines, max_operations, order_file, recover_if_begun, run,
+  run_by_order, sign_proposal, survives, with_office, write_order,
 }
 
 with scenarios

@@ -1,10 +1,10 @@
 // Plans, proposals and runs for some custodians' documents.
-import io
-import server/scenarios { CommandResult, main_host, run_command, write_file }
+import server/scenarios { CommandResult, run_command, write_file }
 import ./office {
-  Listed, all_files, certified, expect_exact_account, files_in, has_journal, interrupt,
-  kill_run_when, max_operations, run_by_order, survives, add_row, correct_catalog, expect_untouched,
-  hash, lines, make_link, order_file, run, set_records, with_office, write_order,
+  Listed, add_row, all_files, certified, correct_catalog, count_of_m1, expect_exact_account,
+  expect_untouched, files_in, has_journal, hash, interrupt, kill_run_when, lines, lock_records,
+  make_link, max_operations, order_file, run, run_by_order, set_records, survives, with_office,
+  write_order,
 }
 
 with scenarios
@@ -314,13 +314,13 @@ test "whenever a document passes to someone else under the records' lock, its fa
     correct_catalog("Bo,M1", "Bo;Di,M1")
     add_row("catalog.csv", "M4,mail/4.eml,mail,2026-01-01,Di,")
     paused = interrupt("{run} --custodian 'Ann;{name}'", each(1..=max_operations), _ => {
-      _lock = main_host().run_function(() => io.lock("records/") catch e { panic("{e}") })
+      _lock = lock_records()
       correct_catalog("Bo;Di,M1", "Cy,M1")
-      ["one", "attached"].count(text => survives(text))
+      count_of_m1()
     })
 
     left = paused else return
-    expect left is 0 | 2 and ["one", "attached"].count(text => survives(text)) == left
+    expect left is 0 | 2 and count_of_m1() == left
     if name == "Di" { expect not survives("two") } else if left == 2 { expect survives("two") }
     if has_journal() { expect_exact_account() } else { expect_untouched() }
   })

@@ -7,7 +7,8 @@ import server/scenarios {
 }
 import ./office {
   Listed, add_row, all_files, catalog_header, catalog_rows, certified, files_in, interrupt_run,
-  lines, max_operations, run, run_by_order, sign_proposal, survives, with_office,
+  lines, lock_records, max_operations, move, on_machine, run, run_by_order, sign_proposal, survives,
+  with_office,
 }
 
 with scenarios
@@ -91,19 +92,15 @@ test "two commands at once act as if one ran after the other" {
 test "whenever a folder is swapped for a link, nothing outside the store is touched" {
   with_office(() => {
     write_file("elsewhere/a.pdf", "outside")
-    _ = interrupt_run(each(1..=max_operations), _ => main_host().run_function(() => {
-      {
-        io.rename("store/files", "store/old-files")
-        file_details.make_symlink("../elsewhere", "store/files")
-      } catch e {
-        panic("{e}")
-      }
+    _ = interrupt_run(each(1..=max_operations), _ => on_machine(() => {
+      io.rename("store/files", "store/old-files")
+      file_details.make_symlink("../elsewhere", "store/files")
     }))
 
     expect read_file("elsewhere/a.pdf") == "outside"
 
     // A file isn't put back through the link either, so the operator has to clear the way.
-    main_host().run_function(() => io.remove_tree("store/files") catch e { panic("{e}") })
+    on_machine(() => io.remove_tree("store/files"))
     expect run_command("recover store").exit_code == 0
     expect certified().destroyed.has("files/a.pdf") == not survives("attached")
   })
@@ -154,10 +151,10 @@ fn run_with_late_change(
 ) -> Text {
   process = start_command(command)
   while files_in(".dispose/aside/").is_empty() { wait(1ms) }
-  lock = main_host().run_function(() => io.lock("records/") catch e { panic("{e}") })
+  lock = lock_records()
   wait(1m)
   expect files_in(".dispose/aside/").size == 3
-  main_host().run_function(() => change() catch e { panic("{e}") })
+  on_machine(change)
   _ = take lock
   expect process.wait_for_exit(1m) == exit_code
   process.stdout()
@@ -187,7 +184,7 @@ test "a family is left whole, whatever happens to either of its files while it w
     })
 
     // The fake disk lists a file under only one of its names.
-    main_host().run_function(() => io.remove("backup") catch e { panic("{e}") })
+    on_machine(() => io.remove("backup"))
     expect printed.starts_with("blocked M1: {home} ")
     expect files_in("") == all_files.filter(
       path => path != "mail/2.eml" and (path != home or change is not :taken_away)
@@ -279,7 +276,7 @@ test "a family is left whole, whatever arrives at any of its paths while it wait
     expect printed.starts_with("blocked M1: {path} ")
 
     // This fails if the run has removed the newcomer, or a later check does if it has replaced it.
-    main_host().run_function(() => io.rename(place, "newcomer") catch e { panic("{e}") })
+    move(place, "newcomer")
     expect run_command("recover store").exit_code == 0
     expect read_file("store/mail/1.eml") == "one" and read_file("store/files/a.pdf") == "attached"
     expect certified() == Listed {

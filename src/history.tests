@@ -2,8 +2,8 @@
 import sim
 import server/scenarios { move_clock, read_file, remove_file, run_command, write_file }
 import ./office {
-  all_files, catalog_header, files_in, has_journal, interrupt, run_by_order, hash, write_order,
-  no_journal, not_mounted, recover_if_begun, run, with_office,
+  all_files, catalog_header, files_in, has_journal, hash, interrupt, no_journal, not_mounted,
+  recover_if_begun, run, run_by_order, with_office, write_order,
 }
 
 with scenarios

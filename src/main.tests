@@ -4,8 +4,8 @@ import server/scenarios {
   CommandResult, main_host, move_clock, remove_file, run_command, start_command, write_file,
 }
 import ./office {
-  add_row, all_files, catalog_header, catalog_rows, files_in, lines, make_link, set_records,
-  with_office,
+  add_row, all_files, catalog_header, catalog_rows, files_in, lines, make_link, on_machine,
+  set_records, with_office,
 }
 
 with scenarios
@@ -124,10 +124,7 @@ test "a file that can't be looked at isn't taken for a missing one" {
 
 test "a file that would live on under another name isn't destroyed" {
   with_office(() => {
-    main_host().run_function(() => {
-      file_details.make_hard_link("store/mail/1.eml", "store/copy") catch e { panic("{e}") }
-    })
-
+    on_machine(() => file_details.make_hard_link("store/mail/1.eml", "store/copy"))
     expect_planned("blocked M1: mail/1.eml has another hard link, which would keep its contents")
   })
 }
@@ -189,8 +186,7 @@ test "a command that finds the store in use stops at once, unless both only read
   with_office(() => {
     _ = run_command("run store records")
     is_shared = each(false, true)
-    _lock =
-      main_host().run_function(() => io.lock("store/", shared: is_shared) catch e { panic("{e}") })
+    _lock = on_machine(() => io.lock("store/", shared: is_shared))
     (command, only_reads) = each(
       ("run store records", false),
       ("recover store", false),

@@ -83,21 +83,25 @@ pub fn correct_catalog(wrong: Str, right: Str) {
   write_file("records/catalog.csv", catalog.replace(wrong, right))
 }
 
+// Does something to the simulated machine's files, which has to succeed.
+pub fn on_machine<T>(action: fn() -> T fails io.Error) -> T {
+  main_host().run_function(() => action() catch e { panic("{e}") })
+}
+
+pub fn move(from: Path, to: Path) { on_machine(() => io.rename(from, to)) }
+
+// Takes the lock that README.md tells an editor of the records to take.
+pub fn lock_records() -> io.Lock { on_machine(() => io.lock("records/")) }
+
 // The link is synced, so that it outlasts a power cut as the office's files do.
 pub fn make_link(target: Path, at: Path) {
-  main_host().run_function(() => {
-    {
-      file_details.make_symlink(target, at)
-      io.sync_parent(at)
-    } catch e {
-      panic("{e}")
-    }
+  on_machine(() => {
+    file_details.make_symlink(target, at)
+    io.sync_parent(at)
   })
 }
 
-pub fn make_unreadable(path: Path) {
-  main_host().run_function(() => file_details.chmod(path, 0o000) catch e { panic("{e}") })
-}
+pub fn make_unreadable(path: Path) { on_machine(() => file_details.chmod(path, 0o000)) }
 
 pub fn hash(contents: [u8]) -> Text { codec.hex(sha256.sha256(contents)) }
 
@@ -121,6 +125,9 @@ pub fn files_in(folder: Str) -> List<Text> {
 // Says whether these contents are anywhere in the store, even aside.
 pub fn survives(text: Str) -> Bool { files_in("").any(path => read_file("store/{path}") == text) }
 
+// Returns how many of the two files of M1's family survive.
+pub fn count_of_m1() -> Int { ["one", "attached"].count(text => survives(text)) }
+
 pub fn not_mounted() -> CommandResult {
   CommandResult {
     exit_code: 2,
@@ -132,9 +139,7 @@ pub fn no_journal() -> CommandResult {
   CommandResult { exit_code: 2, stderr: "dispose: no run has been recorded in that store\n" }
 }
 
-pub fn has_journal() -> Bool {
-  main_host().run_function(() => io.exists("store/.dispose/journal") catch e { panic("{e}") })
-}
+pub fn has_journal() -> Bool { on_machine(() => io.exists("store/.dispose/journal")) }
 
 // Returns false if no run has got as far as starting a journal, so that recovery is refused.
 pub fn recover_if_begun() -> Bool {
@@ -206,7 +211,7 @@ pub fn kill_run_when(is_time: fn() -> Bool) {
 }
 
 fn kill_fresh_run(operation: Int) -> Bool {
-  main_host().run_function(() => io.remove_tree("store") catch e { panic("{e}") })
+  on_machine(() => io.remove_tree("store"))
   fill_store()
   interrupt_run(operation, process => sim.kill(process)) is not none
 }

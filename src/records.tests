@@ -2,11 +2,10 @@
 import file_details
 import io
 import system
-import tasks
-import server/scenarios { main_host, read_file, run_command, start_command, wait, write_file }
+import server/scenarios { main_host, run_command, start_command, wait, write_file }
 import ./office {
-  add_row, all_files, catalog_header, expect_exact_account, expect_untouched, files_in, has_journal,
-  interrupt_run, max_operations, run, survives, with_office,
+  add_row, all_files, catalog_header, count_of_m1, expect_exact_account, expect_untouched, files_in,
+  has_journal, interrupt_run, lock_records, max_operations, on_machine, run, survives, with_office,
 }
 
 with scenarios
@@ -22,8 +21,6 @@ fn protect_m1(how: Protection) {
     :longer_period => write_file("records/retention.csv", "class,keep\nmail,30 years\n")
   }
 }
-
-fn count_of_m1() -> Int { ["one", "attached"].count(text => survives(text)) }
 
 // Only a deletion whose check has just passed can still go ahead.
 test "whenever a family becomes protected, at most one more of its files goes" {
@@ -42,7 +39,7 @@ test "whenever a family becomes protected, at most one more of its files goes" {
 test "whenever a hold is placed under the folder's lock, its family is whole or gone, and stays so" {
   with_office(() => {
     paused = interrupt_run(each(1..=max_operations), _ => {
-      _lock = main_host().run_function(() => io.lock("records/") catch e { panic("{e}") })
+      _lock = lock_records()
       protect_m1(:hold)
       count_of_m1()
     })
@@ -74,7 +71,7 @@ test "the records can't be the store's own folder" {
 
 test "the records aren't read while an editor has the folder's lock" {
   with_office(() => {
-    lock = main_host().run_function(() => io.lock("records/") catch e { panic("{e}") })
+    lock = lock_records()
     process = start_command(each(run, "plan store records"))
     wait(1m)
     expect process.exit_code() is none and files_in("") == all_files
@@ -103,8 +100,7 @@ test "a run that's getting somewhere goes on, however often the records change" 
   with_office(() => {
     write_file("store/busy", "busy")
     write_file("records/catalog.csv", catalog_header + "B,busy,mail,2001-01-01,,\n")
-    _writer =
-      main_host().run_function(() => io.open_to_write("store/busy") catch e { panic("{e}") })
+    _writer = on_machine(() => io.open_to_write("store/busy"))
     for number in 1..=16 {
       write_file("store/{number}", "old")
       add_row("catalog.csv", "D{number},{number},mail,2001-01-01,,")
@@ -158,15 +154,15 @@ test "a run waits for the writer of any of the records, however its path leads t
   with_office(() => {
     (file, last_row) = any_last_row()
     route = each(Route.all)
-    writer = main_host().run_function(() => {
-      reroute(file, route) catch e { panic("{e}") }
-      io.open_to_write(system.any_path("records/{file}")) catch e { panic("{e}") }
+    writer = on_machine(() => {
+      reroute(file, route)
+      io.open_to_write(system.any_path("records/{file}"))
     })
 
     process = start_command(run)
     wait(5s)
     expect process.exit_code() is none and files_in("") == all_files
-    main_host().run_function(() => writer.add(last_row) catch e { panic("{e}") })
+    on_machine(() => writer.add(last_row))
     _ = take writer
     expect process.wait_for_exit(1m) == 0 and not survives("two")
     expect count_of_m1() == if file == "retention.csv" { 0 } else { 2 }
@@ -191,15 +187,11 @@ test "a hold that comes a second after its header is obeyed, in a file that Linu
 
 // Like `cp -p`, this puts the file's time of modification back.
 fn append_and_backdate(file: Str, text: Str) {
-  main_host().run_function(() => {
-    {
-      path = system.any_path(io.real_path(system.any_path("records/{file}")))
-      io.open_to_write(path).add(text)
-      long_ago = system.FileTime.from_seconds(0)
-      file_details.set_times(path, long_ago, long_ago)
-    } catch e {
-      panic("{e}")
-    }
+  on_machine(() => {
+    path = system.any_path(io.real_path(system.any_path("records/{file}")))
+    io.open_to_write(path).add(text)
+    long_ago = system.FileTime.from_seconds(0)
+    file_details.set_times(path, long_ago, long_ago)
   })
 }
 
@@ -207,7 +199,7 @@ test "nothing is done on any records file whose unknown writer pauses for under 
   with_office(() => {
     (file, last_row) = any_last_row()
     route = each(Route.direct, Route.link_to_link)
-    main_host().run_function(() => reroute(file, route) catch e { panic("{e}") })
+    on_machine(() => reroute(file, route))
     wait(1m)
     append_and_backdate(file, "\n")
     become_another_user()

@@ -1,11 +1,11 @@
-import io
 import sim
 import server/scenarios {
   CommandResult, main_host, power_loss, read_file, remove_file, run_command, write_file,
 }
 import ./office {
   Listed, add_row, all_files, certified, expect_exact_account, expect_untouched, files_in,
-  interrupt_run, kill_run_when, lines, max_operations, recover_if_begun, run, survives, with_office,
+  interrupt_run, kill_run_when, lines, max_operations, move, recover_if_begun, run, survives,
+  with_office,
 }
 
 with scenarios
@@ -130,10 +130,6 @@ test "a newcomer in a deleted file's place doesn't hide the deletion, even if it
     expect run_command("recover store").exit_code == 0
     expect certified().destroyed == ["mail/1.eml"] and survives("uno")
   })
-}
-
-fn move(from: Path, to: Path) {
-  main_host().run_function(() => io.rename(from, to) catch e { panic("{e}") })
 }
 
 test "a file that someone moved back by hand isn't certified as destroyed" {

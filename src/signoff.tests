@@ -2,12 +2,13 @@
 import io
 import sim
 import server/scenarios {
-  CommandResult, main_host, read_file, remove_file, start_command, wait, run_command, write_file,
+  CommandResult, read_file, remove_file, run_command, start_command, wait, write_file,
 }
 import ./office {
-  Listed, all_files, certified, correct_catalog, edit_order, expect_exact_account, expect_untouched,
-  files_in, has_journal, interrupt, max_operations, run_by_order, survives, add_row, hash, lines,
-  make_link, make_unreadable, order_file, run, set_records, sign_proposal, with_office, write_order,
+  Listed, add_row, all_files, certified, correct_catalog, count_of_m1, edit_order,
+  expect_exact_account, expect_untouched, files_in, has_journal, hash, interrupt, lines,
+  lock_records, make_link, make_unreadable, max_operations, on_machine, order_file, run,
+  run_by_order, set_records, sign_proposal, survives, with_office, write_order,
 }
 
 with scenarios
@@ -280,8 +281,6 @@ fn withdraw_a1() {
   edit_order("{hash("attached")},Ann Lee", "{hash("attached")},       ")
 }
 
-fn count_of_m1() -> Int { ["one", "attached"].count(text => survives(text)) }
-
 // As with a hold, only a deletion whose check has just passed can still go ahead.
 test "whenever an approval is withdrawn or the order is deleted, at most one more file goes" {
   with_office(() => {
@@ -301,7 +300,7 @@ test "whenever an approval is withdrawn under the records' lock, its family is w
   with_office(() => {
     sign_proposal()
     paused = interrupt(run_by_order, each(1..=max_operations), _ => {
-      _lock = main_host().run_function(() => io.lock("records/") catch e { panic("{e}") })
+      _lock = lock_records()
       withdraw_a1()
       count_of_m1()
     })
@@ -315,8 +314,7 @@ test "whenever an approval is withdrawn under the records' lock, its family is w
 test "an order that's being written is waited for, for ten seconds" {
   with_office(() => {
     write_order(["M1,mail/1.eml,{hash("one")},Bo"])
-    writer =
-      main_host().run_function(() => io.open_to_write("orders/q1.csv") catch e { panic("{e}") })
+    writer = on_machine(() => io.open_to_write("orders/q1.csv"))
     process = start_command(run_by_order)
     wait(5s)
     expect process.exit_code() is none and files_in("") == all_files
@@ -325,10 +323,7 @@ test "an order that's being written is waited for, for ten seconds" {
       return expect_untouched()
     }
 
-    main_host().run_function(() => writer.add("A1,files/a.pdf,{hash("attached")},Bo\n") catch e {
-      panic("{e}")
-    })
-
+    on_machine(() => writer.add("A1,files/a.pdf,{hash("attached")},Bo\n"))
     _ = take writer
     expect process.wait_for_exit(1m) == 0 and files_in("") == ["mail/2.eml", "mail/3.eml"]
   })

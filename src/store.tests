@@ -1,8 +1,8 @@
-import io
 import system
 import server/scenarios { CommandResult, main_host, run_command, write_file }
 import ./office {
-  add_row, interrupt_run, lines, make_link, max_operations, run, set_records, survives, with_office,
+  add_row, interrupt_run, lines, make_link, max_operations, move, run, set_records, survives,
+  with_office,
 }
 
 with scenarios
@@ -111,10 +111,7 @@ test "whenever a held folder arrives in the store, nothing inside it is destroye
     add_row("catalog.csv", "F1,case,mail,1990-01-01,,\nF2,case/a.txt,mail,1990-01-01,,")
     add_row("holds.csv", "H1,document,F1")
     write_file("inbox/a.txt", "evidence")
-    _ = interrupt_run(each(1..=max_operations), _ => {
-      main_host().run_function(() => io.rename("inbox", "store/case") catch e { panic("{e}") })
-    }) else return
-
+    _ = interrupt_run(each(1..=max_operations), _ => move("inbox", "store/case")) else return
     expect survives("evidence")
   })
 }

@@ -2,7 +2,7 @@
 import io
 import server/scenarios { CommandResult, main_host, remove_file, run_command, write_file }
 import ./office {
-  add_row, lines, make_link, no_journal, not_mounted, run, set_records, with_office,
+  add_row, lines, make_link, no_journal, not_mounted, on_machine, run, set_records, with_office,
 }
 
 with scenarios
@@ -45,7 +45,7 @@ test "one file is enough for a run to go on, even if it's held" {
 
 // Every name in the store, with its size and its time.
 fn snapshot() -> List<(Text, io.Stat)> {
-  entries = main_host().run_function(() => io.walk("store", _ => true) catch e { panic("{e}") })
+  entries = on_machine(() => io.walk("store", _ => true))
   entries.map(entry => (entry.name, entry.stat))
 }
 
