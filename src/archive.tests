@@ -3,7 +3,8 @@ import file_details
 import system
 import server/scenarios { CommandResult, main_host, remove_file, run_command }
 import ./office {
-  Listed, add_row, certified, lines, make_link, on_machine, run, set_records, survives, with_office,
+  Listed, add_row, certified, lines, make_link, on_machine, plan, propose, run, set_records,
+  survives, with_office,
 }
 
 with scenarios
@@ -35,7 +36,7 @@ test "an archive and the rows inside it block each other, unless they're one fam
       files: ["box.zip", "old.pst", "set.zip", "box.zip2"],
     )
 
-    expect run_command("plan store records") == CommandResult {
+    expect run_command(plan) == CommandResult {
       exit_code: 1,
       stdout: lines(left) + lines([
         "destroy Z4: set.zip, set.zip/d.pdf (already missing)",
@@ -45,7 +46,7 @@ test "an archive and the rows inside it block each other, unless they're one fam
       ]),
     }
 
-    proposed = run_command("propose store records")
+    proposed = run_command(propose)
     expect proposed.exit_code == 1
     expect proposed.stderr == lines(left.filter(line => line.starts_with("blocked")))
     expect proposed.stdout.lines().map(row => copy row.cut(',').0)

@@ -1,8 +1,8 @@
-const header = "id,path,class,date,custodian,parent\n"
+import ./office { catalog_header }
 
 test "an attachment may come before its parents, and have several" {
   catalog = Catalog.parse(
-    header + """
+    catalog_header + """
       A1,"files/a, final.pdf",mail,,Ann; Bo,m1;M2
       M1,mail/1.eml,mail,2019-03-01,Ann,
       M2,mail/2.eml,mail,2019-03-02,,
@@ -22,7 +22,7 @@ test "an attachment may come before its parents, and have several" {
 }
 
 fn mistake_in(rows: Str) -> Text {
-  _ = Catalog.parse(header + rows) catch e { return e.message }
+  _ = Catalog.parse(catalog_header + rows) catch e { return e.message }
   "none"
 }
 

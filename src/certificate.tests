@@ -2,16 +2,16 @@ import sim
 import server/scenarios { CommandResult, move_clock, remove_file, run_command, write_file }
 import ./account { Content }
 import ./office {
-  Listed, add_row, catalog_header, certified, correct_catalog, edit_order, expect_exact_account,
-  hash, interrupt, interrupt_run, lines, max_operations, order_file, recover_if_begun, run,
-  run_by_order, sign_proposal, survives, with_office, write_order,
+  Listed, add_row, catalog_header, certified, certify, correct_catalog, edit_order,
+  expect_exact_account, hash, interrupt, interrupt_run, lines, max_operations, order_file, plan,
+  recover_if_begun, run, run_by_order, sign_proposal, survives, with_office, write_order,
 }
 
 with scenarios
 
 // The simulated clock starts just after 09:00, so this leaves out the seconds.
 fn certificate_text() -> Text {
-  outcome = run_command("certificate store")
+  outcome = run_command(certify)
   expect outcome.exit_code == 0
   outcome.stdout.lines().map(line => "{line.cut_text("T09:00:").0}\n").join("")
 }
@@ -19,9 +19,9 @@ fn certificate_text() -> Text {
 test "a certificate tells destroyed files from those that were missing, however many runs it took" {
   with_office(() => {
     add_row("holds.csv", each("", "H1,document,M2"))
-    _ = run_command("run store records")
+    _ = run_command(run)
     write_file("records/holds.csv", "hold,scope,value\n")
-    _ = run_command("run store records")
+    _ = run_command(run)
     expect certificate_text() == lines([
       "CERTIFICATE OF DESTRUCTION",
       "Store: /here/store",
@@ -40,9 +40,9 @@ test "a certificate tells destroyed files from those that were missing, however 
 
 test "a missing file that turns up and is destroyed is listed only as destroyed" {
   with_office(() => {
-    _ = run_command("run store records")
+    _ = run_command(run)
     write_file("store/files/b.pdf", "found")
-    _ = run_command("run store records")
+    _ = run_command(run)
     text = certificate_text()
     expect text.contains("Destroyed: 4 files") and text.count("files/b.pdf") == 1
   })
@@ -50,11 +50,11 @@ test "a missing file that turns up and is destroyed is listed only as destroyed"
 
 test "a missing document whose path is corrected is listed once, under the new path" {
   with_office(() => {
-    _ = run_command("run store records")
+    _ = run_command(run)
     correct_catalog("files/b.pdf", "scans/b.pdf")
     is_there = each(false, true)
     if is_there { write_file("store/scans/b.pdf", "found") }
-    expect run_command("run store records").stdout
+    expect run_command(run).stdout
       .starts_with("{if is_there { "destroyed" } else { "already missing" }} scans/b.pdf\n")
     earlier: List<Text> = ["files/a.pdf", "mail/1.eml", "mail/2.eml"]
     expect certified()
@@ -64,18 +64,18 @@ test "a missing document whose path is corrected is listed once, under the new p
         Listed { destroyed: earlier, missing: ["scans/b.pdf"] }
       }
 
-    expect run_command("run store records").stdout.starts_with("Files: 0 destroyed, 0 already")
+    expect run_command(run).stdout.starts_with("Files: 0 destroyed, 0 already")
   })
 }
 
 test "a destroyed document stays listed where it was destroyed, whatever its path becomes" {
   with_office(() => {
-    _ = run_command("run store records")
+    _ = run_command(run)
     listed = certified()
     correct_catalog("files/a.pdf", "scans/a.pdf")
     is_there = each(false, true)
     if is_there { write_file("store/scans/a.pdf", "another") }
-    expect run_command("run store records").exit_code == if is_there { 1 } else { 0 }
+    expect run_command(run).exit_code == if is_there { 1 } else { 0 }
     expect certified() == listed and survives("another") == is_there
   })
 }
@@ -86,7 +86,7 @@ test "the size and the hash are of the whole file, however many reads that takes
     size = each(0, 4096, 4097, 65_536, 65_537, 200_001)
     contents = List.filled_by(size, at => u8(at % 251))
     write_file("store/mail/1.eml", contents)
-    _ = run_command("run store records")
+    _ = run_command(run)
     expect certificate_text().contains(
       "mail/1.eml id=M1 family=M1 class=mail dated=2019-03-01 bytes={size} sha256={hash(contents)} "
     )
@@ -97,14 +97,14 @@ test "a file's name can't forge a line" {
   with_office(() => {
     write_file("store/x\n  forged", "x")
     add_row("catalog.csv", "X1,\"x\n  forged\",mail,2001-01-01,,")
-    _ = run_command("run store records")
+    _ = run_command(run)
     expect certificate_text().contains(`  "x\u{a}  forged" id=X1 `)
   })
 }
 
 test "a folder with no journal gets no certificate" {
   with_office(() => {
-    outcome = run_command("certificate store")
+    outcome = run_command(certify)
     expect outcome.exit_code == 2 and outcome.stdout.is_empty()
   })
 }
@@ -140,20 +140,20 @@ test "a line gives the time to the second, and no name in it can pass for anothe
 
 test "a destroyed document that gets a new id isn't listed as missing too" {
   with_office(() => {
-    _ = run_command("run store records")
+    _ = run_command(run)
     listed = certified()
     correct_catalog("A1,", "B1,")
-    expect not run_command("plan store records").stdout.contains("missing")
-    expect run_command("run store records").stdout.starts_with("Files: 0 destroyed, 0 already")
+    expect not run_command(plan).stdout.contains("missing")
+    expect run_command(run).stdout.starts_with("Files: 0 destroyed, 0 already")
     expect certified() == listed
   })
 }
 
 test "a document of another date that's missing from a destroyed file's path is listed" {
   with_office(() => {
-    _ = run_command("run store records")
+    _ = run_command(run)
     correct_catalog("A1,files/a.pdf,mail,2019", "B1,files/a.pdf,mail,2021")
-    _ = run_command("run store records")
+    _ = run_command(run)
     expect certified().destroyed.has("files/a.pdf") and certified().missing.has("files/a.pdf")
   })
 }
@@ -170,7 +170,7 @@ test "under any ids, a path is listed once for each deletion, and as missing onl
       )
       if each(false, true) { write_file("store/x", "contents") }
       was_there = survives("contents")
-      _ = run_command("run store records")
+      _ = run_command(run)
       if was_there and not survives("contents") { deletions += 1 }
       listed = certified()
       expect listed.destroyed.size == deletions
@@ -181,7 +181,7 @@ test "under any ids, a path is listed once for each deletion, and as missing onl
 
 // Leaves out each line's time, but not what follows it.
 fn certificate_under(order: Str) -> List<Text> {
-  outcome = run_command("certificate store --order {order}")
+  outcome = run_command("{certify} --order {order}")
   expect outcome.exit_code == 0
   outcome.stdout.lines().map(line => {
     (start, rest) = line.cut_text("T09:00:")
@@ -195,19 +195,19 @@ test "an order's certificate has just its own files, over all runs, each with it
     write_file("store/unsigned", "unsigned")
     add_row("catalog.csv", "U1,unsigned,mail,2001-01-01,,")
     add_row("holds.csv", "H1,custodian,Ann")
-    _ = run_command("run store records")
+    _ = run_command(run)
     write_file("records/holds.csv", "hold,scope,value\n")
     add_row("catalog.csv", "O1,other,mail,2001-01-01,,")
     write_order(["M1,mail/1.eml,{hash("one")}, Ann Lee ", "a1,files/a.pdf,{hash("attached")},Bo"])
     _ = run_command(run_by_order)
     write_file("q 2.csv", "id,path,sha256,approver\nO1,other,{hash("other")},Cy\n")
-    _ = run_command("run store records --order 'q 2.csv'")
+    _ = run_command("{run} --order 'q 2.csv'")
     write_file("later/q1.csv", lines([
       "id,path,sha256,approver",
       "M2,mail/2.eml,{hash("two")},Bo",
       "A2,files/b.pdf,missing,Di",
     ]))
-    _ = run_command("run store records --order later/q1.csv")
+    _ = run_command("{run} --order later/q1.csv")
     expect certificate_under(each("q1.csv", "nowhere/q1.csv")) == [
       "CERTIFICATE OF DESTRUCTION",
       "Store: /here/store",
@@ -224,7 +224,7 @@ test "an order's certificate has just its own files, over all runs, each with it
     ]
 
     expect certificate_under("'q 2.csv'")[2] == `Order: "q 2.csv"`
-    whole = run_command("certificate store").stdout
+    whole = run_command(certify).stdout
     expect whole.contains("Destroyed: 5 files") and not whole.contains("Order:")
     expect whole.count(" order=") == 5 and whole.count(" order=\"q 2.csv\" approver=Cy\n") == 1
   })
@@ -235,7 +235,7 @@ test "an order that has no file under it gets no certificate" {
     sign_proposal()
     (command, name) = each((run_by_order, "q2.csv"), (run_by_order, "Q1.csv"), (run, "q1.csv"))
     _ = run_command(command)
-    expect run_command("certificate store --order {name}")
+    expect run_command("{certify} --order {name}")
       == CommandResult { exit_code: 2, stderr: "dispose: nothing is recorded under that order\n" }
   })
 }
@@ -253,7 +253,7 @@ test "wherever a run is killed, its files keep their approver, whatever becomes 
     if not recover_if_begun() { return }
     expect_exact_account()
     listed = certified()
-    expect run_command("certificate store").stdout.count(" order=q1.csv approver=\"Ann Lee\"\n")
+    expect run_command(certify).stdout.count(" order=q1.csv approver=\"Ann Lee\"\n")
       == listed.destroyed.size + listed.missing.size
   })
 }

@@ -1,5 +1,7 @@
+import ./office { catalog_header }
+
 fn catalog_of(custodians: Str) -> Catalog {
-  Catalog.parse("id,path,class,date,custodian,parent\nM1,a,mail,,\"{custodians}\",\n") catch _ {
+  Catalog.parse(catalog_header + "M1,a,mail,,\"{custodians}\",\n") catch _ {
     panic("the sample is valid")
   }
 }

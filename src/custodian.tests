@@ -3,14 +3,12 @@ import server/scenarios { CommandResult, run_command, write_file }
 import ./office {
   Listed, add_row, all_files, certified, correct_catalog, count_of_m1, expect_exact_account,
   expect_untouched, files_in, has_journal, hash, interrupt, kill_run_when, lines, lock_records,
-  make_link, max_operations, order_file, run, run_by_order, set_records, survives, with_office,
-  write_order,
+  make_link, max_operations, needs_order, plan, plan_by_order, propose, recover, run, run_by_order,
+  set_records, survives, with_office, write_order,
 }
 
 with scenarios
 
-const plan = "plan store records"
-const propose = "propose store records"
 const proposal_header = "family,id,path,class,date,custodian,through,sha256,approver"
 
 // Each family here has the same custodians throughout.
@@ -176,7 +174,7 @@ test "under an order, a partly chosen family's approvals come first, and its has
     )
 
     write_order(["M1,mail/1.eml,{hash("one")},{m1}", "A1,files/a.pdf,{hash("other")},{a1}"])
-    expect run_command("{plan} --order {order_file} --custodian Bo").stdout == lines([line])
+    expect run_command("{plan_by_order} --custodian Bo").stdout == lines([line])
   })
 }
 
@@ -230,11 +228,7 @@ test "an order can be run for one custodian, and the rest of it later, but not l
       ]),
     }
 
-    expect run_command("{run} --custodian Bo") == CommandResult {
-      exit_code: 2,
-      stderr: "dispose: this store needs an order. Pass --order FILE, or --without-order\n",
-    }
-
+    expect run_command("{run} --custodian Bo") == needs_order()
     expect run_command(run_by_order) == CommandResult {
       exit_code: 1,
       stdout: lines([
@@ -367,7 +361,7 @@ test "--without-order lets a run go on in a store that has had an order, but onl
       ]),
     }
 
-    expect run_command("recover store")
+    expect run_command(recover)
       == CommandResult { stdout: "Files: 0 destroyed, 0 already missing, 0 restored.\n" }
     expect run_command(plan)
       == CommandResult { stdout: lines(["destroy M1: 1.eml, 1.pdf", "destroy M4: 4.eml"]) }

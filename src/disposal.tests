@@ -7,8 +7,8 @@ import server/scenarios {
 }
 import ./office {
   Listed, add_row, all_files, catalog_header, catalog_rows, certified, files_in, interrupt_run,
-  lines, lock_records, max_operations, move, on_machine, run, run_by_order, sign_proposal, survives,
-  with_office,
+  lines, lock_records, max_operations, move, on_machine, plan, recover, run, run_by_order,
+  sign_proposal, survives, with_office,
 }
 
 with scenarios
@@ -73,20 +73,13 @@ test "a missing file that turns up is destroyed, but one in a destroyed file's p
 }
 
 test "a plan changes nothing" {
-  with_office(
-    () => expect run_command("plan store records").exit_code == 0 and files_in("") == all_files
-  )
+  with_office(() => expect run_command(plan).exit_code == 0 and files_in("") == all_files)
 }
 
 test "two commands at once act as if one ran after the other" {
-  with_office(
-    () => check_concurrent(
-      run,
-      each(run, "plan store records"),
-      reads: ["plan store records"],
-      busy: ["another command is using the store"],
-    )
-  )
+  with_office(() => check_concurrent(run, each(run, plan), reads: [plan], busy: [
+    "another command is using the store",
+  ]))
 }
 
 test "whenever a folder is swapped for a link, nothing outside the store is touched" {
@@ -101,7 +94,7 @@ test "whenever a folder is swapped for a link, nothing outside the store is touc
 
     // A file isn't put back through the link either, so the operator has to clear the way.
     on_machine(() => io.remove_tree("store/files"))
-    expect run_command("recover store").exit_code == 0
+    expect run_command(recover).exit_code == 0
     expect certified().destroyed.has("files/a.pdf") == not survives("attached")
   })
 }
@@ -226,7 +219,7 @@ test "a document that's saved while its family waits aside keeps its attachment,
     expect files_in("") == [".dispose/aside/1-0", "files/a.pdf", "mail/1.eml", "mail/3.eml"]
     expect read_file("store/mail/1.eml") == "edited"
     remove_file("store/mail/1.eml")
-    expect run_command("recover store").exit_code == 0 and read_file("store/mail/1.eml") == "one"
+    expect run_command(recover).exit_code == 0 and read_file("store/mail/1.eml") == "one"
     expect certified() == Listed { destroyed: ["mail/2.eml"], missing: ["files/b.pdf"] }
   })
 }
@@ -277,7 +270,7 @@ test "a family is left whole, whatever arrives at any of its paths while it wait
 
     // This fails if the run has removed the newcomer, or a later check does if it has replaced it.
     move(place, "newcomer")
-    expect run_command("recover store").exit_code == 0
+    expect run_command(recover).exit_code == 0
     expect read_file("store/mail/1.eml") == "one" and read_file("store/files/a.pdf") == "attached"
     expect certified() == Listed {
       destroyed: ["files/destroyed", "mail/2.eml"],

@@ -2,8 +2,8 @@
 import sim
 import server/scenarios { move_clock, read_file, remove_file, run_command, write_file }
 import ./office {
-  all_files, catalog_header, files_in, has_journal, hash, interrupt, no_journal, not_mounted,
-  recover_if_begun, run, run_by_order, with_office, write_order,
+  all_files, catalog_header, certify, files_in, has_journal, hash, interrupt, no_journal,
+  not_mounted, recover_if_begun, run, run_by_order, with_office, write_order,
 }
 
 with scenarios
@@ -156,7 +156,7 @@ fn Paper.line(self) -> Text? {
 }
 
 fn certificate_lines() -> List<Text> {
-  outcome = run_command("certificate store")
+  outcome = run_command(certify)
   if has_journal() { expect outcome.exit_code == 0 } else { expect outcome == no_journal() }
   outcome.stdout.lines().filter_map(line => if line.starts_with("  ") { copy line } else { none })
 }

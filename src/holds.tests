@@ -1,14 +1,15 @@
 import server/scenarios { CommandResult, run_command, start_command, wait, write_file }
-import ./office { add_row, expect_untouched, files_in, lines, run, set_records, with_office }
+import ./office {
+  add_row, catalog_header, expect_untouched, files_in, lines, plan, propose, run, set_records,
+  with_office,
+}
 
 with scenarios
 
 const header = "hold,scope,value\n"
 
 fn sample() -> Catalog {
-  Catalog.parse("id,path,class,date,custodian,parent\nM1,a,mail,,Ann;Zoë,\n") catch _ {
-    panic("the sample is valid")
-  }
+  Catalog.parse(catalog_header + "M1,a,mail,,Ann;Zoë,\n") catch _ { panic("the sample is valid") }
 }
 
 fn hold_on_sample(rows: Str) -> Text? { Holds.parse(header + rows).on(sample().documents[0]) }
@@ -27,7 +28,7 @@ test hold_on_sample {
 
 test "a hold on Ann Lee covers her name with two spaces, or a no-break space" {
   row = "M1,a,mail,,{each("Ann  Lee", "Ann\u{a0}Lee")},"
-  catalog = Catalog.parse("id,path,class,date,custodian,parent\n{row}")
+  catalog = Catalog.parse(catalog_header + row)
   expect Holds.parse(header + "H1,custodian,Ann Lee").on(catalog.documents[0]) == "H1"
 }
 
@@ -101,7 +102,7 @@ fn catalog_with(scope: Scope, name: Str) -> Catalog {
     :custodian => "M1,a,mail,,{cell},"
   }
 
-  Catalog.parse("id,path,class,date,custodian,parent\n{row}")
+  Catalog.parse(catalog_header + row)
 }
 
 test "a hold of any scope covers just the names with the same words" (ours: Gap, theirs: Gap) {
@@ -199,7 +200,7 @@ test "a hold covers a name in capitals or without its accents, but --custodian d
     )
 
     for number in 1..=9 { write_file("store/m{number}.eml", "mail") }
-    expect run_command("plan store records") == CommandResult {
+    expect run_command(plan) == CommandResult {
       stdout: lines([
         "keep M1: hold H covers M1",
         "keep M2: hold H covers M2",
@@ -288,8 +289,8 @@ test "a class with a semicolon, which no hold could name, is a mistake in retent
 test "a name that matches nothing is reported when it's allowed" {
   with_office(() => {
     set_three_classes(["Smith,class,mail;dede"])
-    expect run_command("plan store records").exit_code == 2
-    expect run_command("plan store records --allow-unmatched-holds") == CommandResult {
+    expect run_command(plan).exit_code == 2
+    expect run_command("{plan} --allow-unmatched-holds") == CommandResult {
       stdout: lines(["keep M1: hold Smith covers M1", "destroy D1: d.pdf", "destroy T1: t.pdf"]),
       stderr: "dispose: holds.csv: hold Smith names class dede, which isn't in the catalog\n",
     }
@@ -322,7 +323,7 @@ test "each hold is reported once for each of its names that matches nothing" (or
 
   with_office(() => {
     set_three_classes(rows.map(row => row[..]))
-    for command in ["plan store records", run] {
+    for command in [plan, run] {
       if not wanted.is_empty() { expect run_command(command).exit_code == 2 }
       outcome = run_command("{command} --allow-unmatched-holds")
       expect outcome.exit_code == 0 and outcome.stderr == lines(wanted.map(line => line[..]))
@@ -355,7 +356,7 @@ test "a slip that would lose a hold stops every command, whatever its options" {
     )
 
     write_file("records/holds.csv", text)
-    command = each("plan store records", "propose store records", run)
+    command = each(plan, propose, run)
     expect run_command(command + each("", " --allow-unmatched-holds", " --custodian Ann"))
       == CommandResult { exit_code: 2, stderr: "dispose: holds.csv: {problem}\n" }
     expect_untouched()
@@ -372,7 +373,7 @@ test "a note and empty spare columns are ignored" {
       "records/holds.csv",
       "hold,scope,value,note,,\nH,custodian,Ann,{each("ask Bo", "Bo")}, ,\n",
     )
-    expect run_command("plan store records")
+    expect run_command(plan)
       == CommandResult { stdout: lines(["keep A: hold H covers A", "destroy B: b.eml"]) }
   })
 }

@@ -4,8 +4,8 @@ import server/scenarios {
   CommandResult, main_host, move_clock, remove_file, run_command, start_command, write_file,
 }
 import ./office {
-  add_row, all_files, catalog_header, catalog_rows, files_in, lines, make_link, on_machine,
-  set_records, with_office,
+  add_row, all_files, catalog_header, catalog_rows, certify, files_in, lines, make_link, on_machine,
+  plan, set_records, with_office,
 }
 
 with scenarios
@@ -13,7 +13,7 @@ with scenarios
 test "a plan says what goes, and why the rest stays" {
   with_office(() => {
     add_row("holds.csv", "H1,custodian,bo")
-    expect run_command("plan store records") == CommandResult {
+    expect run_command(plan) == CommandResult {
       stdout: lines([
         "keep M1: hold H1 covers A1",
         "destroy M2: mail/2.eml, files/b.pdf (already missing)",
@@ -21,29 +21,29 @@ test "a plan says what goes, and why the rest stays" {
       ]),
     }
 
-    expect run_command("plan store records --on 2029-01-02").stdout.contains("destroy M3")
+    expect run_command("{plan} --on 2029-01-02").stdout.contains("destroy M3")
   })
 }
 
 test "a hold that matches nothing is refused unless it's allowed" {
   with_office(() => {
     add_row("holds.csv", "H1,document,M11")
-    refused = run_command("plan store records")
+    refused = run_command(plan)
     expect refused.exit_code == 2 and refused.stderr.contains("hold H1 names document m11")
-    expect run_command("plan store records --allow-unmatched-holds").exit_code == 0
+    expect run_command("{plan} --allow-unmatched-holds").exit_code == 0
   })
 }
 
 test "a holds file that's empty or missing doesn't mean that there are no holds" {
   with_office(() => {
     write_file("records/holds.csv", "")
-    expect run_command("plan store records") == CommandResult {
+    expect run_command(plan) == CommandResult {
       exit_code: 2,
       stderr: "dispose: holds.csv: line 1: there's no column named hold\n",
     }
 
     remove_file("records/holds.csv")
-    expect run_command("plan store records") == CommandResult {
+    expect run_command(plan) == CommandResult {
       exit_code: 2,
       stderr: "dispose: \"records/holds.csv\": no such file or folder\n",
     }
@@ -51,7 +51,7 @@ test "a holds file that's empty or missing doesn't mean that there are no holds"
 }
 
 fn expect_planned(line: Str) {
-  planned = run_command("plan store records")
+  planned = run_command(plan)
   expect planned.stdout.lines().has(line)
   expect planned.exit_code == 1
 }
@@ -92,7 +92,7 @@ test "whatever fails, a file that a held document reaches by a link isn't destro
     make_link("files", "store/exhibits")
     add_row("catalog.csv", "X1,exhibits/a.pdf,mail,1990-01-01,,")
     add_row("holds.csv", "H1,document,X1;M2")
-    _ = simulate(() => run_command("run store records"))
+    _ = simulate(() => run_command(office.run))
     expect files_in("") == all_files
   })
 }
@@ -110,7 +110,7 @@ test "a file that a held document names in another case isn't destroyed, if the 
     main_host().edit_disk(disk => { disk.ignores_case = true })
     add_row("catalog.csv", "X1,files/A.PDF,mail,1990-01-01,,")
     add_row("holds.csv", "H1,document,X1")
-    expect run_command("run store records").exit_code == 1
+    expect run_command(office.run).exit_code == 1
     expect files_in("") == ["files/a.pdf", "mail/1.eml", "mail/3.eml"]
   })
 }
@@ -132,7 +132,7 @@ test "a file that would live on under another name isn't destroyed" {
 test "an undated or permanent member keeps its family" {
   with_office(() => {
     add_row("catalog.csv", "U1,u,mail,,,M1\nP1,p,deed,1900-01-01,,M2")
-    expect run_command("plan store records").stdout
+    expect run_command(plan).stdout
       .starts_with(lines(["keep M1: U1 has no date", "keep M2: P1 is retained forever"]))
   })
 }
@@ -141,7 +141,7 @@ test "a mistake in any of the records stops a run, and names the file" {
   with_office(() => {
     file = each("catalog.csv", "retention.csv", "holds.csv")
     add_row(file, "short")
-    outcome = run_command("run store records")
+    outcome = run_command(office.run)
     expect outcome.exit_code == 2 and outcome.stderr.starts_with("dispose: {file}: ")
     expect files_in("") == all_files
   })
@@ -149,7 +149,7 @@ test "a mistake in any of the records stops a run, and names the file" {
 
 test "a run can't be told that it's a later day" {
   with_office(() => {
-    expect run_command("run store records --on 2099-01-01").exit_code == 2
+    expect run_command("{office.run} --on 2099-01-01").exit_code == 2
     expect files_in("") == all_files
   })
 }
@@ -161,14 +161,13 @@ test "a family is kept from the first minute of its last day to the last, and go
     add_row("catalog.csv", "A3,files/c.pdf,mail,2024-03-01,,M1")
     shift = each(-9h, 0s, 14h + 59m)
     move_clock(shift)
-    expect run_command("plan store records").stdout
-      .starts_with("keep M1: A3 is retained through 2027-03-01\n")
-    expect run_command("run store records").exit_code == 0
+    expect run_command(plan).stdout.starts_with("keep M1: A3 is retained through 2027-03-01\n")
+    expect run_command(office.run).exit_code == 0
     expect files_in("") == ["files/a.pdf", "files/c.pdf", "mail/1.eml", "mail/3.eml"]
 
     move_clock(15h - shift)
-    expect run_command("plan store records").stdout.starts_with("destroy M1: ")
-    expect run_command("run store records").exit_code == 0
+    expect run_command(plan).stdout.starts_with("destroy M1: ")
+    expect run_command(office.run).exit_code == 0
     expect files_in("") == ["mail/3.eml"]
   })
 }
@@ -176,23 +175,19 @@ test "a family is kept from the first minute of its last day to the last, and go
 test "a hold that matches nothing stops a run, and allowing it releases no other hold" {
   with_office(() => {
     add_row("holds.csv", "H1,document,M11\nH2,document,A1")
-    expect run_command("run store records").exit_code == 2 and files_in("") == all_files
-    expect run_command("run store records --allow-unmatched-holds").exit_code == 0
+    expect run_command(office.run).exit_code == 2 and files_in("") == all_files
+    expect run_command("{office.run} --allow-unmatched-holds").exit_code == 0
     expect files_in("") == ["files/a.pdf", "mail/1.eml", "mail/3.eml"]
   })
 }
 
 test "a command that finds the store in use stops at once, unless both only read" {
   with_office(() => {
-    _ = run_command("run store records")
+    _ = run_command(office.run)
     is_shared = each(false, true)
     _lock = on_machine(() => io.lock("store/", shared: is_shared))
-    (command, only_reads) = each(
-      ("run store records", false),
-      ("recover store", false),
-      ("plan store records", true),
-      ("certificate store", true),
-    )
+    (command, only_reads) =
+      each((office.run, false), (office.recover, false), (plan, true), (certify, true))
 
     process = start_command(command)
     if is_shared and only_reads {
@@ -221,7 +216,7 @@ test "a period may end with a short month, and an attachment joins the families 
     )
 
     write_file("records/retention.csv", "class,keep\ntax,1 year\nmemo,6 months\nmail,30 days\n")
-    expect run_command("plan store records --on 2025-02-28") == CommandResult {
+    expect run_command("{plan} --on 2025-02-28") == CommandResult {
       stdout: lines([
         "keep T1: T1 is retained through 2025-02-28",
         "destroy T2: t2",

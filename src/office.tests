@@ -20,7 +20,16 @@ pub const catalog_rows = """
 
   """
 
+pub const order_file = "orders/q1.csv"
+
+// The commands, for the office's store and records.
+pub const plan = "plan store records"
+pub const propose = "propose store records"
 pub const run = "run store records"
+pub const recover = "recover store"
+pub const certify = "certificate store"
+pub const plan_by_order = "{plan} --order {order_file}"
+pub const run_by_order = "{run} --order {order_file}"
 
 const documents: List<(Text, Text)> = [
   ("files/a.pdf", "attached"),
@@ -51,17 +60,13 @@ pub fn set_records(catalog: [Str], holds: [Str], files: [Str]) {
   for path in files { write_file("store/{path}", path) }
 }
 
-pub const order_file = "orders/q1.csv"
-
-pub const run_by_order = "{run} --order {order_file}"
-
 pub fn write_order(rows: [Str]) {
   write_file(order_file, "id,path,sha256,approver\n" + lines(rows))
 }
 
 // Signs every row of the proposal that these options give.
 pub fn sign_proposal(options: Str = "") {
-  proposed = run_command("propose store records {options}")
+  proposed = run_command("{propose} {options}")
   expect proposed.exit_code == 0
   write_file(order_file, proposed.stdout.replace(",\n", ",Ann Lee\n"))
 }
@@ -139,12 +144,19 @@ pub fn no_journal() -> CommandResult {
   CommandResult { exit_code: 2, stderr: "dispose: no run has been recorded in that store\n" }
 }
 
+pub fn needs_order() -> CommandResult {
+  CommandResult {
+    exit_code: 2,
+    stderr: "dispose: this store needs an order. Pass --order FILE, or --without-order\n",
+  }
+}
+
 pub fn has_journal() -> Bool { on_machine(() => io.exists("store/.dispose/journal")) }
 
 // Returns false if no run has got as far as starting a journal, so that recovery is refused.
 pub fn recover_if_begun() -> Bool {
   was_begun = has_journal()
-  outcome = run_command("recover store")
+  outcome = run_command(recover)
   if was_begun { expect outcome.exit_code == 0 } else { expect outcome == no_journal() }
   was_begun
 }
@@ -153,7 +165,7 @@ pub fn recover_if_begun() -> Bool {
 pub data Listed { destroyed: List<Text>, missing: List<Text> }
 
 pub fn certified() -> Listed {
-  outcome = run_command("certificate store")
+  outcome = run_command(certify)
   expect outcome.exit_code == 0
   (destroyed, missing) = outcome.stdout.cut_text("\nAlready missing")
   Listed {
@@ -179,7 +191,7 @@ pub fn expect_exact_account() {
 
 // Each of the office's files is where it was, as it was, and there's no certificate.
 pub fn expect_untouched() {
-  expect files_in("") == all_files and run_command("certificate store") == no_journal()
+  expect files_in("") == all_files and run_command(certify) == no_journal()
   for (path, text) in documents { expect read_file("store/{path}") == text }
 }
 

@@ -1,8 +1,10 @@
+import ./office { catalog_header }
+
 const schedule_csv = "class,keep\nmail,1 year\ndeed,forever"
 
 fn plan_of(catalog_rows: Str, hold_rows: Str) -> Plan {
   records = Records {
-    catalog: Catalog.parse("id,path,class,date,custodian,parent\n{catalog_rows}"),
+    catalog: Catalog.parse(catalog_header + catalog_rows),
     schedule: Schedule.parse(schedule_csv),
     holds: Holds.parse("hold,scope,value\n{hold_rows}"),
   }

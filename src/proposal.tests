@@ -2,12 +2,10 @@ import csv
 import server/scenarios { CommandResult, remove_file, run_command, write_file }
 import ./office {
   add_row, all_files, expect_untouched, files_in, hash, kill_run_when, lines, make_link,
-  make_unreadable, run, set_records, survives, with_office,
+  make_unreadable, propose, run, set_records, survives, with_office,
 }
 
 with scenarios
-
-const propose = "propose store records"
 
 test "a proposal has a row for each due file, and reports the families that need attention" {
   with_office(() => {
@@ -83,7 +81,7 @@ test "a proposal is refused just as a plan is" {
 
     left = files_in("")
     refused = run_command(propose)
-    expect refused.exit_code == 2 and refused == run_command("plan store records")
+    expect refused.exit_code == 2 and refused == run_command(office.plan)
     expect files_in("") == left
   })
 }

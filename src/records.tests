@@ -72,7 +72,7 @@ test "the records can't be the store's own folder" {
 test "the records aren't read while an editor has the folder's lock" {
   with_office(() => {
     lock = lock_records()
-    process = start_command(each(run, "plan store records"))
+    process = start_command(each(run, office.plan))
     wait(1m)
     expect process.exit_code() is none and files_in("") == all_files
     protect_m1(:hold)
@@ -206,7 +206,7 @@ test "nothing is done on any records file whose unknown writer pauses for under 
 
     // The run stops if the file's five quiet seconds wouldn't end within ten.
     (pause, count, code) = each((4800ms, 1, 0), (1s, 4, 0), (3s, 2, 2), (4800ms, 4, 2))
-    process = start_command(each(run, "plan store records"))
+    process = start_command(each(run, office.plan))
     for number in 1..=count {
       wait(pause)
       expect process.stdout() == "" and files_in("") == all_files

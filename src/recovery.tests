@@ -3,9 +3,9 @@ import server/scenarios {
   CommandResult, main_host, power_loss, read_file, remove_file, run_command, write_file,
 }
 import ./office {
-  Listed, add_row, all_files, certified, expect_exact_account, expect_untouched, files_in,
-  interrupt_run, kill_run_when, lines, max_operations, move, recover_if_begun, run, survives,
-  with_office,
+  Listed, add_row, all_files, certified, certify, expect_exact_account, expect_untouched, files_in,
+  interrupt_run, kill_run_when, lines, max_operations, move, plan, recover, recover_if_begun, run,
+  survives, with_office,
 }
 
 with scenarios
@@ -74,7 +74,7 @@ test "a family that's aside and intact is restored for a new hold" {
 test "a deletion that wasn't recorded is certified, and its family is reported as broken" {
   with_office(() => {
     kill_run_when(has_deleted_one)
-    for command in ["certificate store", "plan store records"] {
+    for command in [certify, plan] {
       expect run_command(command) == CommandResult {
         exit_code: 2,
         stderr: "dispose: a run was interrupted, so use `dispose recover` first\n",
@@ -84,7 +84,7 @@ test "a deletion that wasn't recorded is certified, and its family is reported a
     add_row("holds.csv", "H1,document,A1")
     expect run_command(run).stdout
       .contains("keep M1: hold H1 covers A1 (1 of 2 files already destroyed)")
-    expect run_command("certificate store").stdout.count("destroyed-by=") == 1
+    expect run_command(certify).stdout.count("destroyed-by=") == 1
     expect certified().destroyed == ["mail/1.eml", "mail/2.eml"]
   })
 }
@@ -92,8 +92,8 @@ test "a deletion that wasn't recorded is certified, and its family is reported a
 test "whatever fails during recovery, a restored file isn't taken for a destroyed one" {
   with_office(() => {
     kill_run_when(has_deleted_one)
-    _ = simulate(() => run_command("recover store"))
-    expect run_command("recover store").exit_code == 0
+    _ = simulate(() => run_command(recover))
+    expect run_command(recover).exit_code == 0
 
     // The killed run's one deletion wasn't synced, so a power cut may have undone it.
     expect certified().destroyed.size == if survives("one") { 0 } else { 1 }
@@ -118,7 +118,7 @@ test "a file whose path has been taken waits aside, and nothing more is destroye
     expect outcome.stdout.starts_with("can't restore mail/1.eml from .dispose/aside/1-0")
     expect files_in("") == [".dispose/aside/1-0"] + all_files and survives("newcomer")
     remove_file("store/mail/1.eml")
-    expect run_command("recover store").exit_code == 0 and files_in("") == all_files
+    expect run_command(recover).exit_code == 0 and files_in("") == all_files
     expect_exact_account()
   })
 }
@@ -127,7 +127,7 @@ test "a newcomer in a deleted file's place doesn't hide the deletion, even if it
   with_office(() => {
     kill_run_when(has_deleted_one)
     write_file("store/mail/1.eml", "uno")
-    expect run_command("recover store").exit_code == 0
+    expect run_command(recover).exit_code == 0
     expect certified().destroyed == ["mail/1.eml"] and survives("uno")
   })
 }
@@ -136,7 +136,7 @@ test "a file that someone moved back by hand isn't certified as destroyed" {
   with_office(() => {
     kill_run_when(is_all_aside)
     move("store/.dispose/aside/1-0", "store/mail/1.eml")
-    expect run_command("recover store").exit_code == 0 and certified().destroyed.is_empty()
+    expect run_command(recover).exit_code == 0 and certified().destroyed.is_empty()
   })
 }
 
@@ -158,7 +158,7 @@ test "nothing is certified or destroyed once the journal or the aside folder has
     kill_run_when(is_all_aside)
     move("store/.dispose/{each("aside", "journal")}", "taken")
     expect run_command(run).exit_code == 2
-    outcome = run_command("certificate store")
+    outcome = run_command(certify)
     expect outcome.exit_code == 2 and outcome.stdout.is_empty()
   })
 }
@@ -177,7 +177,7 @@ test "no command goes on while there are files aside that the journal has lost t
     }
 
     left = files_in("")
-    for command in [run, "recover store", "certificate store", "plan store records"] {
+    for command in [run, recover, certify, plan] {
       expect run_command(command) == CommandResult { exit_code: 2, stderr: "dispose: {why}\n" }
     }
 
@@ -190,7 +190,7 @@ test "no command goes on once the journal has lost a batch that's finished" {
     _ = run_command(run)
     lost: Path = each("store/.dispose/journal", "store/.dispose/journal/000001.json")
     move(lost, "taken")
-    for command in [run, "recover store", "certificate store", "plan store records"] {
+    for command in [run, recover, certify, plan] {
       expect run_command(command) == CommandResult {
         exit_code: 2,
         stderr: "dispose: .dispose/journal/000001.json has been lost, so restore it from a backup\n",
@@ -215,10 +215,10 @@ test "wherever a run is killed and whichever batches are lost, no certificate is
       if read_file(path) is not none { remove_file(path) }
     }
 
-    if run_command("recover store").exit_code == 0 {
+    if run_command(recover).exit_code == 0 {
       expect_exact_account()
     } else {
-      expect run_command("certificate store").exit_code == 2
+      expect run_command(certify).exit_code == 2
     }
   })
 }

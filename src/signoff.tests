@@ -5,22 +5,14 @@ import server/scenarios {
   CommandResult, read_file, remove_file, run_command, start_command, wait, write_file,
 }
 import ./office {
-  Listed, add_row, all_files, certified, correct_catalog, count_of_m1, edit_order,
+  Listed, add_row, all_files, certified, certify, correct_catalog, count_of_m1, edit_order,
   expect_exact_account, expect_untouched, files_in, has_journal, hash, interrupt, lines,
-  lock_records, make_link, make_unreadable, max_operations, on_machine, order_file, run,
-  run_by_order, set_records, sign_proposal, survives, with_office, write_order,
+  lock_records, make_link, make_unreadable, max_operations, needs_order, on_machine, order_file,
+  plan, plan_by_order, propose, run, run_by_order, set_records, sign_proposal, survives,
+  with_office, write_order,
 }
 
 with scenarios
-
-const plan_by_order = "plan store records --order {order_file}"
-
-fn needs_order() -> CommandResult {
-  CommandResult {
-    exit_code: 2,
-    stderr: "dispose: this store needs an order. Pass --order FILE, or --without-order\n",
-  }
-}
 
 test "a plan under an order gives the first rule that applies to each family" {
   with_office(() => {
@@ -74,7 +66,7 @@ test "holds, periods and blocks come before an order, in the same words" {
     if each(false, true) { sign_proposal("--on 2099-01-01") } else { write_order([]) }
     add_row("holds.csv", "H1,document,A1")
     make_link("nowhere", "store/files/b.pdf")
-    expect run_command(plan_by_order) == run_command("plan store records")
+    expect run_command(plan_by_order) == run_command(plan)
   })
 }
 
@@ -351,10 +343,10 @@ test "a missing file is enough for a store to need an order, even once its line 
     add_row("catalog.csv", "L1,lost,mail,2001-01-01,,")
     write_order(["L1,lost,missing,Bo"])
     expect run_command(run_by_order).exit_code == 0 and run_command(run) == needs_order()
-    expect run_command("plan store records").exit_code == 0 and files_in("") == all_files
+    expect run_command(plan).exit_code == 0 and files_in("") == all_files
     write_file("store/lost", "found")
     expect run_command("{run} --without-order").exit_code == 0 and not survives("found")
-    expect run_command("certificate store --order q1.csv").exit_code == 2
+    expect run_command("{certify} --order q1.csv").exit_code == 2
     expect run_command(run) == needs_order()
   })
 }
@@ -362,7 +354,7 @@ test "a missing file is enough for a store to need an order, even once its line 
 test "a run can't be both under an order and without one, and a proposal takes no order" {
   with_office(() => {
     sign_proposal()
-    command = each("{run_by_order} --without-order", "propose store records --order {order_file}")
+    command = each("{run_by_order} --without-order", "{propose} --order {order_file}")
     outcome = run_command(command)
     expect outcome.exit_code == 2 and outcome.stdout == "" and outcome.stderr.contains("--order")
     expect_untouched()

@@ -1,7 +1,7 @@
 import system
 import server/scenarios { CommandResult, main_host, run_command, write_file }
 import ./office {
-  add_row, interrupt_run, lines, make_link, max_operations, move, run, set_records, survives,
+  add_row, interrupt_run, lines, make_link, max_operations, move, plan, run, set_records, survives,
   with_office,
 }
 
@@ -83,7 +83,7 @@ test "just the files inside another row's folder are blocked, however it's named
     }
 
     set_records(rows.map(row => row[..]), holds.map(row => row[..]), files.map(file => file.0[..]))
-    outcomes = [run_command("plan store records"), run_command(run)]
+    outcomes = [run_command(plan), run_command(run)]
     for (path, around) in files {
       nearest = around.first_where(place => named.has(place))
       expect survives(path) == (nearest is not none)
@@ -136,7 +136,7 @@ test "a file that's missing from another row's folder blocks nothing" {
       files: ["case/other.txt"],
     )
 
-    expect run_command("plan store records") == CommandResult {
+    expect run_command(plan) == CommandResult {
       stdout: lines(["keep F1: hold Smith covers F1", "destroy F2: case/a.txt (already missing)"]),
     }
   })
@@ -156,7 +156,7 @@ test "an archive that's inside another row's folder is reported for the folder" 
       files: ["case/old/box.zip"],
     )
 
-    expect run_command("plan store records") == CommandResult {
+    expect run_command(plan) == CommandResult {
       exit_code: 1,
       stdout: lines([
         "blocked F1: case isn't a regular file",

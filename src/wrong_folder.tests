@@ -2,7 +2,8 @@
 import io
 import server/scenarios { CommandResult, main_host, remove_file, run_command, write_file }
 import ./office {
-  add_row, lines, make_link, no_journal, not_mounted, on_machine, run, set_records, with_office,
+  add_row, certify, lines, make_link, no_journal, not_mounted, on_machine, plan, recover, run,
+  set_records, with_office,
 }
 
 with scenarios
@@ -17,15 +18,15 @@ test "a folder with none of the catalog's files gets no run, and then no certifi
   with_office(() => {
     set_records(rows, holds: [], files: ["unrelated.txt"])
     expect run_command(run) == not_mounted()
-    expect run_command("recover store") == no_journal()
-    expect run_command("certificate store") == no_journal()
+    expect run_command(recover) == no_journal()
+    expect run_command(certify) == no_journal()
   })
 }
 
 test "recovery doesn't start a journal" {
   with_office(() => {
-    expect run_command("recover store") == no_journal()
-    expect run_command("certificate store") == no_journal()
+    expect run_command(recover) == no_journal()
+    expect run_command(certify) == no_journal()
   })
 }
 
@@ -109,7 +110,7 @@ test "a folder is refused, and left as it was, just when nothing shows that it's
     set_records(rows + ["X1,box/x,mail,{each("2001-01-01", "")},,"], holds: [], files: [])
     is_wrong = past is :no_journal | :empty_journal and not thing.is_something
     before = if is_wrong { snapshot() } else { [] }
-    for command in ["plan store records", run] {
+    for command in [plan, run] {
       outcome = run_command(command)
       if is_wrong {
         expect outcome == not_mounted() and snapshot() == before
@@ -125,7 +126,7 @@ test "whatever fails, no command changes the wrong folder" {
   with_office(() => {
     set_records(rows, holds: [], files: [])
     before = snapshot()
-    command = each(run, "recover store")
+    command = each(run, recover)
     _ = simulate(() => run_command(command))
     expect snapshot() == before
   })
@@ -148,8 +149,8 @@ test "a run that refuses its records creates nothing" {
 test "a catalog with no rows isn't refused, and its run is recorded" {
   with_office(() => {
     set_records([], holds: [], files: [])
-    expect run_command("plan store records") == CommandResult {}
-    expect run_command(run).exit_code == 0 and run_command("recover store").exit_code == 0
-    expect run_command("certificate store").stdout.contains("Destroyed: 0 files")
+    expect run_command(plan) == CommandResult {}
+    expect run_command(run).exit_code == 0 and run_command(recover).exit_code == 0
+    expect run_command(certify).stdout.contains("Destroyed: 0 files")
   })
 }
