@@ -306,12 +306,12 @@ table Name | typed: Str | matches: Scope? {
 }
 
 type Names = List<Name> where 1 <= it.size <= 3
-data Order { is_second: Bool, scope: Scope, names: Names }
-type Orders = List<Order> where it.size <= 4
+data HoldRow { is_second: Bool, scope: Scope, names: Names }
+type HoldRows = List<HoldRow> where it.size <= 4
 
-test "each hold is reported once for each of its names that matches nothing" (orders: Orders) {
+test "each hold is reported once for each of its names that matches nothing" (drawn: HoldRows) {
   var rows = List<Text>(), wanted = List<Text>()
-  for Order { is_second, scope, names } in orders {
+  for HoldRow { is_second, scope, names } in drawn {
     hold = if is_second { "H2" } else { "H1" }
     rows.push("{hold},{scope.name},{names.map(name => name.typed).join(";")}")
     for name in names.filter(name => name.matches != scope) {

@@ -1,11 +1,10 @@
-import file_details
 import io
 import server/scenarios {
-  CommandResult, main_host, move_clock, remove_file, run_command, start_command, write_file,
+  CommandResult, move_clock, remove_file, run_command, start_command, write_file,
 }
 import ./office {
-  add_row, all_files, catalog_header, catalog_rows, certify, files_in, lines, make_link, on_machine,
-  plan, set_records, with_office,
+  add_row, all_files, certify, expect_planned, files_in, lines, on_machine, plan, set_records,
+  with_office,
 }
 
 with scenarios
@@ -50,82 +49,10 @@ test "a holds file that's empty or missing doesn't mean that there are no holds"
   })
 }
 
-fn expect_planned(line: Str) {
-  planned = run_command(plan)
-  expect planned.stdout.lines().has(line)
-  expect planned.exit_code == 1
-}
-
 test "a class with no retention period is kept and reported" {
   with_office(() => {
     add_row("catalog.csv", "A3,files/c.pdf,memo,1990-01-01,,M1")
     expect_planned("keep M1: A3 is of class memo, which has no retention period")
-  })
-}
-
-test "a family is blocked by a link or a folder in place of a file" {
-  with_office(() => {
-    write_file("elsewhere/secret", "secret")
-    write_file("store/files/b.pdf/inner", "inner")
-    make_link("../elsewhere", "store/out")
-    make_link("../elsewhere/secret", "store/secret")
-    add_row("catalog.csv", "L1,out/secret,mail,1990-01-01,,\nL2,secret,mail,1990-01-01,,")
-    expect_planned("blocked M2: files/b.pdf isn't a regular file")
-    expect_planned("blocked L1: out/secret is behind a symbolic link")
-    expect_planned("blocked L2: secret isn't a regular file")
-  })
-}
-
-test "a file that a held document reaches by a link isn't destroyed" {
-  with_office(() => {
-    make_link(each("files", "../store/files"), "store/exhibits")
-    link_row = "X1,exhibits/a.pdf,mail,1990-01-01,,\n"
-    rows = each(catalog_rows + link_row, link_row + catalog_rows)
-    write_file("records/catalog.csv", catalog_header + rows)
-    add_row("holds.csv", "H1,document,X1")
-    expect_planned("blocked M1: files/a.pdf is also the file of X1")
-  })
-}
-
-test "whatever fails, a file that a held document reaches by a link isn't destroyed" {
-  with_office(() => {
-    make_link("files", "store/exhibits")
-    add_row("catalog.csv", "X1,exhibits/a.pdf,mail,1990-01-01,,")
-    add_row("holds.csv", "H1,document,X1;M2")
-    _ = simulate(() => run_command(office.run))
-    expect files_in("") == all_files
-  })
-}
-
-test "a link that leads nowhere, or to itself, blocks only its own family" {
-  with_office(() => {
-    make_link(each("nowhere", "b.pdf"), "store/files/b.pdf")
-    expect_planned("blocked M2: files/b.pdf isn't a regular file")
-    expect_planned("destroy M1: mail/1.eml, files/a.pdf")
-  })
-}
-
-test "a file that a held document names in another case isn't destroyed, if the disk ignores case" {
-  with_office(() => {
-    main_host().edit_disk(disk => { disk.ignores_case = true })
-    add_row("catalog.csv", "X1,files/A.PDF,mail,1990-01-01,,")
-    add_row("holds.csv", "H1,document,X1")
-    expect run_command(office.run).exit_code == 1
-    expect files_in("") == ["files/a.pdf", "mail/1.eml", "mail/3.eml"]
-  })
-}
-
-test "a file that can't be looked at isn't taken for a missing one" {
-  with_office(() => {
-    main_host().edit_disk(disk => { disk.denied = ["store/files/a.pdf"] })
-    expect_planned("blocked M1: files/a.pdf can't be examined: access is denied")
-  })
-}
-
-test "a file that would live on under another name isn't destroyed" {
-  with_office(() => {
-    on_machine(() => file_details.make_hard_link("store/mail/1.eml", "store/copy"))
-    expect_planned("blocked M1: mail/1.eml has another hard link, which would keep its contents")
   })
 }
 

@@ -161,6 +161,13 @@ pub fn recover_if_begun() -> Bool {
   was_begun
 }
 
+// The plan has this line, and some family needs attention.
+pub fn expect_planned(line: Str) {
+  planned = run_command(plan)
+  expect planned.stdout.lines().has(line)
+  expect planned.exit_code == 1
+}
+
 // The paths in each part of the certificate, sorted.
 pub data Listed { destroyed: List<Text>, missing: List<Text> }
 
