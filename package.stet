@@ -2,6 +2,6 @@ stet 55 sha384:26ddffcae810c9e652173bd82c143449b901fbec22662ef3d37be99e9c436ea6b
 
 // All that this program may access. If its code needs more, stet check says what to add.
 limits src/main.stet
-  may read anything  // A link in the store may lead anywhere, and src/store looks at where.
+  may read anything  // A link in the store may lead anywhere, and src/links looks at where.
   may edit $1
   only src/aside may use io.Folder.remove, io.Folder.rename_new

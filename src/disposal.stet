@@ -12,6 +12,7 @@ import ./proposal
 import ./records { Reading, Source }
 import ./report { Tally }
 import ./store
+import ./survey
 import ./wording { Refusal, shown }
 
 // A batch is full at this many files, though a family is never split.
@@ -107,8 +108,8 @@ fn Session.plan_and_dispose(edit self, root: io.Folder, path: Path, source: Sour
   }
 
   var reading = source.read()
-  found = store.survey(path, reading.plan)
-  store.check_is_mounted(path, reading.plan.records.catalog.documents, found, @history.ledger)
+  found = survey.of(path, reading.plan)
+  survey.check_is_mounted(path, reading.plan.records.catalog.documents, found, @history.ledger)
   reading.warn_of_unmatched()
   aside = prepare(root)
   var families = agenda.draw_up(reading.plan, found, @history.ledger, reading.order, source.choice)

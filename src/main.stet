@@ -15,6 +15,7 @@ import ./proposal
 import ./records { Reading, Source }
 import ./report
 import ./store
+import ./survey
 import ./wording { Refusal, shown }
 
 // The claims in disposal cover every way in which a document is moved or removed.
@@ -43,10 +44,10 @@ claim never uses files except [
 
 // A folder only gets a journal or an aside folder once it has been accepted as the store.
 claim before journal.prepare(_) {
-  journal.exists returned true or store.check_is_mounted returned _
+  journal.exists returned true or survey.check_is_mounted returned _
 }
 
-claim before aside.prepare(_) { store.check_is_mounted returned _ }
+claim before aside.prepare(_) { survey.check_is_mounted returned _ }
 
 // A family is only destroyed by a plan for a day that the clock has already shown, in UTC.
 claim before disposal.destroy(_, _, _, reading) {
@@ -122,8 +123,8 @@ fn check_apart(path: Path, source: Source) {
 fn look_ahead(root: io.Folder, path: Path, source: Source) -> (Reading, List<Family>) {
   history = finished_history(root)
   reading = source.read()
-  found = store.survey(path, reading.plan)
-  store.check_is_mounted(path, reading.plan.records.catalog.documents, found, history.ledger)
+  found = survey.of(path, reading.plan)
+  survey.check_is_mounted(path, reading.plan.records.catalog.documents, found, history.ledger)
   families = agenda.draw_up(reading.plan, found, history.ledger, reading.order, source.choice)
   (reading, families)
 }
