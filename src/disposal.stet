@@ -3,9 +3,8 @@
 import io
 import system { FileTime }
 import ./account { Batch, Content, Destruction, Item }
-import ./agenda { Family, Member }
+import ./agenda
 import ./aside { Aside, Unfit, aside_folder }
-import ./catalog { Document }
 import ./journal { History }
 import ./orders { Order, no_file }
 import ./proposal
@@ -14,9 +13,7 @@ import ./report { Tally }
 import ./store
 import ./survey
 import ./wording { Refusal, shown }
-
-// A batch is full at this many files, though a family is never split.
-const batch_size = 1000
+import ./work { Lot, Sighting, Work, gather, slot_of }
 
 // A run gives up once this many plans in a row have gone out of date before anything was done.
 const max_stale_plans = 5
@@ -25,19 +22,6 @@ data RecordsChanged {}
 
 // The right to change one store, which other runs don't get until this is dropped.
 pub type Session { history: History, lock: io.Lock, pub readonly tally: Tally }
-
-// The positions in a batch of one family's items, and in the catalog of all its members. Those that
-// are already on the certificate have no item.
-data Span { start: Size, end: Size, rows: List<Size> }
-
-// A batch, what the survey saw of each of its items, and when each had last changed as it was
-// hashed.
-data Work {
-  batch: Batch,
-  families: List<Span>,
-  surveyed: List<io.Stat?>,
-  changed_at: Map<Size, FileTime> = Map(),
-}
 
 data Examined { content: Content, changed_at: FileTime? }
 
@@ -118,7 +102,10 @@ fn Session.plan_and_dispose(edit self, root: io.Folder, path: Path, source: Sour
   }
 
   var next: Size = 0
-  while gather(families, reading.order, edit next, @history.closed_count + 1) is some(work) {
+  loop {
+    documents = reading.plan.records.catalog.documents
+    work =
+      gather(families, documents, reading.order, edit next, @history.closed_count + 1) else break
     if not reading.is_current() { fail RecordsChanged {} }
     @dispose_of(aside, work, source, edit reading)
   }
@@ -131,97 +118,6 @@ fn prepare(root: io.Folder) -> Aside {
   aside.prepare(root)
   Aside.open(root)
 }
-
-// Makes a batch of the due families from `next` on, or returns none if there are no more.
-fn gather(families: [Family], order: Order?, edit next: Size, number: Size) -> Work? {
-  // Each due family that's passed goes in whole, and nothing else goes in.
-  claim every at in old next..next {
-    if families[at].course is :destroy(members) {
-      result is some(work) and has_whole(work, members)
-    }
-  }
-
-  claim if result is some(work) { is_drawn_from(work, families) }
-  claim if result is none { next >= families.size }
-
-  // Each file is recorded with the order's name and its own row's approver.
-  claim if result is some(work) { is_signed_by(order, work.batch) }
-
-  batch = Batch { number, began: Clock.now(), is_open: true, items: [] }
-  var work = Work { batch, families: [], surveyed: [] }
-  while next < families.size and work.batch.items.size < batch_size {
-    invariant work.surveyed.size == work.batch.items.size and old next <= next
-    invariant is_drawn_from(work, families) and is_signed_by(order, work.batch)
-    invariant every at in old next..next {
-      if families[at].course is :destroy(members) { has_whole(work, members) }
-    }
-
-    family = families[next]
-    next += 1
-    if family.course is :destroy(members) { work.add(family, members, order) }
-  }
-
-  if work.families.is_empty() { none } else { work }
-}
-
-spec fn is_signed_by(order: Order?, batch: Batch) -> Bool {
-  every item in batch.items {
-    item.signature?.approver == order?.approval_of(item.id)?.approver
-      and (item.signature is none or item.signature?.order == order?.name)
-  }
-}
-
-spec fn has_whole(work: Work, members: [Member]) -> Bool {
-  any span in work.families { is_laid_out(work, span, members) }
-}
-
-spec fn is_drawn_from(work: Work, families: [Family]) -> Bool {
-  (every span in work.families {
-    any family in families {
-      family.course is :destroy(members) and is_laid_out(work, span, members)
-    }
-  })
-    and every item in work.batch.items {
-      any family in families {
-        any member in agenda.due_in(family.course) {
-          item.id == member.document.id and item.path == member.document.path
-        }
-      }
-    }
-}
-
-spec fn is_laid_out(work: Work, span: Span, members: [Member]) -> Bool {
-  span.end == span.start + members.size
-    and span.end <= work.batch.items.size
-    and span.end <= work.surveyed.size
-    and every offset, member in members {
-      work.batch.items[span.start + offset].path == member.document.path
-        and work.surveyed[span.start + offset] == member.file
-    }
-}
-
-fn Work.add(edit self, family: Family, members: [Member], order: Order?) {
-  @families.push(Span {
-    start: @batch.items.size,
-    end: @batch.items.size + members.size,
-    rows: family.rows,
-  })
-
-  for Member { document, file } in members {
-    @surveyed.push(file)
-    @batch.items.push(Item {
-      id: document.id,
-      family: family.name,
-      path: document.path,
-      class: document.class,
-      date: document.date,
-      state: :intended,
-      signature: order?.signature_for(document.id),
-    })
-  }
-}
-
-fn slot_of(batch: Batch, at: Size) -> Text { "{batch.number}-{at}" }
 
 fn Session.dispose_of(
   edit self,
@@ -278,7 +174,7 @@ fn Session.set_aside_and_destroy(
   claim before destroy(_, _, family, _) {
     (old work.families).has(family)
       and last journal.save(_, saved) returned _
-      and is_all_aside(saved, old work.surveyed, family)
+      and is_all_aside(saved, old work.sightings, family)
   }
 
   // It's looked at again after the last wait for the records' lock.
@@ -289,7 +185,7 @@ fn Session.set_aside_and_destroy(
 
   // Its paths are found to be clear after that, and after any hashing, which may be slow too.
   claim before destroy(_, _, family, _) {
-    last check_paths_are_clear(_, _, checked) returned _
+    last check_paths_are_clear(_, checked) returned _
       and checked == family
       and after Source.lock returned _ { check_paths_are_clear returned _ }
       and after check_approved returned _ { check_paths_are_clear returned _ }
@@ -304,11 +200,11 @@ fn Session.set_aside_and_destroy(
   claim before destroy(_, _, _, current) { identical(current.plan, old reading.plan) }
   claim identical(reading.plan, old reading.plan)
 
-  var ready = List<Span>()
+  var ready = List<Lot>()
   for family in copy work.families {
-    invariant work.surveyed == old work.surveyed
+    invariant has_same_survey(work.sightings, old work.sightings)
     invariant every whole in ready {
-      (old work.families).has(whole) and is_all_aside(work.batch, work.surveyed, whole)
+      (old work.families).has(whole) and is_all_aside(work.batch, work.sightings, whole)
     }
 
     set_aside(aside, edit work, family) catch e {
@@ -330,7 +226,7 @@ fn Session.set_aside_and_destroy(
     {
       check_again(aside, work, family)
       if reading.order is some(order) { check_approved(aside, order, work, family) }
-      check_paths_are_clear(aside, reading.plan.records.catalog.documents, family)
+      check_paths_are_clear(aside, family)
     } catch e {
       @tally.note_blocked(work.batch.items[family.start].family, e.why)
       spare(edit work.batch, family)
@@ -342,15 +238,20 @@ fn Session.set_aside_and_destroy(
 }
 
 // Each of the family's files is aside, apart from those that the survey found missing.
-spec fn is_all_aside(batch: Batch, surveyed: [io.Stat?], family: Span) -> Bool {
+spec fn is_all_aside(batch: Batch, sightings: [Sighting], family: Lot) -> Bool {
   every at in family.start..family.end {
     at < batch.items.size
-      and at < surveyed.size
-      and (surveyed[at] is none or batch.items[at].state is :aside(_))
+      and at < sightings.size
+      and (sightings[at].surveyed is none or batch.items[at].state is :aside(_))
   }
 }
 
-spec fn is_all_approved(order: Order, batch: Batch, family: Span) -> Bool {
+spec fn has_same_survey(sightings: [Sighting], earlier: [Sighting]) -> Bool {
+  sightings.size == earlier.size
+    and every at, sighting in sightings { sighting.surveyed == earlier[at].surveyed }
+}
+
+spec fn is_all_approved(order: Order, batch: Batch, family: Lot) -> Bool {
   every at in family.start..family.end {
     at < batch.items.size
       and order.approval_of(batch.items[at].id) is some(approval)
@@ -372,8 +273,8 @@ spec fn has_nothing_new_aside(batch: Batch, earlier: Batch) -> Bool {
 
 // Marks the family's files as aside only if all of them are. Otherwise those that were moved go
 // back when the batch is closed.
-fn set_aside(aside: Aside, edit work: Work, family: Span) {
-  claim if succeeds { is_all_aside(work.batch, work.surveyed, family) }
+fn set_aside(aside: Aside, edit work: Work, family: Lot) {
+  claim if succeeds { is_all_aside(work.batch, work.sightings, family) }
   claim work.batch.items.size == old work.batch.items.size
   claim every at, was in old work.batch.items {
     if was.state is :aside(_) { work.batch.items[at].state is :aside(_) }
@@ -381,25 +282,30 @@ fn set_aside(aside: Aside, edit work: Work, family: Span) {
 
   examined = List.filled_by(family.end - family.start, offset => {
     at = family.start + offset
-    move_and_examine(aside, work.batch.items[at].path, slot_of(work.batch, at), work.surveyed[at])
+    move_and_examine(
+      aside,
+      work.batch.items[at].path,
+      slot_of(work.batch, at),
+      work.sightings[at].surveyed,
+    )
   })
 
   prove every at in family.start..family.end {
     at < work.batch.items.size
-      and at < work.surveyed.size
-      and (examined[at - family.start] is none) == (work.surveyed[at] is none)
+      and at < work.sightings.size
+      and (examined[at - family.start] is none) == (work.sightings[at].surveyed is none)
   }
 
   for offset, file in examined {
     invariant work.batch.items.size == old work.batch.items.size
-      and work.surveyed == old work.surveyed
+      and has_same_survey(work.sightings, old work.sightings)
     invariant every done in 0..offset {
       examined[done] is none or work.batch.items[family.start + done].state is :aside(_)
     }
 
     seen = file else continue
     work.batch.items[family.start + offset].state = :aside(seen.content)
-    if seen.changed_at is some(time) { work.changed_at[family.start + offset] = time }
+    work.sightings[family.start + offset].changed_at = seen.changed_at
   }
 }
 
@@ -427,9 +333,9 @@ fn move_and_examine(aside: Aside, path: Str, slot: Str, surveyed: io.Stat?) -> E
 }
 
 // A family may have waited aside for long, behind the rest of its batch or the records' lock.
-fn check_again(aside: Aside, work: Work, family: Span) {
+fn check_again(aside: Aside, work: Work, family: Lot) {
   for at in family.start..family.end {
-    stat = work.surveyed[at] else continue
+    stat = work.sightings[at].surveyed else continue
     aside.check_unchanged(slot_of(work.batch, at), stat) catch e {
       fail Unfit { why: "{shown(work.batch.items[at].path)} {e.why}" }
     }
@@ -437,30 +343,27 @@ fn check_again(aside: Aside, work: Work, family: Span) {
 }
 
 // Whatever has arrived at one of a family's paths may be its document, which needs the rest.
-fn check_paths_are_clear(aside: Aside, documents: [Document], family: Span) {
+fn check_paths_are_clear(aside: Aside, family: Lot) {
   claim if succeeds {
-    every row in family.rows {
-      any store.look(_, path) returned :nothing {
-        row < documents.size and path == documents[row].path
-      }
+    every path in family.paths {
+      any store.look(_, looked_at) returned :nothing { looked_at == path }
     }
   }
 
-  for row in family.rows {
-    path = documents[row].path
+  for path in family.paths {
     aside.check_missing(path) catch e { fail Unfit { why: "{shown(path)} {e.why}" } }
   }
 }
 
 // The hashes were taken aside, so they're of the very files that would be deleted.
-fn check_approved(aside: Aside, order: Order, work: Work, family: Span) {
+fn check_approved(aside: Aside, order: Order, work: Work, family: Lot) {
   claim if succeeds { is_all_approved(order, work.batch, family) }
 
   for at in family.start..family.end {
     item = work.batch.items[at]
     is_approved = match item.state {
       :aside(content) => order.approves(item.id, item.path, content.sha256)
-        and aside.still_has(slot_of(work.batch, at), content, work.changed_at.get(at))
+        and aside.still_has(slot_of(work.batch, at), content, work.sightings[at].changed_at)
       else => order.approves(item.id, item.path, no_file)
     } catch e {
       fail Unfit { why: "{shown(item.path)} can't be read: {e.reason}" }
@@ -472,13 +375,13 @@ fn check_approved(aside: Aside, order: Order, work: Work, family: Span) {
 
 // We've deleted none of this family, so a file that's gone from its slot mustn't count as
 // destroyed.
-fn spare(edit batch: Batch, family: Span) {
+fn spare(edit batch: Batch, family: Lot) {
   claim has_nothing_new_aside(batch, old batch)
 
   for at in family.start..family.end { batch.items[at].state = :kept }
 }
 
-fn destroy(aside: Aside, edit batch: Batch, family: Span, edit reading: Reading) {
+fn destroy(aside: Aside, edit batch: Batch, family: Lot, edit reading: Reading) {
   // Each deletion has a check of its own that the records are still those of the plan.
   claim before Aside.delete(_, _) {
     last Reading.is_current returned true
