@@ -7,14 +7,11 @@ import unix { FileControl }
 import ./account { Content }
 import ./catalog { own_folder, parent_of }
 import ./store
-import ./wording { Refusal }
+import ./wording { Refusal, Unfit }
 
 pub const aside_folder = "{own_folder}/aside"
 
 pub type Aside { pub readonly root: read io.Folder, folder: io.Folder }
-
-// Why a file that was moved aside mustn't be deleted.
-pub data Unfit { why: Text }
 
 pub fn prepare(root: io.Folder) { root.make_folders(aside_folder, mode: 0o700) }
 
@@ -41,18 +38,21 @@ pub fn Aside.move_in(self, path: Str, slot: Str) {
 
 // This comes after the move, when nobody can reach the file by its path any more, so that what's
 // checked and hashed is what will be deleted.
-pub fn Aside.examine(self, slot: Str, surveyed: io.Stat) -> Content {
-  if @folder.is_open_for_writing(slot) == true { fail Unfit { why: "is open for writing" } }
+pub fn Aside.examine(self, slot: Str, path: Str, surveyed: io.Stat) -> Content {
+  if @folder.is_open_for_writing(slot) == true {
+    fail Unfit { subject: path, why: "is open for writing" }
+  }
+
   content = store.content_of(@folder.open(slot))
-  @check_unchanged(slot, surveyed)
+  @check_unchanged(slot, path, surveyed)
   content
 }
 
-pub fn Aside.check_unchanged(self, slot: Str, surveyed: io.Stat) {
+pub fn Aside.check_unchanged(self, slot: Str, path: Str, surveyed: io.Stat) {
   match store.look(@folder, slot) {
     :file(stat) if stat == surveyed => {}
-    :obstacle(why) => fail Unfit { why }
-    :file(_) | :nothing => fail Unfit { why: "changed during the run" }
+    :obstacle(why) => fail Unfit { subject: path, why }
+    :file(_) | :nothing => fail Unfit { subject: path, why: "changed during the run" }
   }
 }
 
@@ -69,8 +69,8 @@ pub fn Aside.still_has(self, slot: Str, content: Content, changed_at: FileTime?)
 pub fn Aside.check_missing(self, path: Str) {
   match store.look(@root, path) {
     :nothing => {}
-    :obstacle(why) => fail Unfit { why }
-    :file(_) => fail Unfit { why: "turned up during the run" }
+    :obstacle(why) => fail Unfit { subject: path, why }
+    :file(_) => fail Unfit { subject: path, why: "turned up during the run" }
   }
 }
 

@@ -22,7 +22,7 @@ test "a file is moved, hashed and deleted" {
   root = new_store()
   (aside, stat) = set_aside(root, "mail/a")
   expect not io.exists("store/mail/a") and aside.slots().keys() == ["1"]
-  expect aside.examine("1", stat) == Content { size: 3, sha256: abc_sha256 }
+  expect aside.examine("1", "mail/a", stat) == Content { size: 3, sha256: abc_sha256 }
   aside.delete("1")
   expect aside.slots().is_empty()
 }
@@ -31,10 +31,17 @@ test "a file that's being written, or has changed since the survey, is unfit" {
   root = new_store()
   (aside, stat) = set_aside(root, "mail/a")
   writer = io.open_to_write("store/.dispose/aside/1")
-  expect aside.examine("1", stat) fails Unfit { why: "is open for writing" }
+  expect aside.examine("1", "mail/a", stat) fails Unfit {
+    subject: "mail/a",
+    why: "is open for writing",
+  }
+
   writer.add("d")
   writer.close()
-  expect aside.examine("1", stat) fails Unfit { why: "changed during the run" }
+  expect aside.examine("1", "mail/a", stat) fails Unfit {
+    subject: "mail/a",
+    why: "changed during the run",
+  }
 }
 
 test "a file goes back, even if its folder was tidied away" {
@@ -88,7 +95,7 @@ test "a file is unfit after a change that keeps its size" {
     :linked => file_details.make_hard_link(slot, "store/copy")
   }
 
-  expect aside.examine("1", stat) fails Unfit { why: change.why }
+  expect aside.examine("1", "mail/a", stat) fails Unfit { subject: "mail/a", why: change.why }
 }
 
 fn metadata_of(path: Path) -> Metadata {

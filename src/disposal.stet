@@ -4,7 +4,7 @@ import io
 import system { FileTime }
 import ./account { Batch, Content, Destruction, Item }
 import ./agenda
-import ./aside { Aside, Unfit, aside_folder }
+import ./aside { Aside, aside_folder }
 import ./journal { History }
 import ./orders { Order, no_file }
 import ./proposal
@@ -12,7 +12,7 @@ import ./records { Reading, Source }
 import ./report { Tally }
 import ./store
 import ./survey
-import ./wording { Refusal, shown }
+import ./wording { Refusal, Unfit }
 import ./work { Lot, Sighting, Work, gather, slot_of }
 
 // A run gives up once this many plans in a row have gone out of date before anything was done.
@@ -208,7 +208,7 @@ fn Session.set_aside_and_destroy(
     }
 
     set_aside(aside, edit work, family) catch e {
-      @tally.note_blocked(work.batch.items[family.start].family, e.why)
+      @tally.note_blocked(work.batch.items[family.start].family, e.describe())
       continue
     }
 
@@ -228,7 +228,7 @@ fn Session.set_aside_and_destroy(
       if reading.order is some(order) { check_approved(aside, order, work, family) }
       check_paths_are_clear(aside, family)
     } catch e {
-      @tally.note_blocked(work.batch.items[family.start].family, e.why)
+      @tally.note_blocked(work.batch.items[family.start].family, e.describe())
       spare(edit work.batch, family)
       continue
     }
@@ -321,14 +321,9 @@ fn move_and_examine(aside: Aside, path: Str, slot: Str, surveyed: io.Stat?) -> E
 
     aside.move_in(path, slot)
     changed_at = aside.changed_at(slot)
-    Examined { content: aside.examine(slot, stat), changed_at }
-  } catch e {
-    why = match e {
-      Unfit(unfit) => unfit.why
-      io.Error(error) => "can't be set aside: {error.reason}"
-    }
-
-    fail Unfit { why: "{shown(path)} {why}" }
+    Examined { content: aside.examine(slot, path, stat), changed_at }
+  } catch io.Error(error) {
+    fail Unfit { subject: path, why: "can't be set aside: {error.reason}" }
   }
 }
 
@@ -336,9 +331,7 @@ fn move_and_examine(aside: Aside, path: Str, slot: Str, surveyed: io.Stat?) -> E
 fn check_again(aside: Aside, work: Work, family: Lot) {
   for at in family.start..family.end {
     stat = work.sightings[at].surveyed else continue
-    aside.check_unchanged(slot_of(work.batch, at), stat) catch e {
-      fail Unfit { why: "{shown(work.batch.items[at].path)} {e.why}" }
-    }
+    aside.check_unchanged(slot_of(work.batch, at), work.batch.items[at].path, stat)
   }
 }
 
@@ -350,9 +343,7 @@ fn check_paths_are_clear(aside: Aside, family: Lot) {
     }
   }
 
-  for path in family.paths {
-    aside.check_missing(path) catch e { fail Unfit { why: "{shown(path)} {e.why}" } }
-  }
+  for path in family.paths { aside.check_missing(path) }
 }
 
 // The hashes were taken aside, so they're of the very files that would be deleted.
@@ -366,10 +357,10 @@ fn check_approved(aside: Aside, order: Order, work: Work, family: Lot) {
         and aside.still_has(slot_of(work.batch, at), content, work.sightings[at].changed_at)
       else => order.approves(item.id, item.path, no_file)
     } catch e {
-      fail Unfit { why: "{shown(item.path)} can't be read: {e.reason}" }
+      fail store.unreadable(item.path, e)
     }
 
-    if not is_approved { fail Unfit { why: orders.describe_change(item.id) } }
+    if not is_approved { fail orders.changed(item.id) }
   }
 }
 

@@ -3,7 +3,7 @@ import csv
 import unicode
 import ./account { Signature }
 import ./sheet
-import ./wording { shown }
+import ./wording { Unfit, shown }
 
 // What stands for the SHA-256 of a file that isn't there.
 pub const no_file = "missing"
@@ -76,7 +76,9 @@ spec fn is_read_from(key: Str, approval: Approval, row: Row) -> Bool {
     and approval.approver == unicode.trim(row.approver)
 }
 
-pub fn describe_change(id: Str) -> Text { "{shown(id)} has changed since it was approved" }
+pub fn changed(id: Str) -> Unfit {
+  Unfit { subject: id, why: "has changed since it was approved" }
+}
 
 pub fn Order.approval_of(self, id: Str) -> read Approval? { @approvals.get(unicode.name_key(id)) }
 

@@ -7,11 +7,8 @@ import ./catalog { Document }
 import ./orders { Order, no_file }
 import ./plan { Plan }
 import ./store
-import ./wording { shown }
 
 const header = "family,id,path,class,date,custodian,through,sha256,approver"
-
-data Unreadable { why: Text }
 
 // Returns the proposal's lines, and blocks each due family that has a file which can't be read.
 pub fn draft(root: io.Folder, plan: Plan, edit families: [Family]) -> List<Text> {
@@ -19,7 +16,7 @@ pub fn draft(root: io.Folder, plan: Plan, edit families: [Family]) -> List<Text>
   for edit family in families {
     :destroy(members) = family.course else continue
     rows = members.map(member => row_for(root, plan, family.name, member)) catch e {
-      family.course = :blocked(e.why)
+      family.course = :blocked(e.describe())
       continue
     }
 
@@ -41,7 +38,7 @@ pub fn block_changed(root: io.Folder, order: Order, edit families: [Family], def
   for edit family in families {
     :destroy(members) = family.course else continue
     if defers_hashing and members.all(member => looks_unchanged(order, member)) { continue }
-    if first_change(root, order, members) is some(why) { family.course = :blocked(why) }
+    check_unchanged(root, order, members) catch e { family.course = :blocked(e.describe()) }
   }
 }
 
@@ -51,14 +48,11 @@ fn looks_unchanged(order: Order, member: Member) -> Bool {
     and (approval.sha256 == no_file) == (member.file is none)
 }
 
-fn first_change(root: io.Folder, order: Order, members: [Member]) -> Text? {
+fn check_unchanged(root: io.Folder, order: Order, members: [Member]) {
   for member in members {
     Document { id, path, .. } = member.document
-    sha256 = sha256_of(root, member) catch e { return e.why }
-    if not order.approves(id, path, sha256) { return orders.describe_change(id) }
+    if not order.approves(id, path, sha256_of(root, member)) { fail orders.changed(id) }
   }
-
-  none
 }
 
 fn row_for(root: io.Folder, plan: Plan, family: Str, member: Member) -> Text {
@@ -89,10 +83,7 @@ fn retention_of(plan: Plan, document: Document) -> (Date, Date)? {
 fn sha256_of(root: io.Folder, member: Member) -> Text {
   if member.file is none { return no_file }
   path = member.document.path
-  content = store.content_of(root.open(path)) catch e {
-    fail Unreadable { why: "{shown(path)} can't be read: {e.reason}" }
-  }
-
+  content = store.content_of(root.open(path)) catch e { fail store.unreadable(path, e) }
   content.sha256
 }
 

@@ -7,7 +7,7 @@ import system
 import unix { Metadata }
 import ./account { Content }
 import ./links
-import ./wording { Refusal }
+import ./wording { Refusal, Unfit }
 
 // What's at a document's path. An obstacle is a reason why we can't destroy it and say so truly.
 pub type Found = file(io.Stat) | nothing | obstacle(Text)
@@ -74,6 +74,10 @@ pub fn content_of(file: io.File) -> Content {
   }
 
   Content { size, sha256: codec.hex(hash.digest()) }
+}
+
+pub fn unreadable(path: Str, error: io.Error) -> Unfit {
+  Unfit { subject: path, why: "can't be read: {error.reason}" }
 }
 
 spec fn describes(content: Content, bytes: [u8]) -> Bool {

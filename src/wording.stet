@@ -1,7 +1,13 @@
-// How names from the records appear in reports and on the certificate.
+// How reasons, and names from the records, appear in reports and on the certificate.
 
 // Why a command can't go on, in words for the operator.
 pub data Refusal { message: Text }
+
+// Why a due family has to be left whole. The subject is the path or the id that's at fault, and
+// `why` is the rest of the sentence.
+pub data Unfit { subject: Text, why: Text }
+
+pub fn Unfit.describe(self) -> Text { "{shown(@subject)} {@why}" }
 
 // Quotes a name unless it's one plain word, so that it can't pass for another field or line.
 pub fn shown(name: Str) -> Text {
