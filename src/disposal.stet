@@ -3,7 +3,7 @@
 import io
 import ./account { Batch, Destruction }
 import ./agenda
-import ./aside { Aside, aside_folder }
+import ./aside { Aside }
 import ./checks {
   check_again, check_approved, check_paths_are_clear, has_same_survey, is_all_approved,
   is_all_aside, set_aside,
@@ -11,6 +11,7 @@ import ./checks {
 import ./journal { History }
 import ./proposal
 import ./records { Reading, Source }
+import ./recovery
 import ./report { Tally }
 import ./store
 import ./survey
@@ -32,18 +33,16 @@ pub fn Session.open(root: io.Folder) -> Session {
   claim Aside.delete never called
 
   lock = store.lock(root, is_shared: false)
-  var history = journal.load(root)
-  unfinished = history.unfinished.take()
-  var session = Session { history, lock, tally: Tally.new() }
-  if unfinished is some(batch) {
+  var history = journal.load(root), tally = Tally.new()
+  if history.unfinished.take() is some(batch) {
     // If its aside folder has been moved away, a new one would say that all is deleted.
-    session.close(Aside.open(root), batch)
+    recovery.close(Aside.open(root), batch, edit history, edit tally)
   } else if journal.exists(root) {
     journal.prepare(root)  // This only syncs it.
   }
 
   aside.check_empty(root)
-  session
+  Session { history, lock, tally }
 }
 
 // Once a store's files have gone under an order, a run without one is probably a mistake.
@@ -145,11 +144,11 @@ fn Session.dispose_of(
   journal.save(aside.root, work.batch)
   journal.mark_begun(aside.root, work.batch.number)
   @set_aside_and_destroy(aside, edit work, source, edit reading) catch e {
-    @close(aside, take work.batch)
+    recovery.close(aside, take work.batch, edit @history, edit @tally)
     fail e
   }
 
-  @close(aside, take work.batch)
+  recovery.close(aside, take work.batch, edit @history, edit @tally)
 }
 
 fn Session.set_aside_and_destroy(
@@ -294,74 +293,6 @@ spec fn has_only_real_deletions(batch: Batch, earlier: Batch) -> Bool {
   batch.items.size == earlier.items.size and every at, item in batch.items {
     if item.state is :destroyed(_) and item != earlier.items[at] {
       any Aside.delete(_, slot) returned _ { slot == slot_of(earlier, at) }
-    }
-  }
-}
-
-// Records what's gone, and puts back what isn't. It can be stopped and repeated at any point.
-fn Session.close(edit self, aside: Aside, take batch: Batch) {
-  // A deletion isn't recorded while a power cut could still undo it.
-  claim before journal.save(_, _) { Aside.sync returned _ }
-
-  // A file that has gone back would look as if it had been deleted, if it were still recorded as
-  // aside.
-  claim before Aside.put_back(_, _, _) {
-    last journal.save(_, saved) returned _
-      and every item in saved.items { item.state is not :aside(_) }
-  }
-
-  aside.sync()
-  survivors = settle(aside, edit batch)
-  if not survivors.is_empty() {
-    journal.save(aside.root, batch)
-    @put_back(aside, batch, survivors)
-  }
-
-  aside.sync_folders_of(batch.items.filter(item => item.state is :kept).map(item => item.path))
-  aside.sync()
-  batch.is_open = false
-  journal.save(aside.root, batch)
-  for item in batch.items { @tally.note_outcome(item) }
-  @history.add_closed(batch)
-}
-
-// Gives each item its final state, and returns the positions of those that are still aside.
-fn settle(aside: Aside, edit batch: Batch) -> List<Size> {
-  claim if succeeds {
-    every item in batch.items { item.state is not :aside(_) }
-  }
-
-  slots = aside.slots()
-  var survivors = List<Size>()
-  for at in 0..batch.items.size {
-    is_aside = slots.has(slot_of(batch, at))
-    if is_aside { survivors.push(at) }
-    edit item = batch.items[at]
-    survives = is_aside or (item.state is :aside(content) and aside.is_back(item.path, content))
-    item.state = item.state.settled(survives, Clock.now())
-  }
-
-  survivors
-}
-
-// One file that can't go back doesn't hold up the others, but it keeps the batch open.
-fn Session.put_back(edit self, aside: Aside, batch: Batch, survivors: [Size]) {
-  var stranded = 0
-  for at in survivors {
-    slot = slot_of(batch, at)
-    aside.put_back(slot, batch.items[at].path) catch e {
-      report.print_stranded(batch.items[at], "{aside_folder}/{slot}", e.reason)
-      stranded += 1
-      continue
-    }
-
-    @tally.note_restored(batch.items[at])
-  }
-
-  if stranded > 0 {
-    fail Refusal {
-      message: "{stranded.with_noun("file", "files")} couldn't be put back. "
-        + "Clear the way, and use `dispose recover`",
     }
   }
 }

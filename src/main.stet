@@ -13,6 +13,7 @@ import ./journal { History }
 import ./orders
 import ./proposal
 import ./records { Reading, Source }
+import ./recovery
 import ./report
 import ./store
 import ./survey
@@ -23,7 +24,7 @@ claim never uses aside.Aside.delete except [disposal.destroy]
 claim never uses disposal.destroy except [disposal.Session.set_aside_and_destroy]
 claim never uses aside.Aside.move_in except [disposal.Session.set_aside_and_destroy]
 claim never uses disposal.Session.set_aside_and_destroy except [disposal.Session.dispose_of]
-claim never uses aside.Aside.put_back except [disposal.Session.close]
+claim never uses aside.Aside.put_back except [recovery.close]
 
 // Nothing else writes, so a document can't be lost to a save or a rename that those claims miss.
 claim never uses files except [
