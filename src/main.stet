@@ -8,6 +8,7 @@ import ./aside
 import ./catalog { names_in }
 import ./certificate { Certificate }
 import ./choice { Choice }
+import ./deletion
 import ./disposal { Session }
 import ./journal { History }
 import ./orders
@@ -19,11 +20,11 @@ import ./store
 import ./survey
 import ./wording { Refusal, shown }
 
-// The claims in disposal cover every way in which a document is moved or removed.
-claim never uses aside.Aside.delete except [disposal.destroy]
-claim never uses disposal.destroy except [disposal.Session.set_aside_and_destroy]
-claim never uses aside.Aside.move_in except [disposal.Session.set_aside_and_destroy]
-claim never uses disposal.Session.set_aside_and_destroy except [disposal.Session.dispose_of]
+// A document is only moved or removed by way of the functions that have the claims on that.
+claim never uses aside.Aside.delete except [deletion.destroy]
+claim never uses deletion.destroy except [deletion.set_aside_and_destroy]
+claim never uses aside.Aside.move_in except [deletion.set_aside_and_destroy]
+claim never uses deletion.set_aside_and_destroy except [disposal.Session.dispose_of]
 claim never uses aside.Aside.put_back except [recovery.close]
 
 // Nothing else writes, so a document can't be lost to a save or a rename that those claims miss.
@@ -51,7 +52,7 @@ claim before journal.prepare(_) {
 claim before aside.prepare(_) { survey.check_is_mounted returned _ }
 
 // A family is only destroyed by a plan for a day that the clock has already shown, in UTC.
-claim before disposal.destroy(_, _, _, reading) {
+claim before deletion.destroy(_, _, _, reading) {
   any Clock.now() returned now { reading.plan.today == time.date(now) }
 }
 

@@ -29,6 +29,9 @@ pub type Reading {
   unmatched: List<Listing>,
 }
 
+// A run fails with this when its Reading is no longer current, and then reads the records again.
+pub data RecordsChanged {}
+
 // Keeps out an editor that takes the folder's flock, and waits for one that has it.
 pub fn Source.lock(self) -> io.Lock { io.Folder.open_to_read(@folder).lock(shared: true) }
 
