@@ -18,12 +18,11 @@ pub fn set_aside_and_destroy(
   edit reading: Reading,
   edit tally: Tally,
 ) {
-  // The moves are made durable, then they're recorded, and only then is anything deleted.
+  // The moves are made durable before they're recorded.
   claim before Aside.move_in(_, _, _) { Aside.sync never called }
   claim before journal.save(_, _) { Aside.sync returned _ and Aside.sync_folders_of returned _ }
-  claim before Aside.delete(_, _) { journal.save returned _ }
 
-  // Wherever the run stops, the journal has the file that was deleted as aside.
+  // Only then is a file deleted, so wherever the run stops, the journal has it as aside.
   claim before Aside.delete(_, slot) {
     last journal.save(_, saved) returned _
       and any at, item in saved.items { slot == slot_of(saved, at) and item.state is :aside(_) }

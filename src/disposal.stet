@@ -119,10 +119,8 @@ fn Session.dispose_of(
   source: Source,
   edit reading: Reading,
 ) {
-  // Nothing is moved until the intent is on the disk.
-  claim before Aside.move_in(_, _, _) { journal.save returned _ }
-
-  // That intent names the file and its slot, so recovery knows where it goes back to.
+  // Nothing is moved until the intent is on the disk. That names the file and its slot, so recovery
+  // knows where it goes back to.
   claim before Aside.move_in(_, path, slot) {
     last journal.save(_, saved) returned _
       and saved == old work.batch
