@@ -4,10 +4,12 @@ import io
 import ./account { Ledger }
 import ./catalog { Document }
 import ./choice { Choice }
-import ./orders { Order }
+import ./orders { Order, no_file }
 import ./plan { Objection, Plan }
+import ./records { Reading, Source }
 import ./store { Found }
-import ./wording { shown }
+import ./survey
+import ./wording { Unfit, shown }
 
 // A document to dispose of, and its file, or none if that's already missing.
 pub data Member { document: Document, file: io.Stat? }
@@ -26,8 +28,71 @@ pub data Family {
   has_approved_member: Bool,
 }
 
+pub data Agenda { reading: Reading, families: List<Family> }
+
+// Reads the records and surveys the store, whose lock the caller holds. A due family's files aren't
+// hashed yet, since a run does that once they're aside.
+pub fn Agenda.make(root: io.Folder, path: Path, source: Source, ledger: Ledger) -> Agenda {
+  reading = source.read()
+  found = survey.of(path, reading.plan)
+  survey.check_is_mounted(path, reading.plan.records.catalog.documents, found, ledger)
+  var families = draw_up(reading.plan, found, ledger, reading.order, source.choice)
+  if reading.order is some(order) {
+    // A family that has plainly changed is hashed here, so that its line names its first change.
+    block_unfit(edit families, (_, members) => {
+      if not members.all(member => looks_unchanged(order, member)) {
+        check_unchanged(root, order, members)
+      }
+    })
+  }
+
+  Agenda { reading, families }
+}
+
+// Finds out, without moving anything, what a run's hashing would find under an order.
+pub fn Agenda.foresee_hashes(edit self, root: io.Folder) {
+  order = @reading.order else return
+  block_unfit(edit @families, (_, members) => check_unchanged(root, order, members))
+}
+
+// Gives `check` each due family's name and members, and blocks those that it fails.
+pub fn block_unfit(edit families: [Family], check: fn(Str, [Member]) fails Unfit) {
+  // It only ever blocks, so it adds nothing to what's to be destroyed.
+  claim families.size == old families.size
+  claim every at, family in families {
+    family == (old families)[at] or family.course is :blocked(_)
+  }
+
+  for edit family in families {
+    :destroy(members) = family.course else continue
+    check(family.name, members) catch e { family.course = :blocked(e.describe()) }
+  }
+}
+
+fn looks_unchanged(order: Order, member: Member) -> Bool {
+  order.approval_of(member.document.id) is some(approval)
+    and approval.path == member.document.path
+    and (approval.sha256 == no_file) == (member.file is none)
+}
+
+// Fails at the first member whose row in the order isn't what we'd propose now.
+fn check_unchanged(root: io.Folder, order: Order, members: [Member]) {
+  for member in members {
+    Document { id, path, .. } = member.document
+    if not order.approves(id, path, member.sha256(root)) { fail orders.changed(id) }
+  }
+}
+
+// Returns what a proposal has in this member's `sha256` column.
+pub fn Member.sha256(self, root: io.Folder) -> Text {
+  if @file is none { return no_file }
+  path = @document.path
+  content = store.content_of(root.open(path)) catch e { fail store.unreadable(path, e) }
+  content.sha256
+}
+
 // Leaves out the families that earlier runs have finished with, and those that aren't chosen.
-pub fn draw_up(
+fn draw_up(
   plan: Plan,
   found: [Found],
   ledger: Ledger,

@@ -1,16 +1,14 @@
 // A run from start to end. It recovers, makes the agenda, and then takes each batch through its
 // steps: record the intent, set the files aside and delete them, and record the outcome.
 import io
-import ./agenda
+import ./agenda { Agenda }
 import ./aside { Aside }
 import ./deletion
 import ./journal { History }
-import ./proposal
 import ./records { Reading, RecordsChanged, Source }
 import ./recovery
 import ./report { Tally }
 import ./store
-import ./survey
 import ./wording { Refusal }
 import ./work { Work, gather, slot_of }
 
@@ -84,16 +82,9 @@ fn Session.plan_and_dispose(edit self, root: io.Folder, path: Path, source: Sour
     }
   }
 
-  var reading = source.read()
-  found = survey.of(path, reading.plan)
-  survey.check_is_mounted(path, reading.plan.records.catalog.documents, found, @history.ledger)
+  var Agenda { reading, families } = Agenda.make(root, path, source, @history.ledger)
   reading.warn_of_unmatched()
   aside = prepare(root)
-  var families = agenda.draw_up(reading.plan, found, @history.ledger, reading.order, source.choice)
-  if reading.order is some(order) {
-    proposal.block_changed(root, order, edit families, defers_hashing: true)
-  }
-
   var next: Size = 0
   loop {
     documents = reading.plan.records.catalog.documents

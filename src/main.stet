@@ -3,7 +3,7 @@ import cli
 import io
 import system
 import time { Date }
-import ./agenda { Family }
+import ./agenda { Agenda }
 import ./aside
 import ./catalog { names_in }
 import ./certificate { Certificate }
@@ -13,7 +13,7 @@ import ./disposal { Session }
 import ./journal { History }
 import ./orders
 import ./proposal
-import ./records { Reading, Source }
+import ./records { Source }
 import ./recovery
 import ./report
 import ./store
@@ -121,30 +121,25 @@ fn check_apart(path: Path, source: Source) {
   }
 }
 
-// Works out what a run would do, for a command that changes nothing and holds the store's lock.
-fn look_ahead(root: io.Folder, path: Path, source: Source) -> (Reading, List<Family>) {
-  history = finished_history(root)
-  reading = source.read()
-  found = survey.of(path, reading.plan)
-  survey.check_is_mounted(path, reading.plan.records.catalog.documents, found, history.ledger)
-  families = agenda.draw_up(reading.plan, found, history.ledger, reading.order, source.choice)
-  (reading, families)
+// Makes the agenda for a command that changes nothing. `read_files` has the store's lock too, but
+// the caller's printing doesn't, so that output that's left open in a pager can't hold up a run.
+fn look_ahead(path: Path, source: Source, read_files: fn(io.Folder, edit Agenda)) -> Agenda {
+  check_apart(path, source)
+  root = io.Folder.open_to_read(path)
+  lock = store.lock(root, is_shared: true)
+  var ahead = Agenda.make(root, path, source, finished_history(root).ledger)
+  read_files(root, edit ahead)
+  _ = take lock
+
+  ahead.reading.warn_of_unmatched()
+  ahead
 }
 
 fn show_plan(path: Path, source: Source) -> u8 {
   claim never uses files except [files.read, io.Folder.lock]
 
-  check_apart(path, source)
-  root = io.Folder.open_to_read(path)
-  lock = store.lock(root, is_shared: true)
-  var (reading, families) = look_ahead(root, path, source)
-  if reading.order is some(order) {
-    proposal.block_changed(root, order, edit families, defers_hashing: false)
-  }
-
-  _ = take lock  // Someone who leaves the output open in a pager mustn't hold up a run.
-
-  reading.warn_of_unmatched()
+  Agenda { reading, families } =
+    look_ahead(path, source, (root, edit ahead) => ahead.foresee_hashes(root))
   for family in families { Console.print(report.describe(reading.plan, family)) }
   if families.any(report.needs_attention) { 1 } else { 0 }
 }
@@ -152,14 +147,11 @@ fn show_plan(path: Path, source: Source) -> u8 {
 fn propose(path: Path, source: Source) -> u8 {
   claim never uses files except [files.read, io.Folder.lock]
 
-  check_apart(path, source)
-  root = io.Folder.open_to_read(path)
-  lock = store.lock(root, is_shared: true)
-  var (reading, families) = look_ahead(root, path, source)
-  lines = proposal.draft(root, reading.plan, edit families)
-  _ = take lock
+  var lines = List<Text>()
+  Agenda { reading, families } = look_ahead(path, source, (root, edit ahead) => {
+    lines = proposal.draft(root, ahead.reading.plan, edit ahead.families)
+  })
 
-  reading.warn_of_unmatched()
   for line in lines { Console.print(line) }
   troubled = families.filter(report.needs_attention)
   for family in troubled { io.print_error(report.describe(reading.plan, family)) }
