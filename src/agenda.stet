@@ -162,9 +162,24 @@ fn has_chosen_member(
   choice: Choice,
   members: [Size],
 ) -> Bool {
-  left =
-    members.filter(at => not (found[at] is :nothing and is_accounted_for(ledger, documents[at])))
+  left = members_left(documents, found, ledger, members)
   (if left.is_empty() { members } else { left[..] }).any(at => choice.includes(documents[at]))
+}
+
+// Leaves out the members that have no file and are already on the certificate.
+fn members_left(
+  documents: [Document],
+  found: [Found],
+  ledger: Ledger,
+  members: [Size],
+) -> List<Size> {
+  members.filter(at => not (found[at] is :nothing and is_accounted_for(ledger, documents[at])))
+}
+
+fn is_accounted_for(ledger: Ledger, document: Document) -> Bool {
+  ledger.was_destroyed(document.id)
+    or ledger.was_destroyed_at(document.path, document.date)
+    or ledger.entry(document.id)?.path == document.path
 }
 
 // An approved id that we don't know counts as a family of its own.
@@ -217,14 +232,14 @@ fn course_of(
 
   if plan.objection(members[0]) is some(objection) { return :keep(objection) }
   var due = List<Member>()
-  for at in members {
-    document = plan.records.catalog.documents[at]
+  documents = plan.records.catalog.documents
+  for at in members_left(documents, found, ledger, members) {
+    document = documents[at]
     match found[at] {
       :file(_) if ledger.was_destroyed(document.id) => {
         return :blocked("{shown(document.id)} was destroyed, but there's a file at its path again")
       }
       :file(stat) => due.push(Member { document, file: stat })
-      :nothing if is_accounted_for(ledger, document) => {}
       :nothing => due.push(Member { document, file: none })
       :obstacle(why) => return :blocked("{shown(document.path)} {why}")
     }
@@ -250,12 +265,6 @@ fn course_unless_approved(order: Order, due: [Member]) -> Course? {
   }
 
   none
-}
-
-fn is_accounted_for(ledger: Ledger, document: Document) -> Bool {
-  ledger.was_destroyed(document.id)
-    or ledger.was_destroyed_at(document.path, document.date)
-    or ledger.entry(document.id)?.path == document.path
 }
 
 pub spec fn due_in(course: Course?) -> [Member] {

@@ -198,36 +198,32 @@ fn show_certificate(path: Path, order: Path?) -> u8 {
   0
 }
 
+fn source_of(
+  records: cli.File,
+  order: cli.File?,
+  custodian: Names?,
+  on: Date?,
+  allow_unmatched_holds: Bool,
+) -> Source {
+  Source {
+    folder: records.path(),
+    order: order?.path(),
+    choice: custodian.map(names => Choice.of(names)),
+    today: on else time.date(Clock.now()),
+    allow_unmatched_holds,
+  }
+}
+
 fn perform(command: Command) -> u8 {
-  today = time.date(Clock.now())
   match command {
     :plan(root, records, PlanOptions { order, custodian, on, allow_unmatched_holds }) => {
-      show_plan(root.path(), Source {
-        folder: records.path(),
-        order: order?.path(),
-        choice: custodian.map(names => Choice.of(names)),
-        today: on else today,
-        allow_unmatched_holds,
-      })
+      show_plan(root.path(), source_of(records, order, custodian, on, allow_unmatched_holds))
     }
     :propose(root, records, ProposeOptions { custodian, on, allow_unmatched_holds }) => {
-      propose(root.path(), Source {
-        folder: records.path(),
-        order: none,
-        choice: custodian.map(names => Choice.of(names)),
-        today: on else today,
-        allow_unmatched_holds,
-      })
+      propose(root.path(), source_of(records, order: none, custodian, on, allow_unmatched_holds))
     }
     :run(root, records, RunOptions { order, custodian, without_order, allow_unmatched_holds }) => {
-      source = Source {
-        folder: records.path(),
-        order: order?.path(),
-        choice: custodian.map(names => Choice.of(names)),
-        today,
-        allow_unmatched_holds,
-      }
-
+      source = source_of(records, order, custodian, on: none, allow_unmatched_holds)
       run(root.path(), source, without_order)
     }
     :recover(root) => recover(root.path())
