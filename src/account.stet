@@ -2,6 +2,7 @@
 import json { Json }
 import time { Date }
 import unicode
+import ./spelling { id_key }
 
 pub data Content { size: Size, sha256: Text }
 
@@ -54,7 +55,7 @@ pub fn State.settled(self, survives: Bool, now: Moment) -> State {
   }
 }
 
-// The documents that were destroyed or found missing, by `key_of` their ids. One that gets a new id
+// The documents that were destroyed or found missing, by their ids' keys. One that gets a new id
 // is still known by its path and date, which `keys` leads from. `has_had_order` stays true even if
 // the entry that made it so is replaced.
 pub type Ledger {
@@ -62,16 +63,14 @@ pub type Ledger {
   keys: Map<(Text, Date?), Text>,
   pub readonly has_had_order: Bool = false,
 }
-  claim every key, item in @entries { key == key_of(item.id) }
+  claim every key, item in @entries { key == unicode.name_key(item.id) }
   claim every _, item in @entries { item.signature is none or @has_had_order }
 
 pub data DestroyedTwice { id: Text }
 
-fn key_of(id: Str) -> Text { unicode.name_key(id) }
-
 pub fn Ledger.new() -> Ledger { Ledger { entries: Map(), keys: Map() } }
 
-pub fn Ledger.entry(self, id: Str) -> read Item? { @entries.get(key_of(id)) }
+pub fn Ledger.entry(self, id: Str) -> read Item? { @entries.get(id_key(id)) }
 
 pub fn Ledger.was_destroyed(self, id: Str) -> Bool { @entry(id)?.state is some(:destroyed(_)) }
 
@@ -116,9 +115,9 @@ pub fn Ledger.enter(edit self, take item: Item) {
   if item.state is not :destroyed(_) | :missing(_) { return }
   if @was_destroyed(item.id) { fail DestroyedTwice { id: item.id } }
   if item.state is :missing(_) and @was_destroyed_at(item.path, item.date) { return }
-  key = key_of(item.id)
+  key = id_key(item.id)
   replaced = if @entry_at(item.path, item.date) is some(earlier) and earlier.state is :missing(_) {
-    key_of(earlier.id)
+    id_key(earlier.id)
   } else {
     copy key
   }

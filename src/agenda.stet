@@ -149,7 +149,7 @@ fn draw_up(
     }
   })
 
-  if order is some(signed) { families.append(strays(plan, ledger, signed)) }
+  if order is some(signed) { families.append(unknown_approvals(plan, ledger, signed)) }
   families
 }
 
@@ -183,7 +183,7 @@ fn is_accounted_for(ledger: Ledger, document: Document) -> Bool {
 }
 
 // An approved id that we don't know counts as a family of its own.
-fn strays(plan: Plan, ledger: Ledger, order: Order) -> List<Family> {
+fn unknown_approvals(plan: Plan, ledger: Ledger, order: Order) -> List<Family> {
   order.approvals.values()
     .filter(
       approval => plan.records.catalog.position_of(approval.id) is none

@@ -3,6 +3,7 @@ import csv
 import time { Date }
 import unicode
 import ./sheet
+import ./spelling { id_key, names_in }
 import ./wording { shown }
 
 // The program's own folder at the top of the store. No document can be in it.
@@ -60,7 +61,7 @@ pub fn Catalog.parse(text: Str) -> Catalog {
     invariant documents.size == position
     invariant every at in 0..position { is_read_from(documents[at], rows[at].1) }
 
-    key = unicode.name_key(row.id)
+    key = id_key(row.id)
     if key.is_empty() or key.contains(";") {
       fail sheet.mistake(line, "an id can't be blank or have a semicolon")
     }
@@ -100,7 +101,7 @@ pub fn Catalog.parse(text: Str) -> Catalog {
       invariant every other in parents[..done] { is_linked(links, positions, attachment, other) }
 
       // The parent that we can't find may be the one that's on hold.
-      parent = positions.get(unicode.name_key(name))
+      parent = positions.get(id_key(name))
         else fail sheet.mistake(line, "parent {shown(name)} isn't in the catalog")
       links.push(Link { attachment, parent })
     }
@@ -123,18 +124,7 @@ spec fn is_linked(links: [Link], positions: Map<Text, Size>, attachment: Int, pa
   }
 }
 
-pub fn Catalog.position_of(self, id: Str) -> Size? { @positions.get(unicode.name_key(id)) }
-
-// Reads a cell that lists names with semicolons between them.
-pub fn names_in(cell: Str) -> List<Text> {
-  var names = List<Text>()
-  for part in cell.split(';') {
-    name = unicode.trim(part)
-    if not name.is_empty() { names.push(name) }
-  }
-
-  names
-}
+pub fn Catalog.position_of(self, id: Str) -> Size? { @positions.get(id_key(id)) }
 
 // Returns the folder that a path is in, which is "" for the store itself.
 pub fn parent_of(path: Str) -> Str {

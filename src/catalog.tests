@@ -54,11 +54,3 @@ test is_document_path {
   ".dispose/journal/1.json" => false
   ".DISPOSE/x"              => false
 }
-
-test names_in {
-  ""                     => []
-  " ; ;"                 => []
-  "Lee, Ann"             => ["Lee, Ann"]
-  "a;b;c;d;e"            => ["a", "b", "c", "d", "e"]
-  ";Ann;;\u{a0}Bo Li ; " => ["Ann", "Bo Li"]
-}

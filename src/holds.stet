@@ -1,9 +1,9 @@
 // The legal holds that are in force. A hold is released by removing its row.
 import csv
 import unicode
-import ./catalog { Catalog, Document, names_in }
+import ./catalog { Catalog, Document }
 import ./sheet
-import ./spelling
+import ./spelling { hold_keys, names_in }
 
 // The part of a catalog row that a hold is matched against.
 pub type Scope = document | custodian | class
@@ -28,7 +28,7 @@ pub fn Holds.parse(text: Str) -> Holds {
     }
   }
 
-  sheet.check_no_strays<Row>(text, heading => scope_named(heading) is not none)
+  sheet.check_no_slips<Row>(text, heading => scope_named(heading) is not none)
   var by_target = Map<Target, Text>(), listings = Set<Listing>()
   rows = sheet.rows<Row>(text)
   for at, (line, row) in rows {
@@ -75,7 +75,7 @@ spec fn has_all(by_target: Map<Target, Text>, wanted: [Target]) -> Bool {
 fn targets(scope: Scope, name: Str) -> List<Target> {
   claim not result.is_empty()
 
-  spelling.loose_keys(name).map(key => Target { scope, name: key })
+  hold_keys(name).map(key => Target { scope, name: key })
 }
 
 // Returns the name of a hold that covers this document itself, if there is one.

@@ -5,7 +5,6 @@ import system
 import time { Date }
 import ./agenda { Agenda }
 import ./aside
-import ./catalog { names_in }
 import ./certificate { Certificate }
 import ./choice { Choice }
 import ./deletion
@@ -16,6 +15,7 @@ import ./proposal
 import ./records { Source }
 import ./recovery
 import ./report
+import ./spelling { names_in }
 import ./store
 import ./survey
 import ./wording { Refusal, shown }

@@ -3,6 +3,7 @@ import csv
 import unicode
 import ./account { Signature }
 import ./sheet
+import ./spelling { id_key }
 import ./wording { Unfit, shown }
 
 // What stands for the SHA-256 of a file that isn't there.
@@ -11,7 +12,7 @@ pub const no_file = "missing"
 // A row that someone has signed.
 pub data Approval { id: Text, path: Text, sha256: Text, approver: Text }
 
-// The approvals are in the file's order, by the `name_key` of their ids.
+// The approvals are in the file's order, by their ids' keys.
 pub type Order { pub readonly name: Text, pub readonly approvals: Map<Text, Approval> }
 
 data Row { id: Text, path: Text, sha256: Text, approver: Text }
@@ -47,7 +48,7 @@ pub fn Order.parse(name: Str, text: Str) -> Order {
       if is_signed(done) { approvals.has(unicode.name_key(done.id)) }
     }
 
-    key = unicode.name_key(row.id)
+    key = id_key(row.id)
     approver = unicode.trim(row.approver)
     if key.is_empty() and approver.is_empty() { continue }
     if not seen.add(key) {
@@ -80,7 +81,7 @@ pub fn changed(id: Str) -> Unfit {
   Unfit { subject: id, why: "has changed since it was approved" }
 }
 
-pub fn Order.approval_of(self, id: Str) -> read Approval? { @approvals.get(unicode.name_key(id)) }
+pub fn Order.approval_of(self, id: Str) -> read Approval? { @approvals.get(id_key(id)) }
 
 pub fn Order.signature_for(self, id: Str) -> Signature? {
   Signature { order: @name, approver: (try @approval_of(id)).approver }

@@ -63,7 +63,9 @@ pub fn Source.read(self) -> Reading {
 
   unmatched = records.holds.unmatched(records.catalog)
   if not @allow_unmatched_holds and unmatched.first() is some(listing) {
-    problem = describe_unmatched(Listing { ..listing, name: spelling.key(listing.name) })
+    // The refusal has the name folded, and the warning has it as typed. The refusal came first, and
+    // keeps its wording for whoever relies on it.
+    problem = describe_unmatched(Listing { ..listing, name: spelling.folded(listing.name) })
     fail Refusal { message: "{problem}. Correct it, or pass --allow-unmatched-holds" }
   }
 

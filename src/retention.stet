@@ -3,6 +3,7 @@ import csv
 import time { Date }
 import unicode
 import ./sheet
+import ./spelling { class_key }
 import ./wording { shown }
 
 pub type Period = days(Size) | months(Size) | forever
@@ -76,7 +77,7 @@ pub fn Schedule.parse(text: Str) -> Schedule {
       any (_, done) in rows { class == unicode.name_key(done.class) }
     }
 
-    class = unicode.name_key(row.class)
+    class = class_key(row.class)
     if class.is_empty() { fail sheet.mistake(line, "the class is blank") }
     if class.contains(";") { fail sheet.mistake(line, "a class can't have a semicolon") }
     if periods.has(class) {
@@ -90,4 +91,4 @@ pub fn Schedule.parse(text: Str) -> Schedule {
   Schedule { periods }
 }
 
-pub fn Schedule.period_of(self, class: Str) -> Period? { @periods.get(unicode.name_key(class)) }
+pub fn Schedule.period_of(self, class: Str) -> Period? { @periods.get(class_key(class)) }

@@ -29,7 +29,7 @@ pub fn rows<T: csv.Csv + Owned>(text: Str) -> List<(Int, T)> {
 
 // Refuses what `rows` would ignore, though it looks like part of a row: a cell with no heading, or
 // a heading that shows that a row has been run on to the header.
-pub fn check_no_strays<T: csv.Csv>(text: Str, belongs_in_row: fn(Str) -> Bool) {
+pub fn check_no_slips<T: csv.Csv>(text: Str, belongs_in_row: fn(Str) -> Bool) {
   {
     var reader = read_header<T>(text)
     if reader.names.first_where(heading => belongs_in_row(heading)) is some(heading) {

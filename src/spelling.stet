@@ -1,24 +1,47 @@
-// Says when two names count as the same.
+// The rules for names: how a cell lists them, and when two are the same, which is when their keys
+// are. Case never matters, and nor does white space at either end.
+//
+//   An id or a class, in the records, an order or the ledger: spacing and accents count.
+//   A name in --custodian: accents count, since a looser match would destroy more.
+//   A name in a hold, of any scope: neither counts, since a looser match only keeps more.
+//
+// The claims on ids and classes use `unicode.name_key` itself, so that they'd catch a slip here.
 import unicode
 
-// Case doesn't matter, and each run of white space counts as one space.
-pub fn key(name: Str) -> Text {
-  folded = unicode.name_key(name)
-  unicode.words(folded).join(" ")
+// Reads a cell that lists names with semicolons between them.
+pub fn names_in(cell: Str) -> List<Text> {
+  var names = List<Text>()
+  for part in cell.split(';') {
+    name = unicode.trim(part)
+    if not name.is_empty() { names.push(name) }
+  }
+
+  names
 }
 
-// Names that share one of these differ at most in their accents too, or in the dot on an i. They
-// may still be different people's, so this is only for deciding what to keep.
-pub fn loose_keys(name: Str) -> List<Text> {
+pub fn id_key(id: Str) -> Text { unicode.name_key(id) }
+
+pub fn class_key(class: Str) -> Text { unicode.name_key(class) }
+
+pub fn custodian_key(name: Str) -> Text { folded(name) }
+
+// Names that share one of these differ at most in their accents too, or in the dot on an i.
+pub fn hold_keys(name: Str) -> List<Text> {
   claim not result.is_empty()
 
-  exact = key(name)
+  exact = folded(name)
   if exact.is_ascii() { return [exact] }
   var keys: List<Text> = [without_accents(exact)]
 
-  // The iota under ᾳ is an accent, but in capitals it's a letter, which is how `key` takes it.
-  if exact.contains("ι") { keys.push(without_accents(key(without_accents(name)))) }
+  // The iota under ᾳ is an accent, but in capitals it's a letter, which is how `folded` takes it.
+  if exact.contains("ι") { keys.push(without_accents(folded(without_accents(name)))) }
   keys
+}
+
+// Returns the name in lower case, with one space for each run of white space.
+pub fn folded(name: Str) -> Text {
+  lower = unicode.name_key(name)
+  unicode.words(lower).join(" ")
 }
 
 // In other scripts a mark is often a vowel, or makes a letter of its own.
