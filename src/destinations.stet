@@ -13,7 +13,7 @@ pub fn identity_of(stat: io.Stat) -> Identity { (stat.device, stat.inode) }
 // Rows are known by their positions in the catalog. What arrives during the survey can only be
 // traced by its path, and what a row reaches by a link or in another case only by its identity.
 pub type Destinations {
-  by_path: Map<Text, Size>,
+  by_path: Map<Str, Size>,
   by_identity: Map<Identity, Size>,  // the first row that leads to each file or folder
   folders: Map<Identity, Size>,      // the same, for just the folders
   twins: Map<Size, Size>,            // the first other row that leads where a row does
@@ -26,6 +26,8 @@ pub fn Destinations.trace(
   documents: [Document],
   found: [Found],
 ) -> Destinations {
+  from documents
+
   var traced = Destinations {
     by_path: Map(),
     by_identity: Map(),
