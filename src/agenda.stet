@@ -33,6 +33,19 @@ pub data Agenda { reading: Reading, families: List<Family> }
 // Reads the records and surveys the store, whose lock the caller holds. A due family's files aren't
 // hashed yet, since a run does that once they're aside.
 pub fn Agenda.make(root: io.Folder, path: Path, source: Source, ledger: Ledger) -> Agenda {
+  // What's due is the catalog's, isn't kept by the plan, and is chosen.
+  claim if succeeds {
+    every family in result.families {
+      every member in due_in(family.course) {
+        (any at, document in result.reading.plan.records.catalog.documents {
+          member.document == document and result.reading.plan.objection(at) is none
+        }) and if source.choice is some(chosen) { chosen.includes(member.document) }
+      }
+    }
+  }
+
+  claim if succeeds { result.reading.plan.today == source.today }
+
   reading = source.read()
   found = survey.of(path, reading.plan)
   survey.check_is_mounted(path, reading.plan.records.catalog.documents, found, ledger)
@@ -173,6 +186,19 @@ fn members_left(
   ledger: Ledger,
   members: [Size],
 ) -> List<Size> {
+  claim every at in members {
+    at < found.size
+      and (result.has(at)
+        or (at < documents.size and is_covered([], ledger, documents[at], found[at])))
+  }
+
+  claim every at in result {
+    members.has(at)
+      and at < found.size
+      and (found[at] is not :nothing
+        or (at < documents.size and not ledger.was_destroyed(documents[at].id)))
+  }
+
   members.filter(at => not (found[at] is :nothing and is_accounted_for(ledger, documents[at])))
 }
 
@@ -233,7 +259,16 @@ fn course_of(
   if plan.objection(members[0]) is some(objection) { return :keep(objection) }
   var due = List<Member>()
   documents = plan.records.catalog.documents
-  for at in members_left(documents, found, ledger, members) {
+  left = members_left(documents, found, ledger, members)
+  for done, at in left {
+    invariant due.size == done and every place, member in due {
+      member.document == documents[left[place]] and match found[left[place]] {
+        :file(stat) => member.file == stat
+        :nothing => member.file is none
+        :obstacle(_) => false
+      }
+    }
+
     document = documents[at]
     match found[at] {
       :file(_) if ledger.was_destroyed(document.id) => {

@@ -82,6 +82,9 @@ fn Session.plan_and_dispose(edit self, root: io.Folder, path: Path, source: Sour
     }
   }
 
+  // The plan is for the day that the run was given.
+  claim before deletion.destroy(_, _, _, reading) { reading.plan.today == source.today }
+
   var Agenda { reading, families } = Agenda.make(root, path, source, @history.ledger)
   reading.warn_of_unmatched()
   aside = prepare(root)
@@ -123,6 +126,10 @@ fn Session.dispose_of(
   claim before Aside.move_in(_, _, _) {
     journal.mark_begun(number: old work.batch.number) returned _
   }
+
+  // Every family goes by the plan that the batch was made from.
+  claim before deletion.destroy(_, _, _, current) { identical(current.plan, old reading.plan) }
+  claim identical(reading.plan, old reading.plan)
 
   journal.save(aside.root, work.batch)
   journal.mark_begun(aside.root, work.batch.number)

@@ -72,6 +72,12 @@ fn walk(path: Str, follows_last: Bool) -> Trail? {
   claim never uses files except [file_details.metadata, file_details.link_target]
   claim before file_details.metadata(_, follow) { not follow }
 
+  // It only goes on after an error that isn't the disk's.
+  claim if succeeds {
+    file_details.link_target never failed _
+      and every file_details.metadata(_, _) failed error { error.reason is :denied | :invalid }
+  }
+
   var here: Text = if path.starts_with("/") { "/" } else { "." }
   var ahead = names_of(path), link_count = 0, folder_mode = 0, may_be_refused = false
   loop {
