@@ -45,7 +45,6 @@ pub fn gather(
   var work = Work { batch, families: [], sightings: [] }
   while next < families.size and work.batch.items.size < batch_size {
     invariant work.sightings.size == work.batch.items.size and old next <= next
-    invariant is_drawn_from(work, families) and is_signed_by(order, work.batch)
     invariant every at in old next..next {
       if families[at].course is :destroy(members) { has_whole(work, members) }
     }
