@@ -194,25 +194,57 @@ If the certificate has no file yet, and the catalog has rows but nothing is at a
 and nor does a run that refuses its records or its order at the start.
 
 ## Limits
-- An approver's name isn't authenticated. Anyone who can write the order can put any name in it.
-- An order is known by its file name alone, so orders with the same file name count as one.
-- A store only needs an order once a file has gone under one. Until then, a run without one destroys
-  whatever is due.
-- A proposal's cells are printed as they are, so import it into a spreadsheet as text. Otherwise that may
-  change an id such as `007`, or run a cell that starts with `=`.
-- A family's files are last looked at just before its first deletion. An edit inside .dispose/aside after
-  that isn't noticed, and nor is a save at one of its paths.
-- A wrong folder can still pass, if it has anything at even one of the catalog's paths. So can a store
-  that has lost all of .dispose, and what we destroyed there is then certified as already missing.
-- If a held document is a link through a folder that the program may not enter, the hold doesn't protect
-  what the link leads to. Nor does a held folder protect what the links inside it lead to. Hold that
-  file's own row too.
-- A cell under a blank heading in catalog.csv is ignored, so a hold may miss a document whose custodian or
-  parent has slipped into one.
-- A file that someone takes out of .dispose/aside after a kill, or after its batch has been cut short,
-  is certified as `destroyed-by`, unless it's back at its path unchanged.
-- An id belongs to one document for good. If it's used for another, that's taken for the first with a
-  corrected path: it replaces the first one's line as missing, or is blocked if the first was destroyed.
+**These can destroy a document that you meant to keep, with no warning.**
+- Any text in `approver` approves, even `NO`. To refuse a file, leave its cell blank.
+- Ditto marks (`"`) in holds.csv join two rows into one, which loses a hold. Write out every cell.
+- A holds.csv or a catalog that's written in two steps is obeyed in between. Write it under `flock`.
+- A placeholder or mistyped date, such as `1899-12-30` or `0026-03-01`, makes a document due at once. Leave
+  an unknown date blank.
+- A catalog can name, and so destroy, the journal of another store inside its own. Don't nest stores.
+- A cell under a blank heading in catalog.csv is ignored, even a custodian or a parent. Name every column.
+- A name that slips into an extra column of holds.csv, such as `note`, isn't held. Put `;` between names.
+- If `scope` is the first column of holds.csv, a hold that's run on to the header is lost. Put `hold` first.
+- A hold misses other spellings, so list each one, as in `Søren;Soren`, `Müller;Mueller`, `O’Neil;O'Neil` or
+  `Пётр;Петр`. It also misses a name that has an invisible character, or that only a comma or a line break
+  parts from the next, so correct those in the catalog.
+- A held folder's uncatalogued links protect nothing else, and nor does a held link through a folder that
+  the program may not enter. Hold the target's own row too.
+- A store only needs an order once a file has gone under one. Until then, even if its first order was
+  killed early, a run without `--order` destroys whatever is due.
+- Approvers aren't authenticated, so limit who can write an order.
+- Days are in UTC, so west of Greenwich a document can go on the evening of its last day. Run in the morning.
+- A file that's open for writing is only noticed on a local disk, and by its owner or root.
+- A save or an edit after its family's last check isn't noticed. A new file at the path stays, but the old
+  one and the rest of its family go.
+
+**These can make the certificate misleading.**
+- A wrong folder passes for the store if it has anything at one of the catalog's paths, and another store's
+  records pass once the certificate has a file. Due files are then listed as missing, so read the plan first.
+- If all of .dispose is lost, what was destroyed is listed as already missing. Restore it from a backup.
+- A file whose path is mistyped is listed as missing and stays, while its family goes. Correct the path.
+- After a kill or a batch that's cut short, a file that's taken out of .dispose/aside is listed as destroyed,
+  and a deleted one isn't listed if a copy is put at its path. Recover before you touch the store.
+- If a folder is renamed after a kill, files go back to the old path, and are listed as missing from the new
+  one. Move them there, and run again.
+- An id that's used again is taken for the first document with a corrected path. The second then replaces
+  a missing one's line, or after a destroyed one is blocked or gets no line. Never reuse an id.
+- Orders with the same file name count as one, so give each its own.
+
+**These hold up a store, but lose nothing.**
+- A due file in a folder that can be entered but not listed, or a folder that's closed after a kill, stops
+  every command with `access is denied`. Open up the folder, and recover.
+- If a records file is itself due, a run stops with `the records keep changing`. Remove its row.
+- Removing empty folders after a kill can take .dispose/aside, without which recovery fails. Make it again
+  with mode 0700, and leave .dispose alone when you tidy.
+- `flock records dispose run store records` waits forever for its own lock. Leave out `flock`.
+- `records/.` is refused if one of its files is a link out of that folder. Write `records`.
+
+**These are smaller surprises.**
+- If `--custodian` or `--order` is given twice, only the last counts.
+- A family that's split by a kill and then a hold is reported, but doesn't count as needing attention.
+- `plan` without an order says `destroy` for a file that it may not read, though the run blocks it.
+- Due files that can't be moved make the journal grow on every run, until you clear the cause.
+- A spreadsheet may change a proposal's `007`, or run a cell that starts with `=`, so import it as text.
 
 ## How it works
 Families go in batches of about 1,000 files, and each step is synced before the next:
