@@ -1,20 +1,16 @@
 # dispose
 
-Destroys expired documents on Linux, keeps every family that's under a legal hold, and keeps an exact
-account of each deletion, even if it's killed or the power fails. A family is a document with its
-attachments, and it's destroyed only when all of its members have expired and none is on hold.
+`dispose` is a Linux command for a legal department that has to destroy expired documents, and to show
+afterward exactly what it destroyed. It keeps whatever is under a *hold*, which is an
+instruction to keep material for a dispute. It keeps an exact account even if it's killed or the power fails.
 
-    dispose plan STORE RECORDS     # show what a run would do. --on DATE looks ahead
-    dispose propose STORE RECORDS  # list the due files as CSV, for reviewers to sign
-    dispose run STORE RECORDS      # recover if need be, and destroy the families that are due
-    dispose recover STORE          # settle an interrupted run, and destroy nothing more
-    dispose certificate STORE      # list what was destroyed, and what was already missing
+The documents are files in a folder called the *store*. A second folder, the *records*, has a catalog of them,
+their retention periods and the holds. A document and its attachments are a *family*. A family is *due*, and
+is destroyed as a whole, once all of its members have expired and none is on hold.
 
-It exits with 0 when it's done, 1 when it's done but some family needs a person, and 2 if it had to stop.
-Lost output gives 101, or 141 for a closed pipe, which stops a run as a kill does.
-
-## Try it
-Build it with `stet build`, and put tmp/main on your PATH as `dispose`. Then, in an empty folder:
+## Destroying what's due
+Build the program with `stet build`, and put tmp/main on your PATH as `dispose`. Then make a small store and
+its records in an empty folder:
 
 ```sh
 mkdir store records
@@ -29,169 +25,114 @@ A3,photo.jpg,mail,2016-07-09,Cy,M2
 END
 printf 'class,keep\nmail,7 years\n' > records/retention.csv
 printf 'hold,scope,value\nSmith v. Acme,custodian,Cy\n' > records/holds.csv
-dispose run store records
-dispose certificate store
 ```
 
-The run prints:
+Both families have expired, but the hold on Cy covers the photo, and so keeps the claim too. `plan` shows
+what would happen, and changes nothing. Add `--on DATE` to look ahead to another day.
 
-    destroyed offer.eml
-    destroyed terms.pdf
-    already missing lost.pdf
-    keep M2: hold "Smith v. Acme" covers A3
-    Files: 2 destroyed, 1 already missing, 0 restored. Families: 1 on hold, 0 needing attention.
+```console
+$ dispose plan store records
+destroy M1: offer.eml, terms.pdf, lost.pdf (already missing)
+keep M2: hold "Smith v. Acme" covers A3
+```
 
-The certificate covers every run on the store, and gives each destroyed file's size, SHA-256 and time.
-`destroyed-by` in place of `destroyed-at` marks a deletion that a run didn't live to record, and gives
-the time when recovery found it.
+`run` carries that out, and can't be undone.
+
+```console
+$ dispose run store records
+destroyed offer.eml
+destroyed terms.pdf
+already missing lost.pdf
+keep M2: hold "Smith v. Acme" covers A3
+Files: 2 destroyed, 1 already missing, 0 restored. Families: 1 on hold, 0 needing attention.
+```
+
+`dispose certificate store` then lists every file that any run has destroyed, with its size, its SHA-256 and
+the time. It lists the files that were already missing separately.
+
+A command exits with 0 when it's done, with 1 when it's done but a family needs a person's attention, and with
+2 if it had to stop. Lost output gives 101, or 141 for a closed pipe, which stops a run as a kill does.
+Before you use it on real documents, read the [limits](#limits).
+
+## The records
+All three files are required, and a mistake in any of them stops the command. Other columns are ignored.
+
+| File | Column | What it holds |
+|-|-|-|
+| catalog.csv | `id`, `path`, `class` | The document's id, its file's path below the store, and its kind |
+| | `date` | The day on which its retention began, or blank if it hasn't yet |
+| | `custodian`, `parent` | Whose it is, and the id that it's attached to. Either may be blank |
+| retention.csv | `class`, `keep` | A class and its period, such as `90 days`, `18 months`, `7 years` or `forever` |
+| holds.csv | `hold` | The hold's name. To release a hold, remove its row |
+| | `scope`, `value` | `document`, `custodian` or `class`, and the id or the name to hold |
+
+`custodian`, `parent` and `value` can list several names with `;` between them. Names match whatever their
+case. A hold also ignores spacing, and accents on Latin and Greek letters, so `JOSE` covers `José`.
+
+A name in a hold that matches nothing in the catalog may be a typing mistake, so it stops the command. With
+`--allow-unmatched-holds`, the command reports each such name on standard error and goes on.
 
 ## Destroying only what was signed off
-An order is a proposal that reviewers have signed. To try the whole job, make the store and the records
-above in a new folder, and go on like this in place of the last two commands:
+`propose` prints the due files as CSV, and changes nothing. Reviewers put their names in its `approver` column,
+and may sort or delete rows. The signed file is an *order*. On a new copy of the example, the whole job is:
 
 ```sh
 dispose propose store records > proposal.csv
-sed 's/,$/,Ann Lee/' proposal.csv > q1.csv  # Reviewers do this, in the approver column.
+sed 's/,$/,Ann Lee/' proposal.csv > q1.csv  # This stands in for the reviewers.
 dispose plan store records --order q1.csv
 dispose run store records --order q1.csv
 dispose certificate store --order q1.csv
 ```
 
-**Propose.** `propose` has the options, refusals and exit codes of `plan`, apart from `--order`, and
-changes nothing. It prints a row for each file on the plan's `destroy` lines, with the columns `family`,
-`id`, `path`, `class`, `date`, `custodian`, `through` (its last day of retention), `sha256` (or `missing`)
-and a blank `approver`. A file that can't be read blocks its family. The lines of families that need
-attention go to standard error.
+Under an order, a due family is only destroyed if all of its files are approved, and each still has the path
+and the SHA-256 that were signed for. If only some are approved, or one has changed, it needs attention.
+Running the order again does whatever is left. The certificate gives each file's order and approver, and
+`--order` narrows it to that order's files.
 
-**Sign.** Reviewers put their names in `approver`, and may sort or delete rows. Only `id`, `path`,
-`sha256` and `approver` are read, and a row with a blank approver approves nothing. A missing file, a
-missing column or a repeated id stops the command.
+Once a file has gone under an order, `run` refuses that store without one, unless you pass `--without-order`.
 
-**Carry it out.** Holds, periods and the other blocks come first. Then the first of these applies to the
-files that a due family has left:
+## Destroying one person's documents
+`plan`, `propose` and `run` take `--custodian` with one name, or several as in `'Ann;Bo'`. A document is
+chosen if any of its custodians is named. Spacing doesn't matter here, but accents do. On a new copy of the
+example, this leaves Bo's family out altogether:
 
-| If | The family gets |
-|-|-|
-| None is approved | `keep M1: not approved`, which only `plan` prints |
-| Some aren't | `blocked M1: A1 isn't approved` |
-| A row's path or sha256 isn't what `propose` would print now | `blocked M1: A1 has changed since it was approved`. A run may find this once the family is aside, and then restores it |
-| Otherwise | It's destroyed |
-
-A run also prints the `keep` line of a family that has an approved member and isn't due yet. An approved
-id that's in neither the catalog nor the certificate gives `blocked X9: it's approved, but isn't in the
-catalog`. Running an order again does what's left. **You can withdraw an approval during a run:** the
-order is waited for, watched and read again as the records are, and the lock to edit it under is the
-records folder's, wherever the order is (see below).
-
-Once the certificate has a file under an order, `run` without one recovers and then stops with
-`this store needs an order`, unless you pass `--without-order`.
-
-**Certify.** The line of a file that went under an order ends like `order=q1.csv approver="Ann Lee"`,
-whatever becomes of the order afterward. `certificate --order q1.csv` lists just those files, over all
-runs, and stops if there are none.
-
-## One custodian's documents
-`plan`, `propose` and `run` take `--custodian NAMES`: one name, or several with `;` between them. Case and
-spacing don't matter, but accents do, unlike in a hold. A document is chosen if any of its custodians is
-named, so one with no custodian never is. With a new copy of the store and the records from "Try it":
-
-```sh
-dispose plan store records --custodian Ann
-dispose propose store records --custodian 'Ann;Bo' > proposal.csv
-dispose run store records --custodian Ann
+```console
+$ dispose plan store records --custodian Ann
+destroy M1: offer.eml, terms.pdf, lost.pdf (already missing)
 ```
 
-The run prints:
+A due family that's only partly chosen stays whole, and needs attention. Name its other custodians too, and
+give one to any member that has none. With `--order`, a document has to be both chosen and approved.
 
-    destroyed offer.eml
-    destroyed terms.pdf
-    already missing lost.pdf
-    Files: 2 destroyed, 1 already missing, 0 restored. Families: 0 on hold, 0 needing attention.
+## Less common cases
+**A run was interrupted.** Run it again, or use `dispose recover store`, which destroys nothing more. Both
+record what's gone and put back everything else. A deletion that the run didn't live to record is certified as
+`destroyed-by` the time of the recovery, in place of `destroyed-at`.
 
-Other people's families stay where they are. They get no line, aren't counted, and don't affect the exit
-code. Recovery still covers the whole store, and every hold still applies. A name that no document has
-stops the command with `no document has the custodian Zed`, even with `--allow-unmatched-holds`.
-
-**A family is never split.** If a due family has both chosen documents and others, all of it stays, with
-`blocked M2: A3 isn't chosen by --custodian` and exit 1. Name the other custodians too. If a member has
-no custodian, give it one in the catalog, or leave the option out.
-
-With `--order`, a document has to be both chosen and approved, and the rest of the order can be run later.
-An approved id that isn't in the catalog is still reported. A store that needs an order still needs one.
-
-## The records
-All three files are required, and a mistake in any of them stops the run. Other columns are ignored.
-Ids, classes and custodians are matched whatever their case. When a hold is matched, each run of white
-space also counts as one space, tabs and no-break spaces included. A comma separates nothing, since
-`Lee, Ann` is one person, so a hold on `Ann Lee` doesn't cover `Ann Lee, Bo`.
-
-A hold also ignores accents on Latin and Greek letters, and takes `I`, `İ`, `ı` and `i` for one letter, so
-`JOSE` covers `José`. An accent is a mark that Unicode can separate from its letter. **Other spellings must
-each be listed,** such as `Søren;Soren`, `Müller;Mueller`, `O’Neil;O'Neil` or `Пётр;Петр`.
-
-| File | Columns |
-|-|-|
-| catalog.csv | `id`; `path`, below the store; `class`; `date`, when retention began, or blank if it hasn't; `custodian`; `parent`, the id that it's attached to. The last two may be blank, or list several with `;` between them |
-| retention.csv | `class`, which can't have a `;` in it; `keep`, such as `90 days`, `18 months`, `7 years` or `forever` |
-| holds.csv | `hold`, its name; `scope`, which is `document`, `custodian` or `class`; `value`, one name or several with `;` between them. To release a hold, remove its row |
-
-**A slip in holds.csv stops the command,** with exit 2 and the line's number, and no option overrides that:
-- A cell under a blank heading has to be blank, as white space alone is. So under `hold,scope,value,,`, the
-  row `H,custodian,Ann,Bo,` is refused. Write `Ann;Bo`.
-- No heading may be `document`, `custodian` or `class`, in any case. That's how a hold looks when it's
-  been appended to a header with no newline.
-
-Other named columns are still ignored, so **a name that slips into one isn't held:** under
-`hold,scope,value,note`, the row `H,custodian,Ann,Bo` holds only Ann. Nor is an appended hold noticed if
-`scope` is the first column, since it then runs into the last heading.
-
-A name in a hold that matches nothing in the catalog may be a typing mistake, so it stops the run unless
-you pass `--allow-unmatched-holds`. Then `plan`, `propose` and `run` print a line on standard error for
-each such name, with its hold, and go on.
-
-A row's path may be a folder, which is never destroyed. A due family is blocked, and needs a person, if
-one of its files is inside another row's folder, at any depth and whether or not that row is held:
-`blocked F2: case/a.txt is inside the folder of F1` names the nearest such row.
-
-**An archive and the rows inside it go together or not at all.** If one row's path is below another row's
-regular file, at any depth, and they're in different families, each family is blocked once it's due,
-whatever becomes of the other. Neither is proposed or certified:
-
-    blocked Z: box.zip contains C
-    blocked C: box.zip/c.pdf is inside the file of Z
-
-The first line names the first such row in the catalog. To let them go, make them one family by putting Z
-in C's `parent`. The archive is then destroyed, and C is certified as already missing. A missing archive
-blocks nothing.
-
-**You can add a hold during a run.** The records are checked before each deletion. If they've changed,
-what's aside goes back and the run plans again. One deletion whose check has just passed can still go
-ahead. To rule that out, edit under the folder's lock. Then a live run never splits a family, and once
-the command has returned, nothing that the hold covers is deleted:
+**A hold arrives during a run.** The records and any order are checked before each deletion. If they've
+changed, the run puts back what it has set aside and plans again, though one deletion can still slip through.
+To rule that out, edit the records or the order under the records folder's lock, like this:
 
 ```sh
 flock records sh -c 'printf "\n%s\n" "Jones v. Acme,custodian,Bo" >> records/holds.csv'
 ```
 
-The first `\n` keeps the hold on a line of its own, even if the file's last line wasn't ended.
+**A records file is being written.** The command waits for up to 10 seconds, and then stops. If Linux can't
+say whether it's being written, as on NFS or for another user's file, it has to be unchanged for 5 seconds. A
+writer that pauses for longer, or whose file server's clock is behind, needs the lock above.
 
-**A document that's saved during a run keeps its family.** If anything is at one of a family's paths just
-before its first deletion, none of the family is destroyed or certified, and the run says
-`blocked A: a turned up during the run`. The new file is untouched, and the others go back. The old one
-stays in .dispose/aside, as any file does whose path is taken, and the run exits with 2. Move the new file
-out of the way, and use `dispose recover`. The family is then due again, unless you change its records.
-**A later save isn't noticed:** the new file stays, but the old one and the rest of its family go.
+**A family is `blocked`.** It's due, but it has been left whole for the reason that its line gives. A folder
+or a link is never destroyed, for example, and nor is a file that's inside another row's folder.
 
-**A records file that's being written is waited for.** If Linux can't say whether it is, as when it's
-another user's or on NFS, it's used only once it has been unchanged for 5 seconds. After 10 seconds of
-either wait, the command stops. A writer that pauses for longer than 5 seconds needs the folder's lock,
-and so does one on a file server whose clock is behind, since a new file looks old there.
+**An archive has rows inside it.** If box.zip and box.zip/c.pdf both have rows, they block each other until
+you make one the other's parent. The archive is then destroyed, and c.pdf is certified as already missing.
 
-## The wrong folder
-If the certificate has no file yet, and the catalog has rows but nothing is at any of their paths,
-`plan`, `propose` and `run` stop with `none of the catalog's files is in that store. Is it mounted?`
-`recover` and `certificate` refuse a folder that has no journal. These refusals create nothing there,
-and nor does a run that refuses its records or its order at the start.
+**A file can't be put back.** If someone saves a document while the old file is set aside, its family is
+blocked, the old file stays in .dispose/aside, and the run exits with 2. Move the new file out of the way,
+and recover. The family is then due again, unless you change its records.
+
+**The store isn't mounted.** Until the certificate has a file, `plan`, `propose` and `run` refuse a folder that
+has nothing at any of the catalog's paths. `recover` and `certificate` refuse one that has never had a run.
 
 ## Limits
 **These can destroy a document that you meant to keep, with no warning.**
@@ -209,8 +150,8 @@ and nor does a run that refuses its records or its order at the start.
   parts from the next, so correct those in the catalog.
 - A held folder's uncatalogued links protect nothing else, and nor does a held link through a folder that
   the program may not enter. Hold the target's own row too.
-- A store only needs an order once a file has gone under one. Until then, even if its first order was
-  killed early, a run without `--order` destroys whatever is due.
+- A run without `--order` destroys whatever is due in a store where no file has gone under an order yet, as
+  when the first order's run was killed early. Always pass `--order` again.
 - Approvers aren't authenticated, so limit who can write an order.
 - Days are in UTC, so west of Greenwich a document can go on the evening of its last day. Run in the morning.
 - A file that's open for writing is only noticed on a local disk, and by its owner or root.
@@ -226,13 +167,13 @@ and nor does a run that refuses its records or its order at the start.
   and a deleted one isn't listed if a copy is put at its path. Recover before you touch the store.
 - If a folder is renamed after a kill, files go back to the old path, and are listed as missing from the new
   one. Move them there, and run again.
-- An id that's used again is taken for the first document with a corrected path. The second then replaces
-  a missing one's line, or after a destroyed one is blocked or gets no line. Never reuse an id.
+- An id that's used again is taken for the first document with a corrected path. If the first was missing,
+  its line is replaced. If it was destroyed, the second is blocked or gets no line. Never reuse an id.
 - Orders with the same file name count as one, so give each its own.
 
 **These hold up a store, but lose nothing.**
 - A due file in a folder that can be entered but not listed, or a folder that's closed after a kill, stops
-  every command with `access is denied`. Open up the folder, and recover.
+  recovery with `access is denied`. Open up the folder, and recover.
 - If a records file is itself due, a run stops with `the records keep changing`. Remove its row.
 - Removing empty folders after a kill can take .dispose/aside, without which recovery fails. Make it again
   with mode 0700, and leave .dispose alone when you tidy.
@@ -247,119 +188,72 @@ and nor does a run that refuses its records or its order at the start.
 - A spreadsheet may change a proposal's `007`, or run a cell that starts with `=`, so import it as text.
 
 ## How it works
-Families go in batches of about 1,000 files, and each step is synced before the next:
-1. The intent is saved in STORE/.dispose/journal, with any order's name and approvers, and the batch is
-   marked in STORE/.dispose/begun.
-2. The files are renamed into STORE/.dispose/aside, and checked and hashed there.
-3. The journal records that they're aside. From here on, one that's gone from there was deleted.
-4. Each family is compared with any order, its files are deleted, and the journal records the outcome.
+A run takes families in batches of about 1,000 files, and syncs each step to the disk before the next.
+1. It saves its intent in a *journal*, in the store's .dispose folder.
+2. It moves the files into .dispose/aside, and checks and hashes them there.
+3. It records that they're aside. From here on, a file that's gone from there was deleted.
+4. It checks each family once more, deletes its files, and records the outcome.
 
-Recovery certifies what's gone and puts back everything else. The run then reads the holds afresh and
-goes on. Back up .dispose, and change nothing in it: the journal isn't signed.
+Back up .dispose, and change nothing in it, since the journal isn't signed. Deleting a file unlinks it, which
+doesn't overwrite its blocks or reach snapshots and backups. Destroying 600,000 small files takes one to two
+minutes, and up to 1 GB of memory.
 
-Deleting a file unlinks it. That doesn't overwrite its blocks, or reach snapshots and backups.
-Destroying 600,000 small files took one to two minutes and 780 MB of memory, or 1 GB under an order.
-Proposing them took 12 seconds.
+To follow a run in the code, start at src/disposal.stet. NOTES.md has the rules, including the finer ones that
+this page leaves out. `stet prove --thorough` checks the proofs, and `stet test --thorough --scripts` runs
+the tests.
 
-## What's proved, and what isn't
-Each step is proved by itself. That the steps fit together is mostly only tested: that an option such as
-`--order` or `--custodian` reaches the run, and that each step is given the last one's result. The numbers
-are those of the rules in NOTES.md.
+## What's proved, and what's only tested
+Each step is proved by itself. That the steps fit together, that an option reaches the run, and that whatever
+is due does get destroyed are mostly only tested.
 
-**Holds and retention (1, 2, 7)**
-- Proved: no hold, period, date, custodian or parent is lost from a row once it's been read. No document
-  is due while a hold matches it or its period is still running. An attachment is due just when its parent
-  is, and only one of a family's own members can keep it from being due. Whether a period has ended is
-  worked out correctly for every date. No class with a `;` in its name has a period.
-- Proved: a run never destroys by a later date than the clock has shown, in UTC. Before each deletion, it
-  checks the records and any order, and only goes ahead if it finds no change.
-- Checked on every deletion: that the plan has the document as due. Otherwise the program would panic.
-- Only tested: **which names a hold matches,** whatever their case, accents and spacing, and reporting those
-  that match nothing. So are reading the CSV files, refusing a slip in holds.csv, a period such as `7 years` and a list of names, finding the
-  rows inside another row's folder or archive, keeping unrelated documents in separate families, waiting for a writer,
-  and that the check notices an edit. The machine's clock is trusted.
+**Holds and retention.** It's proved that no hold, period, date, custodian or parent is lost from a row once
+it's been read. No document is due while a hold matches a member of its family or a member's period is running,
+and only its own members can keep a family from being due. The end of a period is right for every date, and a
+run never destroys by a later day than the clock has shown. Each deletion follows a check that found no change
+in the records or the order. That the plan has the document as due is checked on every deletion.
+- Only tested: **which names a hold matches,** reading and refusing the CSV files, keeping unrelated documents in
+  separate families, waiting for a writer, and that the check notices an edit. The clock is trusted.
 
-**The order of the steps (3, 4)**
-- Proved: a batch has whole families. No file is moved until the journal says where it's from and where
-  it's going, and its batch has then been marked as begun. None is deleted until the moves are synced, and
-  the journal has it as aside, with every other file of its family that was found. Each save of the journal,
-  and each sync of the aside folder, asks the system to write it to the disk.
-- Proved: recovery never takes the step that destroys a file. Before any file goes back, the journal stops
-  recording its batch's files as aside, so that it can't be taken for a deleted one. Putting a file back only
-  removes its name in the aside folder if the same file was seen at its own path.
-- Proved: before a family's first deletion, and after any hashing or wait for the records' lock, each path
-  that's listed for it is found to have nothing at it.
-- Only tested: that the list has all of the family's paths, that the right folders of the store are synced,
-  and that a file goes back to its path, unchanged, and replaces nothing.
+**Which files are touched.** It's proved that a batch has only whole families that are due, by the catalog's
+paths. Only the code for the journal and the aside folder changes a file, and `plan`, `propose` and
+`certificate` only read and take locks. The search for files that two rows share stops if it's told that a link
+can't be read, or that the disk failed on the way through one.
+- Only tested: **that a disk error can't cost a held link its contents,** finding shared files, folders and
+  archives, and that no path or link leads out of the store.
 
-**The certificate (5)**
+**The order of the steps.** It's proved that no file is moved until the journal says where it's going. None is
+deleted until the moves are synced, the journal has all that was found of its family as aside, and each path
+that's listed for the family has been found to have nothing at it. Recovery never takes the step that destroys
+a file, and no file goes back while the journal still has it as aside.
+- Only tested: that the list has all of the family's paths, that the right folders of the store are synced, and
+  that a file goes back unchanged and replaces nothing.
 
-The certificate is printed from the *ledger*, a list of destroyed and missing files that each command
-builds from the journal.
-- Proved: a file's size and SHA-256 cover all of its bytes, if nothing changes it meanwhile.
-- Proved: when a family is to be destroyed, or counts as finished, no member is overlooked. Each is either
-  to be disposed of, or has no file and is already in the ledger: as missing from the same path, or as
-  destroyed, under its id or with its path and date.
-- Proved: a run only marks a file as destroyed once the system has said that it's removed. After a kill or
-  a batch that's cut short, a file counts as destroyed just if it was recorded as aside or destroyed, and
-  wasn't found to survive.
-- Proved: adding a file to the ledger never removes or rewrites a destruction. The certificate lists each of
-  the ledger's destroyed files once, and no others, and has just the ledger's missing files.
-- Only tested: **that every deletion reaches the ledger,** which takes finding the files that survive,
-  reading the journal back and noticing a lost batch. So are that the hash which was taken is the one that's
-  printed, noticing that a file has changed, listing a file once when its id changes, and the certificate's
-  text and times.
+**The certificate.** It's printed from a *ledger* that's built from the journal. It's proved that a size and a
+SHA-256 cover all of a file's bytes, if nothing changes it meanwhile, and that no member of a due family is
+overlooked. A run only marks a file as destroyed once the system has removed it. After a kill, a file counts as
+destroyed just if it was recorded as aside or destroyed, and wasn't found to survive. The ledger never loses or
+rewrites a destruction, and the certificate has just the ledger's files, with each destroyed one listed once.
+- Only tested: **that every deletion reaches the ledger,** that the hash which was taken is the one that's
+  printed, noticing a changed file, listing a file once when its id changes, and the certificate's text.
 
-**Which files are touched (6, 12)**
-- Proved: a batch only has paths that the catalog names, in families that are due. Nothing changes a file
-  but the code that keeps the journal and the aside folder. `plan`, `propose` and `certificate` only read
-  and take locks.
-- Proved: the search for a file that two documents share stops if Stet's library tells it that a link can't
-  be read, or that the disk failed on the way through one.
-- Only tested: **that a disk error can't cost a held link its contents,** since that also takes the library
-  reporting it. So are the rest of that search, and that no path or link leads out of the store.
+**Orders.** It's proved that only the rows with an approver are approvals. Under an order, none of a family is
+destroyed unless all that's to go is approved, with its path and the hash that was recorded for it. Each file
+enters its batch with its own approver, and an order's certificate has just that order's files. Once a file has
+gone under an order, a run does no more than recover without an order or `--without-order`.
+- Only tested: the proposal's rows, that the recorded hash is the deleted file's, noticing a withdrawn approval,
+  which line a family gets, and that the approver reaches the certificate.
 
-**The wrong folder (8)**
-- Proved: a journal or an aside folder is only made once a journal has been found, or the check that the
-  store is mounted has passed. That check fails if the certificate is empty, the catalog has rows, and
-  nothing was found at any of their paths. It passes if one of the files was found, or the certificate has one.
-- Only tested: what counts as something at a path, that `plan` and `propose` make the check, that
-  `recover` and `certificate` refuse a folder with no journal, and that a refused folder is left just as
-  it was.
+**Custodians.** It's proved that a document is chosen just if one of its custodians matches a name that was
+given, and that a batch has only chosen documents. No order or choice weakens what's proved above.
+- Only tested: splitting and matching the names, refusing an unknown one, and which families get a line.
 
-**Orders (9, 10)**
-- Proved: just an order's rows that have an approver are approvals, each of its own path and hash. Reading
-  the records never drops the order. Under one, none of a family is destroyed unless all that's to go has an
-  approval with its path, and with the hash that was recorded for it, or `missing` if it has no file.
-  What's proved above of holds, periods and whole families holds under any order.
-- Proved: each file enters its batch with the order's name and its own approver. An order's certificate has
-  just the files that have its name, and is only refused if there are none. While the ledger has a file
-  under an order, a run does no more than recover unless it has an order or `--without-order`.
-- Only tested: the proposal's rows, that the recorded hash is that of the file which is deleted, that a
-  withdrawn approval is noticed, refusing a repeated id, which line a family gets, and that an approver
-  gets from the batch to the certificate's line.
+**The wrong folder.** It's proved that a journal is only started once the check that the store is mounted has
+passed. That check fails if nothing was found at the paths of a catalog that has rows and the certificate is
+empty, and passes if a file was found or the certificate has one.
+- Only tested: what counts as something at a path, the other commands' refusals, and that a refused folder is
+  left as it was.
 
-**Custodians (11)**
-- Proved: a document is chosen just if one of its custodians matches one of the names given. With
-  `--custodian`, a run only puts chosen documents in its batches, going by the catalog as it last read it.
-  Recovery isn't limited in that way. What's proved above of holds, periods, whole families and orders
-  holds whoever is chosen.
-- Only tested: splitting and matching the names, refusing an unknown name or a value with none, and which
-  families get a line.
-
-**The program as a whole is only tested,** and so is that whatever is due does get destroyed.
-- On a simulated disk, a run meets a kill, a new hold, a new day or a changed store at each of its file
-  operations, and power cuts, disk errors and a second run. The faults are also tried on a disk that
-  renames as NFS does. A real NFS mount hasn't been tried.
-- Under an order, a run meets a kill, a withdrawn approval or a rewritten file at each of them too.
-- With `--custodian`, a run meets the faults, and a change of custodian at each of its file operations.
-- Generated histories of holds, lost files, corrected paths, passing years and killed runs are compared
-  with a simple model, both without an order and with approvals that come and go, and with runs that
-  name different custodians.
-- The built program is killed at each rename, write, unlink and sync, if the machine has strace. It takes
-  a hold under `flock` in a store of 15,000 files, and its hash of a 50 MB file is compared with Python's.
-  With strace it also meets a half-written holds.csv that Linux won't answer for. An order for 9,000 files
-  is signed with Python's csv, and loses an approval partway through its run. A store of 12,000 files
-  is disposed of for one custodian, and then for two.
-- With strace, a run over a held link has an error in each call that opens or examines a file, or reads
-  a link.
+The tests run the whole program on a simulated disk, where it meets power cuts, disk errors, a second run, and
+a kill or a change at each of its file operations. They compare generated histories with a simple model. Scripts
+run the built program on this page's examples and on large stores, and with strace they kill it or fail its
+system calls one by one. NFS, a disk that ignores case and a power cut have only been simulated.
