@@ -1,8 +1,8 @@
 # dispose
 
 `dispose` is a Linux command for a legal department that has to destroy expired documents, and to show
-afterward exactly what it destroyed. It keeps whatever is under a *hold*, which is an
-instruction to keep material for a dispute. It keeps an exact account even if it's killed or the power fails.
+afterward exactly what it destroyed. It keeps whatever is under a *hold*, which is an instruction to keep
+material for a dispute. It keeps an exact account even if it's killed or the power fails.
 
 The documents are files in a folder called the *store*. A second folder, the *records*, has a catalog of them,
 their retention periods and the holds. A document and its attachments are a *family*. A family is *due*, and
@@ -230,9 +230,10 @@ a file, and no file goes back while the journal still has it as aside.
 
 **The certificate.** It's printed from a *ledger* that's built from the journal. It's proved that a size and a
 SHA-256 cover all of a file's bytes, if nothing changes it meanwhile, and that no member of a due family is
-overlooked. A run only marks a file as destroyed once the system has removed it. After a kill, a file counts as
-destroyed just if it was recorded as aside or destroyed, and wasn't found to survive. The ledger never loses or
-rewrites a destruction, and the certificate has just the ledger's files, with each destroyed one listed once.
+overlooked. A run only marks a file as destroyed once the system has removed it. After a kill, a file counts
+as destroyed just if it was recorded as aside or destroyed, and wasn't found to survive. The ledger never
+loses or rewrites a destruction, and the certificate has just the ledger's files, with each destroyed one
+listed once.
 - Only tested: **that every deletion reaches the ledger,** that the hash which was taken is the one that's
   printed, noticing a changed file, listing a file once when its id changes, and the certificate's text.
 
